@@ -32,22 +32,18 @@ pub fn Cell.inner(self, seat: Seat) -> Cell {
   Cell { column: 3 * @row - @column + across, row: 3 * @column + @row + up }
 }
 
-// The cell of the shrimp that has `rank` others before it. It serves for groups too, each in the
-// honeycomb of its own level.
-pub fn home(rank: Size) -> Cell {
-  if rank == 0 { Cell { column: 0, row: 0 } } else { home(rank / 10).inner(rank % 10) }
-}
-
-proof fn clusters_never_overlap(a: Cell, a_seat: Seat, b: Cell, b_seat: Seat) {
-  claim if a.inner(a_seat) == b.inner(b_seat) { a == b and a_seat == b_seat }
+// The column and row of the shrimp that has `rank` others before it. It serves for groups too, each
+// in the honeycomb of its own level.
+pub spec fn home(rank: Int) -> (Int, Int) {
+  if rank <= 0 { return (0, 0) }
+  (column, row) = home(rank / 10)
+  (across, up) = offset(rank % 10)
+  (3 * row - column + across, 3 * column + row + up)
 }
 
 pub proof fn no_home_is_shared(a: Size, b: Size) {
   claim if home(a) == home(b) { a == b }
   decreases a + b
 
-  if a > 0 or b > 0 {
-    no_home_is_shared(a / 10, b / 10)
-    clusters_never_overlap(home(a / 10), a % 10, home(b / 10), b % 10)
-  }
+  if a > 0 or b > 0 { no_home_is_shared(a / 10, b / 10) }
 }
