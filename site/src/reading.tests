@@ -1,0 +1,57 @@
+test "digits, words and mixtures of them are read exactly" {
+  expect read_count(" 365 ") == 365
+  expect read_count("1 000 000") == 1_000_000
+  expect read_count("A Billion") == 1_000_000_000
+  expect read_count("billion") == 1_000_000_000
+  expect read_count("8.2 billion") == 8_200_000_000
+  expect read_count(".5 million") == 500_000
+  expect read_count("1.000000000001 trillion") == 1_000_000_000_001
+  expect read_count("40k") == 40_000
+  expect read_count("two dozen") == 24
+  expect read_count("a million and one") == 1_000_001
+  expect read_count("two hundred and five thousand") == 205_000
+  expect read_count("a million million") == 1_000_000_000_000
+  expect read_count("1,000 trillion") == max_count
+}
+
+test "a number is never guessed at" {
+  text = each(
+    "shrimp",
+    "3 billon",
+    "2,5",
+    "1,0000",
+    "10-20",
+    "1 2",
+    "1.2.3",
+    ".",
+    "and",
+    "1e9",
+    "five twenty",
+    "1 thousand 2 thousand",
+    "٣",
+  )
+  expect read_count(text) fails Misreading.not_a_number
+}
+
+test "a number that the sea can't hold is refused with its reason" {
+  expect read_count("  ") fails Misreading.blank
+  expect read_count("0") fails Misreading.too_small
+  expect read_count("-4") fails Misreading.too_small
+  expect read_count("2.5") fails Misreading.not_whole
+  expect read_count("1.2345 thousand") fails Misreading.not_whole
+  expect read_count("1,000,000,000,000,001") fails Misreading.too_large
+  expect read_count("a quadrillion and one") fails Misreading.too_large
+  expect read_count("9".repeat(60)) fails Misreading.too_large
+  expect read_count("a trillion trillion trillion") fails Misreading.too_large
+  expect read_count("a googol") fails Misreading.too_large
+}
+
+test "every way that the page writes a count reads back as that count" (count: Count) {
+  expect read_count(count.with_commas()) == count
+  expect read_count(wording.in_words(count)) == count
+  expect read_count(wording.briefly(count)) == count
+}
+
+test "no text makes the reader panic" (text: Text) {
+  _ = read_count(text) catch _ { return }
+}
