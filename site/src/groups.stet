@@ -80,3 +80,16 @@ pub fn terms(count: Count) -> List<Term> {
 
   found
 }
+
+// The shrimp that has this number, as a group of one.
+pub fn individual(number: Count) -> Group {
+  claim result.level == 0 and result.first == number
+
+  var group = swarm(number)
+  while group.level > 0 {
+    parts = group.parts()
+    group = parts[parts.size - 1]
+  }
+
+  group
+}

@@ -15,3 +15,5 @@ test "a year is three full hundreds, and a partial one of six tens and five" {
 
 expect terms(1) == [Term { groups: 1, size: 1 }]
 expect terms(80_400) == [Term { groups: 8, size: 10_000 }, Term { groups: 4, size: 100 }]
+
+expect individual(365).cell == Cell { column: -4, row: 10 }
