@@ -1,0 +1,44 @@
+import ./camera
+import ./geometry { Point, Square }
+import ./lens { Screen }
+
+const middle = Point { x: 800.0, y: 300.0 }
+
+const screen = Screen {
+  width: 1280.0,
+  height: 800.0,
+  porthole: Square { center: middle, side: 600.0 },
+}
+
+fn in_view(survey: Survey) -> List<Patch> {
+  survey.tiles.filter(tile => tile.is_in_view).map(tile => tile.patch)
+}
+
+// A tile is drawn as a full group, so this goes by its level alone.
+fn shrimp_drawn(patches: [Patch]) -> Int {
+  patches.sum(patch => Int(counts.capacity(patch.group.level)))
+}
+
+test "a framed swarm is drawn in the porthole, to its last shrimp" (a: Count, b: Count) {
+  (lit, count) = (min(a, b), max(a, b))
+  patches = in_view(Survey(count, lit, Lens(camera.framing(count), screen)))
+  expect shrimp_drawn(patches) == count
+  expect shrimp_drawn(patches.filter(patch => patch.group.last <= lit)) == lit
+  expect patches.all(patch => 500.0 < patch.at.x < 1100.0 and 0.0 < patch.at.y < 600.0)
+}
+
+test "a close-up has its shrimp in the middle, whatever the swarm" (a: Count, b: Count) {
+  number = min(a, b)
+  lens = Lens(camera.close_up(number), screen)
+  found = [number, max(a, b), counts.max_count].map(count => {
+    in_view(Survey(count, 0, lens)).filter(patch => patch.at.distance_to(middle) < 40.0)
+  })
+
+  expect found[0].map(patch => (patch.group.first, patch.group.last)) == [(number, number)]
+  expect found[1] == found[0] and found[2] == found[0]
+}
+
+test "a frame has a few thousand tiles at most, at any zoom" {
+  view = Square { center: Point {}, side: 1.3.powi(each(0..72)) }
+  expect Survey(counts.max_count - 1, 999_999, Lens(view, screen)).tiles.size < 5000
+}
