@@ -28,7 +28,7 @@ pub type Lens {
 
 // About how many patches a screen that's full of shrimp may be divided into.
 const most_patches = 3600.0
-const tightest_huddle = 0.13
+pub const tightest_huddle = 0.13
 
 pub fn Lens.new(view: Square, screen: Screen, time: F64 = 0.0) -> Lens {
   grain = max((screen.width * screen.height / most_patches).sqrt(), 10.0)
@@ -70,7 +70,7 @@ pub fn Lens.place_part(self, whole: Patch, part: Group) -> Patch {
   Tier { side, liveliness, .. } = @tiers[part.level]
   chance = noise(part.rank, part.level)
   phase = @time * (0.5 + 0.4 * chance) + 37.0 * tau * chance
-  sway = Point { x: phase.cos(), y: (1.3 * phase).sin() }.times(0.022 * side * liveliness)
+  sway = Point { x: phase.cos(), y: (1.3 * phase).sin() }.times(0.03 * side * liveliness)
   Patch {
     group: part,
     at: whole.at.plus(offset.times(@tiers[whole.group.level].scale)).plus(sway),

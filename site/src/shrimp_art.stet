@@ -1,4 +1,4 @@
-// Draws one shrimp, facing right, in a square of side 1 around the origin.
+// Draws one shrimp, facing right, to fit a cell of side 1 around the origin.
 import browser
 import math { tau }
 import ./character { Markings }
@@ -20,6 +20,8 @@ const plates: List<Plate> = [
 
 // `time` is in seconds, and moves the legs and antennae.
 pub fn draw(pen: Pen, hue: F64, markings: Markings, time: F64) {
+  pen.save()
+  pen.scale(1.15, 1.15)
   pen.line_cap = :round
   pen.line_join = :round
   pen.stroke_style = "hsl({hue + 10.0} 95% 80% / 0.85)"
@@ -38,6 +40,7 @@ pub fn draw(pen: Pen, hue: F64, markings: Markings, time: F64) {
   draw_head(pen)
   draw_markings(pen, markings)
   draw_face(pen)
+  pen.restore()
 }
 
 fn draw_plate(pen: Pen, plate: Plate) {

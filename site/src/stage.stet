@@ -2,30 +2,35 @@
 import browser
 import page
 import ./camera
-import ./character
+import ./counts { Count }
 import ./geometry { Point, Square }
 import ./lens { Lens, Screen }
-import ./shrimp_art
+import ./painter { Painter }
+import ./stamps { make_stamps }
+import ./survey { Survey }
 import ./water
 
-pub view Stage() {
-  <canvas id="sea" role="img" aria-label="One shrimp" on.mount={await animate(element)}></canvas>
-  <div id="porthole"></div>
-}
-
-fn animate(canvas: HTMLCanvasElement) {
-  pen = canvas.get_context("2d") else return
-  loop {
-    now = await Window.next_frame()
-    screen = measure() else continue
-    fit(canvas, pen, screen)
-    lens = Lens(camera.framing(1), screen, time: now / 1000.0)
-    water.draw(pen, lens)
-    look = character.look(1)
-    pen.translate(screen.porthole.center.x, screen.porthole.center.y)
-    pen.scale(lens.size(0), lens.size(0))
-    shrimp_art.draw(pen, look.shell.hue, look.markings, lens.time)
+pub view Stage(count: Count, lit: Int) {
+  fn animate(canvas: HTMLCanvasElement) {
+    pen = canvas.get_context("2d") else return
+    stamps = make_stamps() else return
+    loop {
+      now = await Window.next_frame()
+      screen = measure() else continue
+      fit(canvas, pen, screen)
+      lens = Lens(camera.framing(count), screen, time: now / 1000.0)
+      water.draw(pen, lens)
+      Painter { pen, stamps, lens, survey: Survey(count, lit, lens) }.draw()
+    }
   }
+
+  <canvas
+    id="sea"
+    role="img"
+    aria-label="{count} shrimp"
+    on.mount={await animate(element)}
+  ></canvas>
+  <div id="porthole"></div>
 }
 
 // The style sheet decides what the panels leave uncovered, by where it puts #porthole.

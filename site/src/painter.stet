@@ -1,0 +1,85 @@
+// Draws the tiles of a survey.
+import browser
+import ./character { Shell }
+import ./easing { ramp }
+import ./geometry { Point }
+import ./lens { Lens, Patch }
+import ./shrimp_art
+import ./stamps { Color, Picture, Stamps }
+import ./survey { Survey }
+
+pub data Painter { pen: CanvasRenderingContext2D, stamps: Stamps, lens: Lens, survey: Survey }
+
+// A shrimp that's this many grains across is drawn afresh in each frame, so that its legs move.
+const animated_size = 4.5
+
+pub fn Painter.draw(self) {
+  @pen.image_smoothing_quality = :medium
+  @pen.global_composite_operation = :lighter
+  for patch in @survey.divided { @draw_haze(patch) }
+  for tile in @survey.tiles {
+    if tile.is_in_view { @draw_light(tile.patch) }
+  }
+
+  @pen.global_composite_operation = :source_over
+  for tile in @survey.tiles {
+    if tile.is_in_view and tile.patch.group.level == 0 { @draw_shrimp(tile.patch) }
+  }
+
+  @pen.global_alpha = 1
+}
+
+fn Painter.draw_haze(self, patch: Patch) {
+  if not patch.group.is_full() { return }
+  grains = @grains(patch)
+  @press(:glow, patch, 0.16 * ramp(grains, 3.2, 8.0) * ramp(grains, 40.0, 14.0), swell: 1.5)
+}
+
+// A tile that has just been divided off looks as it did in its parent, and gains detail as it
+// grows.
+fn Painter.draw_light(self, patch: Patch) {
+  if patch.group.level == 0 {
+    strength = if @color(patch) == :lit { 0.6 } else { 0.2 }
+    return @press(:glow, patch, strength)
+  }
+
+  (coarse, fine): (Picture, Picture) = match patch.group.level {
+    1 => (:flat_ten, :ten_shrimp)
+    level if level % 2 == 1 => (:flat_ten, :flat_hundred)
+    else => (:upright_ten, :upright_hundred)
+  }
+
+  detail = ramp(@grains(patch), 1.0, 1.7)
+  @press(coarse, patch, 1.0 - detail)
+  @press(fine, patch, detail)
+}
+
+fn Painter.draw_shrimp(self, patch: Patch) {
+  look = character.look(patch.group.first)
+  size = @lens.size(0)
+  @pen.save()
+  @pen.global_alpha = 1
+  @pen.translate(patch.at.x, patch.at.y)
+  @pen.scale(if look.faces_left { -size } else { size }, size)
+  @pen.rotate(-look.tilt)
+  if @grains(patch) > animated_size {
+    shrimp_art.draw(@pen, look.shell.hue, look.markings, @lens.time + 40.0 * look.tilt)
+  } else {
+    @stamps.press(@pen, stamps.portrait(look.markings), :shell(look.shell), Point {}, 1.0)
+  }
+
+  @pen.restore()
+}
+
+fn Painter.press(self, picture: Picture, patch: Patch, opacity: F64, swell: F64 = 1.0) {
+  if opacity < 0.01 { return }
+  @pen.global_alpha = opacity
+  @stamps.press(@pen, picture, @color(patch), patch.at, swell * @lens.size(patch.group.level))
+}
+
+fn Painter.grains(self, patch: Patch) -> F64 { @lens.tiers[patch.group.level].side / @lens.grain }
+
+fn Painter.color(self, patch: Patch) -> Color {
+  if patch.group.last <= @survey.lit { return :lit }
+  :shell(Shell.all[(3.3 + 2.6 * patch.tint).to_int_clamped(low: 0, high: Shell.all.size - 1)])
+}

@@ -1,0 +1,134 @@
+// Small pictures that are drawn once on a sheet, and copied from it thousands of times a frame.
+import browser
+import ./character { Markings, Shell }
+import ./counts { Level, capacity }
+import ./geometry { Point }
+import ./groups
+import ./lens { tightest_huddle }
+import ./noise { noise }
+import ./shrimp_art { dot }
+
+type Pen = CanvasRenderingContext2D
+
+// Groups lie flat at one level and stand upright at the next.
+pub type Picture =
+  | glow
+  | plain_shrimp
+  | striped_shrimp
+  | spotted_shrimp
+  | ten_shrimp
+  | flat_ten
+  | upright_ten
+  | flat_hundred
+  | upright_hundred
+
+pub type Color = shell(Shell) | lit
+
+pub table portrait(markings: Markings) -> Picture {
+  :plain   => :plain_shrimp
+  :striped => :striped_shrimp
+  :spotted => :spotted_shrimp
+}
+
+const lit_hue = 178.0
+const stamp_pixels = 256.0
+
+// How wide a stamp is, for a group whose side is 1.
+const extent = 2.0 * geometry.reach
+
+// The sheet has a row for each picture, and a column for each color.
+pub type Stamps { sheet: HTMLCanvasElement }
+
+pub fn make_stamps() -> Stamps? {
+  sheet = document.create_element("canvas")
+  hues = Shell.all.map(shell => shell.hue) + [lit_hue]
+  sheet.width = stamp_pixels * F64(hues.size)
+  sheet.height = stamp_pixels * F64(Picture.all.size)
+  pen = try sheet.get_context("2d")
+  scale = stamp_pixels / extent
+  for row, picture in Picture.all {
+    for column, hue in hues {
+      (x, y) = (F64(column) + 0.5, F64(row) + 0.5)
+      pen.set_transform(scale, 0, 0, scale, x * stamp_pixels, y * stamp_pixels)
+      draw_picture(pen, picture, hue)
+    }
+  }
+
+  Stamps { sheet }
+}
+
+// Draws a picture of a group whose side is `size`.
+pub fn Stamps.press(self, pen: Pen, picture: Picture, color: Color, at: Point, size: F64) {
+  column = if color is :shell(shell) { Int(shell) } else { Shell.all.size }
+  (left, top) = (F64(column) * stamp_pixels, F64(Int(picture)) * stamp_pixels)
+  width = size * extent
+  (x, y) = (at.x - width / 2.0, at.y - width / 2.0)
+  pen.draw_image(@sheet, left, top, stamp_pixels, stamp_pixels, x, y, width, width)
+}
+
+fn draw_picture(pen: Pen, picture: Picture, hue: F64) {
+  match picture {
+    :glow => draw_glow(pen, hue)
+    :plain_shrimp => shrimp_art.draw(pen, hue, :plain, 0.0)
+    :striped_shrimp => shrimp_art.draw(pen, hue, :striped, 0.0)
+    :spotted_shrimp => shrimp_art.draw(pen, hue, :spotted, 0.0)
+    :ten_shrimp => draw_ten_shrimp(pen, hue)
+    :flat_ten => draw_specks(pen, hue, seats(1))
+    :upright_ten => draw_specks(pen, hue, seats(2))
+    :flat_hundred => draw_specks(pen, hue, inner_seats(3))
+    :upright_hundred => draw_specks(pen, hue, inner_seats(2))
+  }
+}
+
+// Where the ten parts of a group are, if its side is 1.
+fn seats(level: Level) -> List<Point> {
+  whole = groups.swarm(capacity(level))
+  middle = geometry.center(whole)
+  whole.parts().map(part => geometry.center(part).minus(middle).times(1.0 / geometry.side(level)))
+}
+
+// Where the hundred parts of its parts are.
+fn inner_seats(level: Level) -> List<Point> {
+  scale = (1.0 - tightest_huddle) / geometry.side(1)
+  seats(level).flat_map(outer => seats(level - 1).map(inner => outer.plus(inner.times(scale))))
+}
+
+fn draw_glow(pen: Pen, hue: F64) {
+  light = pen.create_radial_gradient(0, 0, 0, 0, 0, geometry.reach)
+  for stop in 0..=8 {
+    out = F64(stop) / 8.0
+    light.add_color_stop(out, "hsl({hue} 100% 58% / {(1.0 - out * out).powi(3)})")
+  }
+
+  pen.fill_style = light
+  dot(pen, 0.0, 0.0, geometry.reach)
+}
+
+fn draw_backlight(pen: Pen, hue: F64) {
+  pen.global_alpha = if hue == lit_hue { 0.9 } else { 0.38 }
+  draw_glow(pen, hue)
+  pen.global_alpha = 1
+}
+
+fn draw_ten_shrimp(pen: Pen, hue: F64) {
+  draw_backlight(pen, hue)
+  for i, seat in seats(1) {
+    pen.save()
+    pen.translate(seat.x, seat.y)
+    pen.rotate(-0.8 * noise(i, 0))
+    shrimp_art.draw(pen, hue + 30.0 * (noise(i, 1) - 0.5), :plain, 0.0)
+    pen.restore()
+  }
+}
+
+// However many specks there are, they cover the same area, so dividing a group keeps its
+// brightness.
+fn draw_specks(pen: Pen, hue: F64, points: [Point]) {
+  draw_backlight(pen, hue)
+  spacing = 1.0 / F64(points.size).sqrt()
+  for i, point in points {
+    at = point.plus(Point { x: noise(i, 0) - 0.5, y: noise(i, 1) - 0.5 }.times(0.3 * spacing))
+    pen.fill_style = "hsl({hue + 30.0 * (noise(i, 2) - 0.4)} 100% {62.0 + 22.0 * noise(i, 3)}%)"
+    dot(pen, at.x, at.y, (0.22 + 0.2 * noise(i, 4)) * spacing)
+  }
+}
