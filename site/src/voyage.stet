@@ -1,0 +1,65 @@
+// All that moves: the camera, which flies or is steered by hand, and the crowd in front of it.
+import ./camera { Flight }
+import ./counts { Count }
+import ./crowd { Crowd }
+import ./geometry { Point, Square }
+
+const closest_side = 1.0
+
+// How many times as wide as the swarm's own frame the view can be made.
+const furthest_zoom = 1.6
+
+pub type Voyage {
+  pub readonly view: Square,
+  pub readonly crowd: Crowd,
+  frame: Square,  // Around the swarm that the crowd is turning into.
+  flight: Flight? = none,
+  flown: F64 = 0.0,
+}
+
+pub fn Voyage.new() -> Voyage {
+  frame = camera.framing(1)
+  Voyage { view: frame, crowd: Crowd(), frame }
+}
+
+// Returns how many seconds it will take.
+pub fn Voyage.fly_to(edit self, view: Square) -> F64 {
+  flight = Flight(@view, view)
+  @flight = flight
+  @flown = 0.0
+  flight.seconds()
+}
+
+pub fn Voyage.gather(edit self, count: Count, lit: Int, seconds: F64) {
+  @frame = camera.framing(count)
+  @crowd.gather(count, lit, seconds)
+}
+
+pub fn Voyage.advance(edit self, seconds: F64) {
+  @crowd.advance(seconds)
+  flight = @flight else return
+  @flown += seconds
+  @view = flight.view_after(@flown)
+  if @flown >= flight.seconds() { @flight = none }
+}
+
+pub fn Voyage.has_arrived(self) -> Bool { @flight is none and @crowd.is_at_rest() }
+
+pub fn Voyage.is_zoomed_out(self) -> Bool { @view.side >= furthest_zoom * @frame.side }
+
+// Takes over from any flight. The sea moves by `shift`, and then grows by `scale` about `pivot`.
+// Both are in shares of the view's side, and `pivot` is from its center.
+pub fn Voyage.steer(edit self, pivot: Point, shift: Point, scale: F64) {
+  @flight = none
+
+  // A flight may have left the view beyond the limits. It then can't go further, but doesn't jump.
+  side = (@view.side / scale).clamp(closest_side, max(furthest_zoom * @frame.side, @view.side))
+  leash = max(0.7 * @frame.side, @view.center.distance_to(@frame.center))
+
+  wanted = @view.center.plus(pivot.minus(shift).times(@view.side)).minus(pivot.times(side))
+  overshoot = max(wanted.distance_to(@frame.center) / leash, 1.0)
+  @view = Square {
+    center: @frame.center.plus(wanted.minus(@frame.center).times(1.0 / overshoot)),
+    side,
+  }
+}

@@ -1,0 +1,42 @@
+fn at_swarm(count: Count) -> Voyage {
+  var voyage = Voyage()
+  seconds = voyage.fly_to(camera.framing(count))
+  voyage.gather(count, 0, seconds)
+  voyage.advance(seconds)
+  voyage
+}
+
+fn under(voyage: Voyage, pointer: Point) -> Point {
+  voyage.view.center.plus(pointer.times(voyage.view.side))
+}
+
+expect at_swarm(365).has_arrived() and at_swarm(365).view == camera.framing(365)
+
+test "what's under a pinch stays under it" {
+  var voyage = at_swarm(1_000_000)
+  held = under(voyage, Point { x: 0.1, y: 0.3 })
+  voyage.steer(Point { x: 0.2, y: 0.1 }, Point { x: 0.1, y: -0.2 }, 4.0)
+  expect under(voyage, Point { x: 0.2, y: 0.1 }).distance_to(held) < 0.000001
+  expect voyage.view.side == camera.framing(1_000_000).side / 4.0
+}
+
+test "the swarm can't be lost by zooming or dragging" {
+  var voyage = at_swarm(1000)
+  voyage.steer(Point {}, Point {}, 1e9)
+  expect voyage.view.side == 1.0 and not voyage.is_zoomed_out()
+  voyage.steer(Point {}, Point { x: 1e6 }, 0.0)
+  expect voyage.is_zoomed_out()
+  expect voyage.view.center.distance_to(camera.framing(1000).center) < voyage.view.side / 2.0
+}
+
+test "grabbing a flight stops the camera where it is, and the crowd carries on" {
+  var voyage = at_swarm(1_000_000_000)
+  seconds = voyage.fly_to(camera.framing(10))
+  voyage.gather(10, 1, seconds)
+  voyage.advance(1.0)
+  grabbed = voyage.view
+  voyage.steer(Point {}, Point {}, 1.0)
+  voyage.advance(20.0)
+  expect voyage.view.side == grabbed.side and voyage.view.center.distance_to(grabbed.center) < 0.001
+  expect voyage.crowd.count() == 10
+}
