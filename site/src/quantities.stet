@@ -1,0 +1,80 @@
+// The quantities that are being compared, and the stops that they make on the tour.
+import json { Json }
+import ./counts { Count }
+import ./tour
+
+// `what` completes the count, as in "days in a year". It may be empty.
+pub data Quantity { count: Count, what: Text }
+pub Quantity is Json
+
+pub const starters: List<Quantity> = [
+  Quantity { count: 10, what: "fingers on two hands" },
+  Quantity { count: 365, what: "days in a year" },
+  Quantity { count: 86_400, what: "seconds in a day" },
+  Quantity { count: 1_000_000_000, what: "" },
+  Quantity { count: 8_200_000_000, what: "people on Earth, roughly" },
+  Quantity { count: 3_000_000_000_000, what: "trees on Earth, roughly" },
+]
+
+const others: List<Quantity> = [
+  Quantity { count: 88, what: "keys on a piano" },
+  Quantity { count: 8_849, what: "meters up Mount Everest" },
+  Quantity { count: 100_000, what: "hairs on a head, roughly" },
+  Quantity { count: 384_400, what: "kilometers to the Moon, roughly" },
+  Quantity { count: 31_536_000, what: "seconds in 365 days" },
+  Quantity { count: 66_000_000, what: "years since T. rex, roughly" },
+  Quantity { count: 86_000_000_000, what: "neurons in a brain, roughly" },
+  Quantity { count: 30_000_000_000_000, what: "cells in a grown-up, roughly" },
+]
+
+// The familiar quantities that could still be added.
+pub fn ideas(chosen: [Quantity]) -> List<Quantity> {
+  (starters + others)
+    .filter(idea => not idea.what.is_empty() and not chosen.has(idea))
+    .sorted_by(idea => idea.count)
+}
+
+pub type Reason =
+  | start
+  | chosen
+  | inserted  // Its neighbors would have been too far apart.
+  | dive      // Someone asked for a shrimp that none of their quantities reaches.
+
+// `previous` is the count of the stop before this one.
+pub data Stop { key count: Count, previous: Count?, reason: Reason, what: Text }
+
+// Equal quantities share a stop.
+pub fn stops(chosen: [Quantity], furthest_dive: Count?) -> List<Stop> {
+  claim result.size > 0
+  claim every quantity in chosen { result.any(stop => stop.count == quantity.count) }
+  claim every i in 1..result.size {
+    result[i - 1].count < result[i].count <= 1000 * result[i - 1].count
+  }
+
+  claim if furthest_dive is some(number) { result.any(stop => stop.count == number) }
+
+  var wanted = chosen.map(quantity => quantity.count)
+  if furthest_dive is some(number) { wanted.push(number) }
+  planned = tour.plan(wanted)
+  List.filled_by(planned.size, i => Stop {
+    count: planned[i],
+    previous: if i > 0 { planned[i - 1] } else { none },
+    reason: reason_for(planned[i], chosen, furthest_dive),
+    what: names_for(planned[i], chosen),
+  })
+}
+
+fn reason_for(count: Count, chosen: [Quantity], furthest_dive: Count?) -> Reason {
+  if chosen.any(quantity => quantity.count == count) { return :chosen }
+  if count == 1 { return :start }
+  if count == furthest_dive { :dive } else { :inserted }
+}
+
+fn names_for(count: Count, chosen: [Quantity]) -> Text {
+  chosen.filter(it => it.count == count and not it.what.is_empty()).map(it => it.what).join(" · ")
+}
+
+// The first stop that has the shrimp with this number, or the last stop if none has.
+pub fn position_of(all: [Stop], number: Count) -> Int {
+  all.find_where(stop => stop.count >= number) else (all.size - 1)
+}
