@@ -1,5 +1,145 @@
 @import "stet/look";
 
-@palette { color: #ff8a6b }
+@palette { color: #ff8a6b; gray: cool }
 
-#sea, #porthole { position: fixed; inset: 0; width: 100%; height: 100% }
+:root {
+  --radius: 10px;
+  --coral: #ffa184;
+  --glow: #6ff5ea;
+  --mist: #a6bad0;
+  --line: rgb(160 200 240 / 0.2);
+  --wash: rgb(160 200 240 / 0.09);
+}
+
+html, body { background: #040610 }
+
+main {
+  display: grid;
+  grid-template:
+    "header porthole" auto
+    "planner porthole" minmax(0, 1fr)
+    "planner caption" 11rem
+    / 21rem minmax(0, 1fr);
+  height: 100dvh;
+}
+
+main > * { position: relative }
+
+#sea { position: absolute; inset: 0; width: 100%; height: 100dvh }
+#porthole { grid-area: porthole; pointer-events: none }
+
+main > header, .planner {
+  padding: 1.25rem;
+  border-right: 1px solid var(--wash);
+  background: rgb(4 9 22 / 0.88);
+}
+
+main > header { grid-area: header; z-index: 1; padding-bottom: 0 }
+main > header p { margin: 0.25rem 0 0; color: var(--mist) }
+h1, .story h2 { font-family: "Iowan Old Style", "Palatino Linotype", Palatino, "Liberation Serif", serif }
+h1 { margin: 0; font-size: 1.65rem; font-weight: 500 }
+h1 em { color: var(--coral) }
+
+button.icon:not(.ghost), input { border-color: var(--line); background: #0c172b }
+button.primary { background: var(--coral); color: #2b0e08 }
+
+/* The tour's stops, as beads on a line. */
+
+.planner { grid-area: planner; display: grid; gap: 1rem; align-content: start; overflow-y: auto }
+
+.stops { margin: 0 -0.5rem; padding: 0; list-style: none; outline: none }
+
+.stops li {
+  display: flex;
+  align-items: center;
+  margin: 0;
+  border-radius: var(--radius);
+  background: linear-gradient(var(--line), var(--line)) 1rem 0 / 1px 100% no-repeat;
+}
+
+.stops li:first-child { background-position-y: 100%; background-size: 1px 50% }
+.stops li:last-child { background-size: 1px 50% }
+.stops li:hover, .stops li:has([aria-current]) { background-color: var(--wash) }
+
+.stop {
+  position: relative;
+  display: block;
+  flex: 1;
+  padding: 0.6rem 0 0.6rem 2rem;
+  background: none;
+  text-align: start;
+  overflow-wrap: anywhere;
+}
+
+.stop::before {
+  content: "";
+  position: absolute;
+  top: calc(50% - 5px);
+  left: calc(1rem - 5px);
+  box-sizing: border-box;
+  width: 11px;
+  height: 11px;
+  border: 1px solid var(--mist);
+  border-radius: 50%;
+  background: var(--mist);
+}
+
+.stop span { color: var(--mist) }
+.inserted b { color: var(--mist); font-weight: 400 }
+.inserted span { font-style: italic }
+.inserted .stop::before { background: #060b19 }
+.stop[aria-current] b { color: var(--coral) }
+.stop[aria-current]::before { border: 0; background: var(--coral); box-shadow: 0 0 12px var(--coral) }
+
+/* The caption grows upward over the water, so that its length never moves the camera. */
+
+.caption {
+  grid-area: caption;
+  align-self: end;
+  display: flex;
+  gap: 1rem 2rem;
+  justify-content: space-between;
+  min-height: 100%;
+  padding: 1rem 2rem 1.25rem;
+  background: linear-gradient(transparent, rgb(4 6 16 / 0.86) 2rem);
+}
+
+.story { min-width: 0; overflow-wrap: anywhere }
+.story h2 { margin: 0; color: var(--mist); font-size: 1.4rem; font-weight: 400; line-height: 1.1 }
+.story p { margin: 0.2rem 0 0 }
+.story > div { transition: opacity 0.4s }
+.story > .waiting { opacity: 0.4 }
+
+.figure {
+  color: #fff3ea;
+  font-size: clamp(1.7rem, 3.5vw, 3rem);
+  font-variant-numeric: lining-nums tabular-nums;
+}
+
+.spoken { font-size: 1.1rem }
+.spoken::first-letter { text-transform: uppercase }
+.spoken b { color: var(--coral); font-weight: inherit }
+.facts { color: var(--mist) }
+.lit { color: var(--glow) }
+
+.terms { display: flex; flex-wrap: wrap; margin: 0.3rem 0 0; padding: 0; list-style: none }
+.terms li { margin: 0; color: var(--mist); font-size: 0.8rem }
+.terms li + li::before { content: "+"; margin: 0 0.6em; color: var(--coral) }
+
+.tour-buttons { display: flex; flex: none; gap: 0.5rem; align-self: center }
+.tour-buttons button { min-width: 2.75rem; height: 2.75rem; border-radius: 2rem }
+.tour-buttons .primary { min-width: 9.5rem }
+
+/* On a phone the sea comes first, and the rest is scrolled to. */
+
+@media (width < 56rem) {
+  main {
+    grid-template: "header" auto "porthole" 50svh "caption" auto "planner" auto / minmax(0, 1fr);
+    height: auto;
+  }
+
+  #sea { height: calc(50svh + 7rem); mask-image: linear-gradient(to top, transparent, black 2rem) }
+  main > header, .planner { border: 0; background: none }
+  main > header { padding-block: 0.75rem; background: linear-gradient(rgb(4 9 22 / 0.8) 70%, transparent) }
+  .caption { flex-direction: column-reverse; justify-content: start; min-height: 15rem; padding: 0.5rem 1.25rem }
+}

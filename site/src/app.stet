@@ -1,18 +1,15 @@
+import ./caption { Caption }
+import ./planner { Planner }
 import ./stage { Stage }
-import ./tour
-import ./wording
-
-const stops = tour.plan([10, 365, 86_400, 1_000_000_000, 8_200_000_000])
-
-var position = 0
 
 view Page() {
   <main class="dark">
-    <Stage count={stops[@position]} lit={if @position == 0 { 0 } else { stops[@position - 1] }}/>
-    <nav style.position="fixed">
-      for i, count in stops key count {
-        <button on.click={@position = i}>{wording.briefly(count)}</button>
-      }
-    </nav>
+    <header>
+      <h1>"A Billion " <em>"Shrimp"</em> " Rising"</h1>
+      <p>"How big is a number? Count it in shrimp."</p>
+    </header>
+    <Stage/>
+    <Caption/>
+    <Planner/>
   </main>
 }

@@ -1,18 +1,64 @@
-import test_tabs { css, open_tab, wait }
+import test_tabs { becomes_true, css, wait }
+import ./driving { arrive, go_to, headline, open_sea }
 
 with test_tabs
 
-test "the page opens on one shrimp in dark water" {
-  tab = open_tab("/")
-  wait(100ms)
-  expect tab.color_at(css("#sea"), 640.0, 330.0).r > 200
-  expect tab.color_at(css("#sea"), 100.0, 700.0).r < 40
+test "the page opens on one shrimp in dark water, beside the tour" {
+  tab = open_sea()
+  expect headline(tab) == "1 shrimp" and tab.is_disabled("Previous stop")
+  expect tab.color_at(css("#sea"), 790.0, 250.0).r > 200
+  expect tab.color_at(css("#sea"), 400.0, 600.0).r < 40
+  expect tab.texts(css(".stop")) == [
+    "1 shrimp, all alone",
+    "10 fingers on two hands",
+    "365 days in a year",
+    "86,400 seconds in a day",
+    "1 million a stop on the way",
+    "1 billion shrimp",
+    "8.2 billion people on Earth, roughly",
+    "3 trillion trees on Earth, roughly",
+  ]
 }
 
-test "ten shrimp gather round the first, which glows blue" {
-  tab = open_tab("/")
-  tab.click("10")
-  wait(100ms)
-  expect tab.color_at(css("#sea"), 575.0, 415.0).g > 100
-  expect tab.color_at(css("#sea"), 725.0, 415.0).g < 100
+test "a stop's caption spells it, compares it and lists its groups" {
+  tab = open_sea()
+  go_to(tab, "86,400")
+  expect headline(tab) == "86,400 shrimp"
+  expect tab.texts(css(".story p")) == [
+    "Eighty-six thousand, four hundred seconds in a day",
+    "That's about 237 times as many as the 365 glowing blue. Counting one a second would take 24 hours.",
+  ]
+  expect tab.texts(css(".terms li")) == ["8 × 10,000", "6 × 1,000", "4 × 100"]
+  expect tab.texts(css("[aria-current] b")) == ["86,400"]
+}
+
+test "the tour plays every stop in order, ends, and can be played again" {
+  set_time_limit(120s)
+  tab = open_sea()
+  tab.resize(400, 500)
+  tab.click("Play the tour")
+  for figure in [
+    "10", "365", "86,400", "1,000,000", "1,000,000,000", "8,200,000,000", "3,000,000,000,000",
+  ] {
+    expect becomes_true(5s, () => headline(tab) == "{figure} shrimp")
+  }
+
+  expect tab.is_disabled("Next stop")
+  tab.click("Play again")
+  arrive(tab)
+  expect headline(tab) == "1 shrimp"
+  tab.click("Pause")
+  wait(5s)
+  expect headline(tab) == "1 shrimp"
+}
+
+test "a change of mind in flight ends at the stop that was asked for last" {
+  set_time_limit(120s)
+  tab = open_sea(flies: true)
+  for _ in 0..3 { tab.click("Next stop") }
+  wait(2s)
+  expect headline(tab) != "1 shrimp" and headline(tab) != "86,400 shrimp"
+  tab.click("Previous stop")
+  arrive(tab)
+  expect headline(tab) == "365 shrimp"
 }

@@ -6,7 +6,7 @@ import ./groups
 
 pub fn framing(count: Count) -> Square {
   bounds = geometry.bounds(count)
-  Square { ..bounds, side: bounds.side * 1.1 - 0.5 }
+  Square { ..bounds, side: bounds.side * 1.02 - 0.25 }
 }
 
 pub fn close_up(number: Count) -> Square {

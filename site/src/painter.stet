@@ -1,6 +1,7 @@
 // Draws the tiles of a survey.
 import browser
 import ./character { Shell }
+import ./crowd { Crowd }
 import ./easing { ramp }
 import ./geometry { Point }
 import ./lens { Lens, Patch }
@@ -8,21 +9,21 @@ import ./shrimp_art
 import ./stamps { Color, Picture, Stamps }
 import ./survey { Survey }
 
-pub data Painter { pen: CanvasRenderingContext2D, stamps: Stamps, lens: Lens, survey: Survey }
+pub data Painter { pen: CanvasRenderingContext2D, stamps: Stamps, lens: Lens, crowd: Crowd }
 
 // A shrimp that's this many grains across is drawn afresh in each frame, so that its legs move.
 const animated_size = 4.5
 
-pub fn Painter.draw(self) {
+pub fn Painter.draw(self, survey: Survey) {
   @pen.image_smoothing_quality = :medium
   @pen.global_composite_operation = :lighter
-  for patch in @survey.divided { @draw_haze(patch) }
-  for tile in @survey.tiles {
+  for patch in survey.divided { @draw_haze(patch) }
+  for tile in survey.tiles {
     if tile.is_in_view { @draw_light(tile.patch) }
   }
 
   @pen.global_composite_operation = :source_over
-  for tile in @survey.tiles {
+  for tile in survey.tiles {
     if tile.is_in_view and tile.patch.group.level == 0 { @draw_shrimp(tile.patch) }
   }
 
@@ -57,9 +58,10 @@ fn Painter.draw_light(self, patch: Patch) {
 fn Painter.draw_shrimp(self, patch: Patch) {
   look = character.look(patch.group.first)
   size = @lens.size(0)
+  (at, presence) = @entrance(patch)
   @pen.save()
-  @pen.global_alpha = 1
-  @pen.translate(patch.at.x, patch.at.y)
+  @pen.global_alpha = presence
+  @pen.translate(at.x, at.y)
   @pen.scale(if look.faces_left { -size } else { size }, size)
   @pen.rotate(-look.tilt)
   if @grains(patch) > animated_size {
@@ -73,13 +75,21 @@ fn Painter.draw_shrimp(self, patch: Patch) {
 
 fn Painter.press(self, picture: Picture, patch: Patch, opacity: F64, swell: F64 = 1.0) {
   if opacity < 0.01 { return }
-  @pen.global_alpha = opacity
-  @stamps.press(@pen, picture, @color(patch), patch.at, swell * @lens.size(patch.group.level))
+  (at, presence) = @entrance(patch)
+  @pen.global_alpha = opacity * presence
+  @stamps.press(@pen, picture, @color(patch), at, swell * @lens.size(patch.group.level))
+}
+
+// Where a patch is and how solid it looks, since newcomers rise into their places from below.
+fn Painter.entrance(self, patch: Patch) -> (Point, F64) {
+  presence = @crowd.presence(patch.group.last)
+  depth = (1.0 - presence).powi(2) * 0.15 * @lens.screen.porthole.side
+  (patch.at.plus(Point { y: depth }), presence)
 }
 
 fn Painter.grains(self, patch: Patch) -> F64 { @lens.tiers[patch.group.level].side / @lens.grain }
 
 fn Painter.color(self, patch: Patch) -> Color {
-  if patch.group.last <= @survey.lit { return :lit }
+  if patch.group.last <= @crowd.lit() { return :lit }
   :shell(Shell.all[(3.3 + 2.6 * patch.tint).to_int_clamped(low: 0, high: Shell.all.size - 1)])
 }

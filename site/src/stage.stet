@@ -1,36 +1,52 @@
 // The canvas, and the loop that draws it.
 import browser
 import page
-import ./camera
-import ./counts { Count }
+import ./trip
 import ./geometry { Point, Square }
 import ./lens { Lens, Screen }
 import ./painter { Painter }
-import ./stamps { make_stamps }
+import ./stamps { Stamps, make_stamps }
 import ./survey { Survey }
 import ./water
 
-pub view Stage(count: Count, lit: Int) {
-  fn animate(canvas: HTMLCanvasElement) {
-    pen = canvas.get_context("2d") else return
-    stamps = make_stamps() else return
-    loop {
-      now = await Window.next_frame()
-      screen = measure() else continue
-      fit(canvas, pen, screen)
-      lens = Lens(camera.framing(count), screen, time: now / 1000.0)
-      water.draw(pen, lens)
-      Painter { pen, stamps, lens, survey: Survey(count, lit, lens) }.draw()
-    }
-  }
+// A hidden tab gets no frames, and shouldn't skip ahead when it comes back.
+const longest_frame_seconds = 0.25
 
+pub view Stage() {
   <canvas
     id="sea"
     role="img"
-    aria-label="{count} shrimp"
+    aria-label="{trip.stop.count.with_commas()} shrimp in dark water"
     on.mount={await animate(element)}
   ></canvas>
   <div id="porthole"></div>
+}
+
+fn animate(canvas: HTMLCanvasElement) {
+  pen = canvas.get_context("2d") else return
+  stamps = make_stamps() else return
+  var last_frame = await Window.next_frame()
+  loop {
+    now = await Window.next_frame()
+    is_calm = Window.matches_media("(prefers-reduced-motion: reduce)")
+    trip.advance(min((now - last_frame) / 1000.0, longest_frame_seconds), is_calm)
+    last_frame = now
+
+    screen = measure() else continue
+    fit(canvas, pen, screen)
+    draw(
+      pen,
+      stamps,
+      Lens(trip.voyage.view, screen, time: if is_calm { 0.0 } else { now / 1000.0 }),
+    )
+  }
+}
+
+fn draw(pen: CanvasRenderingContext2D, stamps: Stamps, lens: Lens) {
+  crowd = trip.voyage.crowd
+  survey = Survey(crowd.count(), crowd.lit(), lens)
+  water.draw(pen, lens)
+  Painter { pen, stamps, lens, crowd }.draw(survey)
 }
 
 // The style sheet decides what the panels leave uncovered, by where it puts #porthole.

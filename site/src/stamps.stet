@@ -105,7 +105,7 @@ fn draw_glow(pen: Pen, hue: F64) {
 }
 
 fn draw_backlight(pen: Pen, hue: F64) {
-  pen.global_alpha = if hue == lit_hue { 0.9 } else { 0.38 }
+  pen.global_alpha = if hue == lit_hue { 0.55 } else { 0.38 }
   draw_glow(pen, hue)
   pen.global_alpha = 1
 }

@@ -1,0 +1,75 @@
+// The words under the swarm, and the buttons that move the tour.
+import icons { Icon }
+import ./counts { Count }
+import ./groups
+import ./quantities { Stop }
+import ./trip
+import ./wording { briefly }
+
+pub view Caption() {
+  <section class="caption" aria-label="What you're looking at" aria-busy={not trip.has_arrived}>
+    <SwarmStory stop={trip.stop}/>
+    <TourButtons/>
+  </section>
+}
+
+view SwarmStory(stop: Stop) {
+  <div class="story">
+    <h2><span class="figure">{trip.shrimp_in_sea.with_commas()}</span> " shrimp"</h2>
+    <div aria-live="polite" class.waiting={trip.shrimp_in_sea != stop.count}>
+      <p class="spoken">
+        {wording.in_words(stop.count)}
+        if not stop.what.is_empty() { <b>" {stop.what}"</b> }
+      </p>
+      if stop.previous is some(previous) {
+        <p class="facts">
+          "That's {wording.comparison(stop.count, previous)} the "
+          <span class="lit">"{briefly(previous)} glowing blue"</span>
+          ". Counting one a second would take {wording.counting_time(stop.count)}."
+        </p>
+        <Terms count={stop.count}/>
+      } else {
+        <p class="facts">
+          "One shrimp rises through dark water. Play the tour to see who joins it."
+        </p>
+      }
+    </div>
+  </div>
+}
+
+view Terms(count: Count) {
+  terms = groups.terms(count)
+
+  if terms[0].size == count { return }
+  <ul class="terms" aria-label="Its groups">
+    for term in terms key term.size { <li>"{term.groups} × {briefly(term.size)}"</li> }
+  </ul>
+}
+
+view TourButtons() {
+  <div class="tour-buttons">
+    <button
+      class="icon"
+      aria-label="Previous stop"
+      disabled={trip.position == 0}
+      on.click={trip.step(-1)}
+    >
+      <Icon name={icons.chevron_left}/>
+    </button>
+    <button class="primary" disabled={trip.stops.size == 1} on.click={trip.play_or_pause()}>
+      if trip.is_playing {
+        <Icon name={icons.pause}/>
+        "Pause"
+      } else if trip.is_at_end {
+        <Icon name={icons.rotate_ccw}/>
+        "Play again"
+      } else {
+        <Icon name={icons.play}/>
+        "Play the tour"
+      }
+    </button>
+    <button class="icon" aria-label="Next stop" disabled={trip.is_at_end} on.click={trip.step(1)}>
+      <Icon name={icons.chevron_right}/>
+    </button>
+  </div>
+}

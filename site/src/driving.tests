@@ -1,0 +1,26 @@
+// Steps and questions that the page tests share.
+import test_tabs { BrowserTab, becomes_true, css, open_blank_tab, wait }
+
+// Unless it `flies`, the camera cuts straight to each view, and nothing sways.
+pub fn open_sea(address: Str = "/", flies: Bool = false) -> BrowserTab {
+  tab = open_blank_tab()
+  tab.set_reduced_motion(not flies)
+  tab.visit(address)
+  tab.set_frame_rate(4)
+  arrive(tab)
+  tab
+}
+
+pub fn arrive(tab: BrowserTab) {
+  wait(300ms)
+  expect becomes_true(15s, () => tab.attribute(css(".caption"), "aria-busy") != "true")
+}
+
+pub fn go_to(tab: BrowserTab, count: Str) {
+  tab.click(css(".stop b", text: count))
+  arrive(tab)
+}
+
+pub fn headline(tab: BrowserTab) -> Text { tab.texts(css(".story h2")).join("") }
+
+pub fn stop_counts(tab: BrowserTab) -> List<Text> { tab.texts(css(".stop b")) }

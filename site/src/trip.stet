@@ -1,0 +1,58 @@
+// The page's state: the tour, where we are on it, and the ways to move along it.
+import ./camera
+import ./counts { Count }
+import ./quantities
+import ./voyage { Voyage }
+
+// How long the tour waits at each stop, for its caption to be read.
+const seconds_at_a_stop = 4.0
+
+// We keep a count and not a position, so that we stay where we are when stops come and go.
+var heading: Count = 1
+var seconds_waited = 0.0
+
+pub var voyage = Voyage()
+pub var is_playing = false
+
+pub live stops = quantities.stops(quantities.starters, none)
+pub live position = quantities.position_of(@stops, @heading)
+pub live stop = @stops[@position]
+pub live is_at_end = @position == @stops.size - 1
+pub live shrimp_in_sea = @voyage.crowd.count()
+pub live has_arrived = @voyage.has_arrived()
+
+pub fn go_to(count: Count) {
+  @is_playing = false
+  fly_to(count)
+}
+
+// Goes to the next stop for 1, and to the previous for -1.
+pub fn step(direction: Int) {
+  if @stops.get(@position + direction) is some(neighbor) { go_to(neighbor.count) }
+}
+
+pub fn play_or_pause() {
+  @is_playing = not @is_playing
+  if not @is_playing { return }
+  if @is_at_end { fly_to(1) } else { @seconds_waited = seconds_at_a_stop }
+}
+
+// With `is_calm`, the camera cuts from view to view, and doesn't fly.
+pub fn advance(seconds: F64, is_calm: Bool) {
+  @voyage.advance(if is_calm { F64.infinity() } else { seconds })
+  if not @is_playing or not @has_arrived { return }
+  @seconds_waited += seconds
+  if @is_at_end {
+    @is_playing = false
+  } else if @seconds_waited >= seconds_at_a_stop {
+    fly_to(@stops[@position + 1].count)
+  }
+}
+
+fn fly_to(count: Count) {
+  @heading = count
+  @seconds_waited = 0.0
+  gather(@voyage.fly_to(camera.framing(@stop.count)))
+}
+
+fn gather(seconds: F64) { @voyage.gather(@stop.count, @stop.previous else 0, seconds) }
