@@ -15,16 +15,15 @@ pub data Painter { pen: CanvasRenderingContext2D, stamps: Stamps, lens: Lens, cr
 const animated_size = 4.5
 
 pub fn Painter.draw(self, survey: Survey) {
+  in_view = survey.in_view()
   @pen.image_smoothing_quality = :medium
   @pen.global_composite_operation = :lighter
   for patch in survey.divided { @draw_haze(patch) }
-  for tile in survey.tiles {
-    if tile.is_in_view { @draw_light(tile.patch) }
-  }
+  for patch in in_view { @draw_light(patch) }
 
   @pen.global_composite_operation = :source_over
-  for tile in survey.tiles {
-    if tile.is_in_view and tile.patch.group.level == 0 { @draw_shrimp(tile.patch) }
+  for patch in in_view {
+    if patch.group.level == 0 { @draw_shrimp(patch) }
   }
 
   @pen.global_alpha = 1

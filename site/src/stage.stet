@@ -3,6 +3,8 @@ import browser
 import page
 import ./trip
 import ./geometry { Point, Square }
+import ./label_art
+import ./labels
 import ./lens { Lens, Screen }
 import ./painter { Painter }
 import ./stamps { Stamps, make_stamps }
@@ -47,6 +49,10 @@ fn draw(pen: CanvasRenderingContext2D, stamps: Stamps, lens: Lens) {
   survey = Survey(crowd.count(), crowd.lit(), lens)
   water.draw(pen, lens)
   Painter { pen, stamps, lens, crowd }.draw(survey)
+
+  if not crowd.is_at_rest() or crowd.count() == 1 { return }
+  for label in labels.for_groups(survey, lens) { label_art.draw(pen, label) }
+  if labels.for_lit_swarm(survey, lens) is some(label) { label_art.draw(pen, label) }
 }
 
 // The style sheet decides what the panels leave uncovered, by where it puts #porthole.

@@ -35,6 +35,10 @@ pub fn Survey.new(count: Count, lit: Int, lens: Lens) -> Survey {
   survey
 }
 
+pub fn Survey.in_view(self) -> List<Patch> {
+  @tiles.filter(tile => tile.is_in_view).map(tile => tile.patch)
+}
+
 fn Survey.add(edit self, patch: Patch, lens: Lens) {
   proved require patch.group.first == @covered + 1
   claim @covered == patch.group.last and @lit == old @lit

@@ -10,10 +10,6 @@ const screen = Screen {
   porthole: Square { center: middle, side: 600.0 },
 }
 
-fn in_view(survey: Survey) -> List<Patch> {
-  survey.tiles.filter(tile => tile.is_in_view).map(tile => tile.patch)
-}
-
 // A tile is drawn as a full group, so this goes by its level alone.
 fn shrimp_drawn(patches: [Patch]) -> Int {
   patches.sum(patch => Int(counts.capacity(patch.group.level)))
@@ -21,7 +17,7 @@ fn shrimp_drawn(patches: [Patch]) -> Int {
 
 test "a framed swarm is drawn in the porthole, to its last shrimp" (a: Count, b: Count) {
   (lit, count) = (min(a, b), max(a, b))
-  patches = in_view(Survey(count, lit, Lens(camera.framing(count), screen)))
+  patches = Survey(count, lit, Lens(camera.framing(count), screen)).in_view()
   expect shrimp_drawn(patches) == count
   expect shrimp_drawn(patches.filter(patch => patch.group.last <= lit)) == lit
   expect patches.all(patch => 500.0 < patch.at.x < 1100.0 and 0.0 < patch.at.y < 600.0)
@@ -31,7 +27,7 @@ test "a close-up has its shrimp in the middle, whatever the swarm" (a: Count, b:
   number = min(a, b)
   lens = Lens(camera.close_up(number), screen)
   found = [number, max(a, b), counts.max_count].map(count => {
-    in_view(Survey(count, 0, lens)).filter(patch => patch.at.distance_to(middle) < 40.0)
+    Survey(count, 0, lens).in_view().filter(patch => patch.at.distance_to(middle) < 40.0)
   })
 
   expect found[0].map(patch => (patch.group.first, patch.group.last)) == [(number, number)]

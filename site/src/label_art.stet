@@ -1,0 +1,32 @@
+// Draws a label as a small pill.
+import browser
+import ./labels { Kind, Label }
+
+// The colors of the pill and of its text.
+table colors(kind: Kind) -> (Str, Str) {
+  :full    => ("rgb(6 10 26 / 0.82)", "#ffeadf")
+  :partial => ("rgb(20 34 62 / 0.9)", "#ffffff")
+  :lit     => ("#6ff5ea", "#032b2b")
+  :shrimp  => ("rgb(6 10 26 / 0.5)", "#a6bad0")
+}
+
+pub fn draw(pen: CanvasRenderingContext2D, label: Label) {
+  (paper, ink) = colors(label.kind)
+  (x, y) = (label.at.x, label.at.y)
+  pen.font = "600 11px system-ui, sans-serif"
+  pen.text_align = :center
+  width = pen.measure_text(label.text).width + 12.0
+
+  pen.fill_style = paper
+  pen.begin_path()
+  pen.round_rect(x - width / 2.0, y - 9.0, width, 18.0, 9.0)
+  if label.kind == :lit {
+    pen.move_to(x + 5.0, y + 8.0)
+    pen.line_to(x, y + 15.0)
+    pen.line_to(x - 5.0, y + 8.0)
+  }
+
+  pen.fill()
+  pen.fill_style = ink
+  pen.fill_text(label.text, x, y + 4.0)
+}
