@@ -43,9 +43,18 @@ h1 em { color: var(--coral) }
 button.icon:not(.ghost), input { border-color: var(--line); background: #0c172b }
 button.primary { background: var(--coral); color: #2b0e08 }
 
+/* Each form is a row of fields, with a message below. */
+
+form { display: flex; flex-flow: row wrap; gap: 0.2rem 0.4rem; align-items: end }
+form label { flex: 1; gap: 0.25rem; min-width: 0; font-size: 0.85rem }
+form input { min-width: 0; font-size: 1rem }
+form input, form button { height: 2.4rem }
+.message { flex: 100%; min-height: 1lh }
+.message:not(.danger) { color: var(--mist) }
+
 /* The tour's stops, as beads on a line. */
 
-.planner { grid-area: planner; display: grid; gap: 1rem; align-content: start; overflow-y: auto }
+.planner { grid-area: planner; display: grid; gap: 0.25rem; align-content: start; overflow-y: auto }
 
 .stops { margin: 0 -0.5rem; padding: 0; list-style: none; outline: none }
 
@@ -90,6 +99,14 @@ button.primary { background: var(--coral); color: #2b0e08 }
 .inserted .stop::before { background: #060b19 }
 .stop[aria-current] b { color: var(--coral) }
 .stop[aria-current]::before { border: 0; background: var(--coral); box-shadow: 0 0 12px var(--coral) }
+
+.stops .icon { margin-right: 0.25rem; color: var(--mist) }
+
+.ideas { outline: none }
+.ideas h2 { margin: 0.5rem 0 0.4rem; font-size: 0.85rem; font-weight: 500 }
+.ideas button { display: block; width: 100%; padding: 0.2rem 0; color: var(--mist); font-size: 0.85rem; text-align: start }
+.ideas button::before { content: "+" / ""; margin: 0 0.75rem 0 0.25rem; color: var(--coral) }
+.ideas button:hover { color: white }
 
 /* The caption grows upward over the water, so that its length never moves the camera. */
 

@@ -30,7 +30,12 @@ view SwarmStory(stop: Stop) {
         <Terms count={stop.count}/>
       } else {
         <p class="facts">
-          "One shrimp rises through dark water. Play the tour to see who joins it."
+          "One shrimp rises through dark water. "
+          if trip.is_at_end {
+            "Add a number to give it company."
+          } else {
+            "Play the tour to see who joins it."
+          }
         </p>
       }
     </div>
@@ -60,7 +65,7 @@ view TourButtons() {
       if trip.is_playing {
         <Icon name={icons.pause}/>
         "Pause"
-      } else if trip.is_at_end {
+      } else if trip.is_at_end and trip.position > 0 {
         <Icon name={icons.rotate_ccw}/>
         "Play again"
       } else {

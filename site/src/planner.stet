@@ -1,14 +1,51 @@
-// The panel that lists the tour's stops.
-import ./quantities { Stop }
+// The panel that lists the tour's stops, and takes new ones.
+import icons { Icon }
+import unicode
+import ./count_field { CountField, Entry }
+import ./quantities { Quantity, Stop }
 import ./trip
 import ./wording { briefly }
 
 pub view Planner() {
   <section class="planner" aria-label="The tour">
+    <QuantityForm/>
     <ol class="stops" tabindex="-1">
       for stop in trip.stops { <StopRow stop={stop}/> }
     </ol>
+    if not trip.ideas.is_empty() { <Ideas/> }
   </section>
+}
+
+view QuantityForm() {
+  var entry = Entry {}
+  var what = ""
+
+  fn add() {
+    count = @entry.submit() else return
+    trip.add(Quantity { count, what: unicode.trim(@what) })
+    @what = ""
+  }
+
+  <form on.submit={add()}>
+    <CountField label="How many?" example="2 million" entry={edit @entry}>
+      <label>
+        "Of what?"
+        <input value={edit @what} placeholder="(optional)" maxlength="60" autocomplete="off"/>
+      </label>
+      <button class="icon" aria-label="Add to the tour"><Icon name={icons.plus}/></button>
+    </CountField>
+  </form>
+}
+
+view Ideas() {
+  <div class="ideas" tabindex="-1">
+    <h2>"Add something familiar"</h2>
+    for idea in trip.ideas key idea.what {
+      <button class="plain" on.click={trip.add(idea)}>
+        <b>{briefly(idea.count)}</b> " {idea.what}"
+      </button>
+    }
+  </div>
 }
 
 view StopRow(stop: Stop) {
@@ -22,6 +59,15 @@ view StopRow(stop: Stop) {
       " "
       <span>{note(stop)}</span>
     </button>
+    if stop.reason is :chosen | :dive {
+      <button
+        class="icon ghost small"
+        aria-label="Remove {briefly(stop.count)}"
+        on.click={trip.remove(stop.count)}
+      >
+        <Icon name={icons.x}/>
+      </button>
+    }
   </li>
 }
 

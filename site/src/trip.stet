@@ -1,7 +1,8 @@
 // The page's state: the tour, where we are on it, and the ways to move along it.
+import storage
 import ./camera
 import ./counts { Count }
-import ./quantities
+import ./quantities { Quantity }
 import ./voyage { Voyage }
 
 // How long the tour waits at each stop, for its caption to be read.
@@ -14,7 +15,10 @@ var seconds_waited = 0.0
 pub var voyage = Voyage()
 pub var is_playing = false
 
-pub live stops = quantities.stops(quantities.starters, none)
+live saved = storage.slot("quantities", quantities.starters, on.outside_change: follow_the_list())
+
+pub live ideas = quantities.ideas(@saved.value)
+pub live stops = quantities.stops(@saved.value, none)
 pub live position = quantities.position_of(@stops, @heading)
 pub live stop = @stops[@position]
 pub live is_at_end = @position == @stops.size - 1
@@ -37,6 +41,21 @@ pub fn play_or_pause() {
   if @is_at_end { fly_to(1) } else { @seconds_waited = seconds_at_a_stop }
 }
 
+pub fn add(quantity: Quantity) {
+  @saved.change(chosen => if not chosen.has(quantity) { chosen.push(quantity) })
+  go_to(quantity.count)
+}
+
+pub fn remove(count: Count) {
+  @saved.change(chosen => chosen.retain(quantity => quantity.count != count))
+  follow_the_list()
+}
+
+// Our own stop may have gone, or the one before it, whose swarm is lit.
+fn follow_the_list() {
+  if @stop.count == @heading { gather(1.0) } else { go_to(@stop.count) }
+}
+
 // With `is_calm`, the camera cuts from view to view, and doesn't fly.
 pub fn advance(seconds: F64, is_calm: Bool) {
   @voyage.advance(if is_calm { F64.infinity() } else { seconds })
@@ -52,6 +71,7 @@ pub fn advance(seconds: F64, is_calm: Bool) {
 fn fly_to(count: Count) {
   @heading = count
   @seconds_waited = 0.0
+  Window.scroll_into_view("sea")
   gather(@voyage.fly_to(camera.framing(@stop.count)))
 }
 

@@ -1,0 +1,70 @@
+import test_tabs { css, role }
+import ./driving { arrive, go_to, headline, open_sea, stop_counts }
+
+with test_tabs
+
+test "a typed quantity joins the tour in order, is flown to, and is kept" {
+  tab = open_sea()
+  tab.type("How many?", "2.5 million")
+  expect tab.is_visible("two million, five hundred thousand")
+  tab.type("Of what?", " ants ")
+  tab.press("enter")
+  arrive(tab)
+  expect headline(tab) == "2,500,000 shrimp"
+  expect tab.value("How many?") == "" and tab.value("Of what?") == ""
+
+  // It also does away with the stop at a million, which is no longer needed.
+  tab.reload()
+  expect tab.texts(css(".stop"))[3..6]
+    == ["86,400 seconds in a day", "2.5 million ants", "1 billion shrimp"]
+}
+
+test "a mistake is explained, and nothing that was typed is lost" {
+  tab = open_sea()
+  tab.click("Add to the tour")
+  expect tab.texts(role(:alert)) == ["Type a number first, such as 365 or 2 million."]
+  tab.type("Of what?", "cakes")
+  tab.type("How many?", "2.5")
+  expect tab.count(role(:alert)) == 0
+  tab.click("Add to the tour")
+  expect tab.texts(role(:alert)) == ["Shrimp only come whole, so use a whole number."]
+  expect tab.value("How many?") == "2.5" and tab.value("Of what?") == "cakes"
+  expect stop_counts(tab).size == 8
+}
+
+test "an idea is added with one press, and adding it again changes nothing" {
+  tab = open_sea()
+  tab.click("88 keys on a piano")
+  expect tab.count(css(".ideas button"), showing: "piano") == 0
+  tab.type("How many?", "88")
+  tab.type("Of what?", "keys on a piano")
+  tab.click("Add to the tour")
+  expect tab.texts(css(".stop"))[2..4] == ["88 keys on a piano", "365 days in a year"]
+}
+
+test "removing stops bridges the gap, and the swarm follows" {
+  tab = open_sea()
+  go_to(tab, "365")
+  tab.click("Remove 365")
+  arrive(tab)
+  expect stop_counts(tab)[..4] == ["1", "10", "1,000", "86,400"]
+  expect tab.texts(css(".inserted b")) == ["1,000", "1 million"]
+  expect headline(tab) == "1,000 shrimp"
+
+  for count in ["10", "86,400", "1 billion", "8.2 billion", "3 trillion"] {
+    tab.click("Remove {count}")
+  }
+
+  arrive(tab)
+  expect stop_counts(tab) == ["1"] and headline(tab) == "1 shrimp"
+  expect tab.is_disabled("Play the tour")
+  expect tab.is_visible("One shrimp rises through dark water. Add a number to give it company.")
+}
+
+test "the swarm follows when another tab removes its stop" {
+  tab = open_sea()
+  go_to(tab, "3 trillion")
+  tab.store(:local, "quantities", `[{"count":40,"what":"thieves"}]`)
+  arrive(tab)
+  expect stop_counts(tab) == ["1", "40"] and headline(tab) == "40 shrimp"
+}
