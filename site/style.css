@@ -40,7 +40,7 @@ h1, .story h2 { font-family: "Iowan Old Style", "Palatino Linotype", Palatino, "
 h1 { margin: 0; font-size: 1.65rem; font-weight: 500 }
 h1 em { color: var(--coral) }
 
-button.icon:not(.ghost), input { border-color: var(--line); background: #0c172b }
+button.icon:not(.ghost), .dive button, input { border-color: var(--line); background: #0c172b }
 button.primary { background: var(--coral); color: #2b0e08 }
 
 /* Each form is a row of fields, with a message below. */
@@ -51,6 +51,18 @@ form input { min-width: 0; font-size: 1rem }
 form input, form button { height: 2.4rem }
 .message { flex: 100%; min-height: 1lh }
 .message:not(.danger) { color: var(--mist) }
+
+.dive {
+  grid-area: porthole;
+  place-self: start end;
+  width: 14.5rem;
+  margin: 1rem;
+  padding: 0.6rem 0.75rem 0.75rem;
+  border-radius: 1rem;
+  background: rgb(4 9 22 / 0.88);
+}
+
+.dive .message:empty { display: none }
 
 /* The tour's stops, as beads on a line. */
 
@@ -151,12 +163,13 @@ form input, form button { height: 2.4rem }
 
 @media (width < 56rem) {
   main {
-    grid-template: "header" auto "porthole" 50svh "caption" auto "planner" auto / minmax(0, 1fr);
+    grid-template: "header" auto "porthole" 50svh "caption" auto "dive" auto "planner" auto / minmax(0, 1fr);
     height: auto;
   }
 
   #sea { height: calc(50svh + 7rem); mask-image: linear-gradient(to top, transparent, black 2rem) }
   main > header, .planner { border: 0; background: none }
   main > header { padding-block: 0.75rem; background: linear-gradient(rgb(4 9 22 / 0.8) 70%, transparent) }
+  .dive { grid-area: dive; width: 100%; margin: 0; padding: 0 1.25rem; background: none }
   .caption { flex-direction: column-reverse; justify-content: start; min-height: 15rem; padding: 0.5rem 1.25rem }
 }

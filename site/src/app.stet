@@ -1,4 +1,5 @@
 import ./caption { Caption }
+import ./dive { DiveForm }
 import ./planner { Planner }
 import ./stage { Stage }
 
@@ -10,6 +11,7 @@ view Page() {
     </header>
     <Stage/>
     <Caption/>
+    <DiveForm/>
     <Planner/>
   </main>
 }

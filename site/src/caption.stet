@@ -1,6 +1,7 @@
 // The words under the swarm, and the buttons that move the tour.
 import icons { Icon }
 import ./counts { Count }
+import ./dive { ShrimpButtons, ShrimpStory }
 import ./groups
 import ./quantities { Stop }
 import ./trip
@@ -8,8 +9,13 @@ import ./wording { briefly }
 
 pub view Caption() {
   <section class="caption" aria-label="What you're looking at" aria-busy={not trip.has_arrived}>
-    <SwarmStory stop={trip.stop}/>
-    <TourButtons/>
+    if trip.visited is some(number) {
+      <ShrimpStory number={number}/>
+      <ShrimpButtons number={number}/>
+    } else {
+      <SwarmStory stop={trip.stop}/>
+      <TourButtons/>
+    }
   </section>
 }
 

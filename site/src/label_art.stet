@@ -1,5 +1,7 @@
-// Draws a label as a small pill.
+// Draws the marks that go over the picture.
 import browser
+import math { tau }
+import ./geometry { Point }
 import ./labels { Kind, Label }
 
 // The colors of the pill and of its text.
@@ -7,7 +9,7 @@ table colors(kind: Kind) -> (Str, Str) {
   :full    => ("rgb(6 10 26 / 0.82)", "#ffeadf")
   :partial => ("rgb(20 34 62 / 0.9)", "#ffffff")
   :lit     => ("#6ff5ea", "#032b2b")
-  :shrimp  => ("rgb(6 10 26 / 0.5)", "#a6bad0")
+  :shrimp  => ("rgb(6 10 26 / 0.82)", "#a6bad0")
 }
 
 pub fn draw(pen: CanvasRenderingContext2D, label: Label) {
@@ -29,4 +31,13 @@ pub fn draw(pen: CanvasRenderingContext2D, label: Label) {
   pen.fill()
   pen.fill_style = ink
   pen.fill_text(label.text, x, y + 4.0)
+}
+
+// Circles the shrimp that's being visited, so that it can be found even when it's only a speck.
+pub fn draw_ring(pen: CanvasRenderingContext2D, at: Point, size: F64) {
+  pen.stroke_style = "#fff3ea"
+  pen.line_width = 2
+  pen.begin_path()
+  pen.arc(at.x, at.y, max(0.58 * size, 7.0), 0, tau)
+  pen.stroke()
 }

@@ -3,6 +3,7 @@ import browser
 import page
 import ./trip
 import ./geometry { Point, Square }
+import ./groups
 import ./label_art
 import ./labels
 import ./lens { Lens, Screen }
@@ -49,6 +50,11 @@ fn draw(pen: CanvasRenderingContext2D, stamps: Stamps, lens: Lens) {
   survey = Survey(crowd.count(), crowd.lit(), lens)
   water.draw(pen, lens)
   Painter { pen, stamps, lens, crowd }.draw(survey)
+
+  if trip.visited is some(number) and number <= crowd.count() {
+    shrimp = lens.descend(lens.place_swarm(groups.swarm(crowd.count())), number, 0)
+    label_art.draw_ring(pen, shrimp.at, lens.size(0))
+  }
 
   if not crowd.is_at_rest() or crowd.count() == 1 { return }
   for label in labels.for_groups(survey, lens) { label_art.draw(pen, label) }

@@ -1,8 +1,11 @@
 // The page's state: the tour, where we are on it, and the ways to move along it.
+import router
 import storage
 import ./camera
 import ./counts { Count }
+import ./geometry { Square }
 import ./quantities { Quantity }
+import ./reading { read_count }
 import ./voyage { Voyage }
 
 // How long the tour waits at each stop, for its caption to be read.
@@ -11,28 +14,56 @@ const seconds_at_a_stop = 4.0
 // We keep a count and not a position, so that we stay where we are when stops come and go.
 var heading: Count = 1
 var seconds_waited = 0.0
+var furthest_dive: Count? = none
 
 pub var voyage = Voyage()
 pub var is_playing = false
+pub var visited: Count? = none
 
 live saved = storage.slot("quantities", quantities.starters, on.outside_change: follow_the_list())
 
 pub live ideas = quantities.ideas(@saved.value)
-pub live stops = quantities.stops(@saved.value, none)
+pub live stops = quantities.stops(@saved.value, @furthest_dive)
 pub live position = quantities.position_of(@stops, @heading)
 pub live stop = @stops[@position]
 pub live is_at_end = @position == @stops.size - 1
 pub live shrimp_in_sea = @voyage.crowd.count()
 pub live has_arrived = @voyage.has_arrived()
 
+task follow_link {
+  text = router.query("shrimp") else return
+  number = read_count(text) catch _ { return }
+  dive_to(number)
+}
+
 pub fn go_to(count: Count) {
   @is_playing = false
   fly_to(count)
 }
 
-// Goes to the next stop for 1, and to the previous for -1.
+pub fn show_whole_swarm() { go_to(@stop.count) }
+
+// Stays in this swarm if it has the shrimp, and otherwise grows it to the first one that does.
+pub fn dive_to(number: Count) {
+  if @stops.all(stop => stop.count < number) { @furthest_dive = number }
+  if number > @stop.count {
+    @heading = @stops[quantities.position_of(@stops, number)].count
+  }
+
+  @is_playing = false
+  set_visited(number)
+
+  // The swarm has to be there by the time that the camera turns to go down into it.
+  gather(0.5 * take_off(camera.close_up(number)))
+}
+
+// Goes to the next stop or shrimp for 1, and to the previous for -1.
 pub fn step(direction: Int) {
-  if @stops.get(@position + direction) is some(neighbor) { go_to(neighbor.count) }
+  if @visited is some(number) {
+    if Count.of(number + direction) is some(neighbor) { dive_to(neighbor) }
+  } else if @stops.get(@position + direction) is some(neighbor) {
+    go_to(neighbor.count)
+  }
 }
 
 pub fn play_or_pause() {
@@ -48,6 +79,7 @@ pub fn add(quantity: Quantity) {
 
 pub fn remove(count: Count) {
   @saved.change(chosen => chosen.retain(quantity => quantity.count != count))
+  if @furthest_dive == count { @furthest_dive = none }
   follow_the_list()
 }
 
@@ -71,8 +103,20 @@ pub fn advance(seconds: F64, is_calm: Bool) {
 fn fly_to(count: Count) {
   @heading = count
   @seconds_waited = 0.0
+  set_visited(none)
+  gather(take_off(camera.framing(@stop.count)))
+}
+
+// Returns how many seconds the flight takes.
+fn take_off(view: Square) -> F64 {
   Window.scroll_into_view("sea")
-  gather(@voyage.fly_to(camera.framing(@stop.count)))
+  @voyage.fly_to(view)
+}
+
+fn set_visited(shrimp: Count?) {
+  if shrimp == @visited { return }
+  @visited = shrimp
+  if shrimp is some(number) { router.replace("/?shrimp={number}") } else { router.replace("/") }
 }
 
 fn gather(seconds: F64) { @voyage.gather(@stop.count, @stop.previous else 0, seconds) }

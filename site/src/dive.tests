@@ -1,0 +1,76 @@
+import test_tabs { BrowserTab, TestColor, css, role, wait }
+import ./driving { arrive, go_to, headline, open_sea, stop_counts }
+
+with test_tabs
+
+fn dive(tab: BrowserTab, number: Str) {
+  tab.type("Visit shrimp number", number)
+  tab.click("Dive")
+  arrive(tab)
+}
+
+// The pixels of the shrimp's body, along a line down the middle of the porthole.
+fn portrait(tab: BrowserTab) -> List<TestColor> {
+  List
+    .filled_by(20, i => tab.color_at(css("#sea"), 808.0, 200.0 + 5.0 * F64(i)))
+    .filter(color => color.r > 240)
+}
+
+test "a number dives to its shrimp, in the first swarm that has it" {
+  set_time_limit(120s)
+  tab = open_sea(flies: true)
+  dive(tab, "123456789")
+  expect headline(tab) == "No. 123,456,789"
+  expect tab.texts(css(".story p")) == [
+    "Milo Tideworth. A plain cherry shrimp who always loses count at eleven.",
+    "One in a swarm of 1 billion. Counting one a second, you'd get to this shrimp in about 4 years.",
+  ]
+  expect portrait(tab).size > 8
+}
+
+test "a number leads to the same shrimp from any swarm, and from its link" {
+  set_time_limit(120s)
+  tab = open_sea()
+  dive(tab, "365")
+  first_seen = portrait(tab)
+  go_to(tab, "3 trillion")
+  expect tab.address() == "/"
+  dive(tab, "three hundred and sixty-five")
+  expect portrait(tab) == first_seen and tab.is_visible("Gus Bubbleskip.")
+  expect tab.texts(css("[aria-current] b")) == ["3 trillion"]
+
+  expect tab.address() == "/?shrimp=365"
+  tab.reload()
+  arrive(tab)
+  expect portrait(tab) == first_seen and tab.is_visible("Gus Bubbleskip.")
+  tab.click("Next shrimp")
+  arrive(tab)
+  expect headline(tab) == "No. 366" and portrait(tab) != first_seen
+}
+
+test "a shrimp beyond the tour gets a swarm, which can be removed" {
+  tab = open_sea()
+  dive(tab, "1 quadrillion")
+  expect tab.is_visible("Mabel Reefdart.") and tab.is_disabled("Next shrimp")
+  expect portrait(tab).size > 8
+  expect stop_counts(tab)[7..] == ["3 trillion", "1 quadrillion"]
+  tab.click("Remove 1 quadrillion")
+  arrive(tab)
+  expect headline(tab) == "3,000,000,000,000 shrimp"
+}
+
+test "there's no shrimp zero, in the field or in a link" {
+  tab = open_sea(address: "/?shrimp=0")
+  dive(tab, "0")
+  expect tab.texts(role(:alert)) == ["The sea starts at 1."] and headline(tab) == "1 shrimp"
+}
+
+test "a dive stops the tour" {
+  tab = open_sea()
+  tab.click("Play the tour")
+  dive(tab, "7")
+  wait(5s)
+  expect headline(tab) == "No. 7"
+  tab.click("See its swarm")
+  expect headline(tab) == "10 shrimp" and tab.is_visible("Play the tour")
+}
