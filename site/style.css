@@ -25,8 +25,13 @@ main {
 
 main > * { position: relative }
 
-#sea { position: absolute; inset: 0; width: 100%; height: 100dvh }
+#sea { position: absolute; inset: 0; width: 100%; height: 100dvh; cursor: grab; touch-action: none }
+#sea:active { cursor: grabbing }
+#sea:focus-visible { outline-offset: -2px }
 #porthole { grid-area: porthole; pointer-events: none }
+#porthole button { pointer-events: auto }
+
+.hint { max-width: 10rem; margin: 1.25rem; color: var(--mist); font-size: 0.8rem; text-shadow: 0 0 4px black }
 
 main > header, .planner {
   padding: 1.25rem;
@@ -170,6 +175,7 @@ form input, form button { height: 2.4rem }
   #sea { height: calc(50svh + 7rem); mask-image: linear-gradient(to top, transparent, black 2rem) }
   main > header, .planner { border: 0; background: none }
   main > header { padding-block: 0.75rem; background: linear-gradient(rgb(4 9 22 / 0.8) 70%, transparent) }
+  .hint { max-width: none; margin-block: -0.5rem }
   .dive { grid-area: dive; width: 100%; margin: 0; padding: 0 1.25rem; background: none }
   .caption { flex-direction: column-reverse; justify-content: start; min-height: 15rem; padding: 0.5rem 1.25rem }
 }

@@ -1,6 +1,8 @@
-// The canvas, and the loop that draws it.
+// The canvas, the gestures on it, and the loop that draws it.
 import browser
 import page
+import extra/gestures { Motion }
+import extra/zoomable/buttons { Buttons }
 import ./trip
 import ./geometry { Point, Square }
 import ./groups
@@ -8,6 +10,7 @@ import ./label_art
 import ./labels
 import ./lens { Lens, Screen }
 import ./painter { Painter }
+import ./picking
 import ./stamps { Stamps, make_stamps }
 import ./survey { Survey }
 import ./water
@@ -16,13 +19,50 @@ import ./water
 const longest_frame_seconds = 0.25
 
 pub view Stage() {
+  var pointers = gestures.Pointers.new()
+
   <canvas
     id="sea"
     role="img"
     aria-label="{trip.stop.count.with_commas()} shrimp in dark water"
+    tabindex="0"
+    on.pointerdown={if event.button == 0 { @pointers.press(event) }}
+    on.pointermove={if @pointers.move(event) is some(motion) { steer(motion) }}
+    on.pointerup={if @pointers.lift(event) { visit(Point { x: event.x, y: event.y }) }}
+    on.pointercancel={@pointers.cancel(event)}
+    on.wheel.prevent={steer(gestures.wheel(event, always_zooms: true))}
+    on.keydown={steer_by_key(event)}
     on.mount={await animate(element)}
   ></canvas>
-  <div id="porthole"></div>
+  <div id="porthole">
+    <p class="hint">"Scroll or pinch to zoom. Tap any shrimp to meet it."</p>
+    <Buttons can_zoom_in={trip.can_zoom_in} can_zoom_out={trip.can_zoom_out} on.zoom={zoom(value)}/>
+  </div>
+}
+
+fn steer(motion: Motion) {
+  porthole = measure()?.porthole else return
+  pivot = Point { x: motion.x, y: motion.y }.minus(porthole.center).times(1.0 / porthole.side)
+  trip.steer(pivot, Point { x: motion.dx, y: motion.dy }.times(1.0 / porthole.side), motion.scale)
+}
+
+fn steer_by_key(event: KeyEvent) {
+  screen = measure() else return
+  motion = gestures.key(event, screen.width, screen.height) else return
+  event.prevent_default()
+  if motion.scale == 1.0 { steer(motion) } else { zoom(motion.scale) }
+}
+
+// The buttons and the keys give 0 for all the way out. There's a long way to go, so their other
+// steps count twice.
+fn zoom(scale: F64) {
+  if scale == 0.0 { trip.show_whole_swarm() } else { trip.zoom(scale * scale) }
+}
+
+fn visit(point: Point) {
+  screen = measure() else return
+  lens = Lens(trip.voyage.view, screen)
+  if picking.shrimp_at(point, trip.shrimp_in_sea, lens) is some(number) { trip.dive_to(number) }
 }
 
 fn animate(canvas: HTMLCanvasElement) {

@@ -3,7 +3,7 @@ import router
 import storage
 import ./camera
 import ./counts { Count }
-import ./geometry { Square }
+import ./geometry { Point, Square }
 import ./quantities { Quantity }
 import ./reading { read_count }
 import ./voyage { Voyage }
@@ -29,6 +29,8 @@ pub live stop = @stops[@position]
 pub live is_at_end = @position == @stops.size - 1
 pub live shrimp_in_sea = @voyage.crowd.count()
 pub live has_arrived = @voyage.has_arrived()
+pub live can_zoom_in = not @voyage.is_zoomed_in()
+pub live can_zoom_out = not (@voyage.is_zoomed_out() and @is_at_end)
 
 task follow_link {
   text = router.query("shrimp") else return
@@ -70,6 +72,25 @@ pub fn play_or_pause() {
   @is_playing = not @is_playing
   if not @is_playing { return }
   if @is_at_end { fly_to(1) } else { @seconds_waited = seconds_at_a_stop }
+}
+
+pub fn steer(pivot: Point, shift: Point, scale: F64) {
+  take_the_helm(scale)
+  @voyage.steer(pivot, shift, scale)
+}
+
+pub fn zoom(scale: F64) {
+  take_the_helm(scale)
+  @voyage.glide(scale)
+}
+
+// Steering by hand stops the tour, and backing out of one swarm gathers the next.
+fn take_the_helm(scale: F64) {
+  @is_playing = false
+  if scale < 1.0 and @voyage.is_zoomed_out() and not @is_at_end {
+    @heading = @stops[@position + 1].count
+    gather(1.5)
+  }
 }
 
 pub fn add(quantity: Quantity) {

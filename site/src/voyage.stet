@@ -45,21 +45,30 @@ pub fn Voyage.advance(edit self, seconds: F64) {
 
 pub fn Voyage.has_arrived(self) -> Bool { @flight is none and @crowd.is_at_rest() }
 
-pub fn Voyage.is_zoomed_out(self) -> Bool { @view.side >= furthest_zoom * @frame.side }
+pub fn Voyage.is_zoomed_out(self) -> Bool { @destination().side >= furthest_zoom * @frame.side }
+
+pub fn Voyage.is_zoomed_in(self) -> Bool { @destination().side <= closest_side }
+
+fn Voyage.destination(self) -> Square { @flight?.to else @view }
+
+// Zooms by a flight. It goes on from where any other was headed, so that quick presses add up.
+pub fn Voyage.glide(edit self, scale: F64) {
+  _ = @fly_to(@steered(@destination(), Point {}, Point {}, scale))
+}
 
 // Takes over from any flight. The sea moves by `shift`, and then grows by `scale` about `pivot`.
 // Both are in shares of the view's side, and `pivot` is from its center.
 pub fn Voyage.steer(edit self, pivot: Point, shift: Point, scale: F64) {
   @flight = none
+  @view = @steered(@view, pivot, shift, scale)
+}
 
+fn Voyage.steered(self, view: Square, pivot: Point, shift: Point, scale: F64) -> Square {
   // A flight may have left the view beyond the limits. It then can't go further, but doesn't jump.
-  side = (@view.side / scale).clamp(closest_side, max(furthest_zoom * @frame.side, @view.side))
-  leash = max(0.7 * @frame.side, @view.center.distance_to(@frame.center))
+  side = (view.side / scale).clamp(closest_side, max(furthest_zoom * @frame.side, view.side))
+  leash = max(0.7 * @frame.side, view.center.distance_to(@frame.center))
 
-  wanted = @view.center.plus(pivot.minus(shift).times(@view.side)).minus(pivot.times(side))
+  wanted = view.center.plus(pivot.minus(shift).times(view.side)).minus(pivot.times(side))
   overshoot = max(wanted.distance_to(@frame.center) / leash, 1.0)
-  @view = Square {
-    center: @frame.center.plus(wanted.minus(@frame.center).times(1.0 / overshoot)),
-    side,
-  }
+  Square { center: @frame.center.plus(wanted.minus(@frame.center).times(1.0 / overshoot)), side }
 }

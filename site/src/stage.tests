@@ -1,0 +1,68 @@
+import test_tabs { BrowserTab, css }
+import ./driving { arrive, go_to, headline, open_sea }
+
+with test_tabs
+
+// Ten shrimp are drawn in rows of three, four and three, around the middle of the porthole.
+const middle_row = 312.0
+const seat_of_sixth = 610.0
+const seat_of_tenth = 1005.0
+
+fn tap(tab: BrowserTab, x: F64, y: F64) {
+  tab.point_at(css("#sea"), x, y)
+  tab.pointer_down()
+  tab.pointer_up()
+  arrive(tab)
+}
+
+test "a tap on a shrimp visits it, and one on open water does nothing" {
+  tab = open_sea()
+  go_to(tab, "10")
+  tap(tab, 400.0, 500.0)
+  expect headline(tab) == "10 shrimp"
+  tap(tab, seat_of_tenth, middle_row)
+  expect headline(tab) == "No. 10"
+}
+
+test "a drag carries the sea along, and isn't a tap" {
+  tab = open_sea()
+  go_to(tab, "10")
+  tab.point_at(css("#sea"), seat_of_sixth, middle_row)
+  tab.pointer_down()
+  tab.point_at(css("#sea"), seat_of_tenth, middle_row)
+  tab.pointer_up()
+  expect headline(tab) == "10 shrimp"
+  tap(tab, seat_of_tenth, middle_row)
+  expect headline(tab) == "No. 6"
+}
+
+test "an interrupted touch visits nobody, and the next tap still works" {
+  tab = open_sea()
+  go_to(tab, "10")
+  tab.finger_down(css("#sea"), seat_of_tenth, middle_row)
+  tab.cancel_touch()
+  expect headline(tab) == "10 shrimp"
+  tap(tab, seat_of_sixth, middle_row)
+  expect headline(tab) == "No. 6"
+}
+
+test "the wheel alone goes from one shrimp to trillions" {
+  set_time_limit(120s)
+  tab = open_sea()
+  tab.resize(400, 500)
+  for _ in 0..90 { tab.scroll_by(css("#sea"), 0.0, 600.0) }
+  arrive(tab)
+  expect headline(tab) == "3,000,000,000,000 shrimp"
+}
+
+test "zooming out by button or by key gathers the next swarm too" {
+  tab = open_sea()
+  for _ in 0..2 { tab.click("Zoom out") }
+  arrive(tab)
+  expect headline(tab) == "10 shrimp"
+
+  // Ten are less than four times as wide as one, so the second press has backed out of them too.
+  tab.press_in(css("#sea"), "-")
+  arrive(tab)
+  expect headline(tab) == "365 shrimp"
+}
