@@ -11,41 +11,38 @@
   --wash: rgb(160 200 240 / 0.09);
 }
 
-html, body { background: #040610 }
+html, body, main { background: #040610 }
 
-main {
-  display: grid;
-  grid-template:
-    "header porthole" auto
-    "planner porthole" minmax(0, 1fr)
-    "planner caption" 11rem
-    / 21rem minmax(0, 1fr);
-  height: 100dvh;
-}
+/* The canvas fills the window, and the camera frames swarms in #porthole, which nothing covers. */
 
-main > * { position: relative }
+main { display: grid; grid-template: 100dvh / 21rem minmax(0, 1fr) }
+.sidebar, .scene { display: flex; flex-direction: column }
+.sidebar { z-index: 1; border-right: 1px solid var(--wash); background: rgb(4 9 22 / 0.96) }
+.sidebar > * { position: relative; padding: 1.25rem }
 
 #sea { position: absolute; inset: 0; width: 100%; height: 100dvh; cursor: grab; touch-action: none }
 #sea:active { cursor: grabbing }
 #sea:focus-visible { outline-offset: -2px }
-#porthole { grid-area: porthole; pointer-events: none }
+#porthole { position: relative; flex: 1; min-height: 10rem; pointer-events: none }
 #porthole button { pointer-events: auto }
 
-.hint { max-width: 10rem; margin: 1.25rem; color: var(--mist); font-size: 0.8rem; text-shadow: 0 0 4px black }
-
-main > header, .planner {
-  padding: 1.25rem;
-  border-right: 1px solid var(--wash);
-  background: rgb(4 9 22 / 0.88);
+.hint {
+  width: 11.5rem;
+  margin: 0.75rem;
+  padding: 0.4rem 0.7rem;
+  border-radius: var(--radius);
+  background: rgb(4 9 22 / 0.7);
+  color: var(--mist);
+  font-size: 0.8rem;
 }
 
-main > header { grid-area: header; z-index: 1; padding-bottom: 0 }
-main > header p { margin: 0.25rem 0 0; color: var(--mist) }
+.sidebar header { padding-bottom: 0 }
+.sidebar header p { margin: 0.25rem 0 0; color: var(--mist) }
 h1, .story h2 { font-family: "Iowan Old Style", "Palatino Linotype", Palatino, "Liberation Serif", serif }
 h1 { margin: 0; font-size: 1.65rem; font-weight: 500 }
 h1 em { color: var(--coral) }
 
-button.icon:not(.ghost), .dive button, input { border-color: var(--line); background: #0c172b }
+button.icon:not(.ghost), .dive button, #porthole button, input { border-color: var(--line); background: #0c172b }
 button.primary { background: var(--coral); color: #2b0e08 }
 
 /* Each form is a row of fields, with a message below. */
@@ -53,25 +50,15 @@ button.primary { background: var(--coral); color: #2b0e08 }
 form { display: flex; flex-flow: row wrap; gap: 0.2rem 0.4rem; align-items: end }
 form label { flex: 1; gap: 0.25rem; min-width: 0; font-size: 0.85rem }
 form input { min-width: 0; font-size: 1rem }
-form input, form button { height: 2.4rem }
+form input, form button { align-self: end; min-width: 2.4rem; height: 2.4rem }
 .message { flex: 100%; min-height: 1lh }
 .message:not(.danger) { color: var(--mist) }
 
-.dive {
-  grid-area: porthole;
-  place-self: start end;
-  width: 14.5rem;
-  margin: 1rem;
-  padding: 0.6rem 0.75rem 0.75rem;
-  border-radius: 1rem;
-  background: rgb(4 9 22 / 0.88);
-}
-
-.dive .message:empty { display: none }
+.dive { padding-block: 0.75rem 0.4rem; border-top: 1px solid var(--wash) }
 
 /* The tour's stops, as beads on a line. */
 
-.planner { grid-area: planner; display: grid; gap: 0.25rem; align-content: start; overflow-y: auto }
+.planner { flex: 1; display: grid; gap: 0.25rem; align-content: start; overflow-y: auto }
 
 .stops { margin: 0 -0.5rem; padding: 0; list-style: none; outline: none }
 
@@ -125,17 +112,16 @@ form input, form button { height: 2.4rem }
 .ideas button::before { content: "+" / ""; margin: 0 0.75rem 0 0.25rem; color: var(--coral) }
 .ideas button:hover { color: white }
 
-/* The caption grows upward over the water, so that its length never moves the camera. */
+/* The caption. */
 
 .caption {
-  grid-area: caption;
-  align-self: end;
+  position: relative;
   display: flex;
   gap: 1rem 2rem;
   justify-content: space-between;
-  min-height: 100%;
+  min-height: 11.5rem;
   padding: 1rem 2rem 1.25rem;
-  background: linear-gradient(transparent, rgb(4 6 16 / 0.86) 2rem);
+  background: linear-gradient(transparent, rgb(4 6 16 / 0.92) 1.75rem);
 }
 
 .story { min-width: 0; overflow-wrap: anywhere }
@@ -166,16 +152,28 @@ form input, form button { height: 2.4rem }
 
 /* On a phone the sea comes first, and the rest is scrolled to. */
 
-@media (width < 56rem) {
-  main {
-    grid-template: "header" auto "porthole" 50svh "caption" auto "dive" auto "planner" auto / minmax(0, 1fr);
-    height: auto;
+@media (width < 60rem) {
+  main { display: flex; flex-direction: column }
+  .sidebar { display: contents }
+
+  .sidebar header {
+    z-index: 1;
+    order: -3;
+    padding-block: 0.75rem;
+    background: linear-gradient(rgb(4 9 22 / 0.8) 70%, transparent);
   }
 
+  .scene { order: -2 }
+  .dive { order: -1 }
+
   #sea { height: calc(50svh + 7rem); mask-image: linear-gradient(to top, transparent, black 2rem) }
-  main > header, .planner { border: 0; background: none }
-  main > header { padding-block: 0.75rem; background: linear-gradient(rgb(4 9 22 / 0.8) 70%, transparent) }
-  .hint { max-width: none; margin-block: -0.5rem }
-  .dive { grid-area: dive; width: 100%; margin: 0; padding: 0 1.25rem; background: none }
-  .caption { flex-direction: column-reverse; justify-content: start; min-height: 15rem; padding: 0.5rem 1.25rem }
+  #porthole { flex: none; height: 50svh }
+  .hint { width: fit-content; margin: -0.5rem 0.55rem; padding-block: 0.1rem }
+
+  .caption {
+    flex-direction: column-reverse;
+    justify-content: start;
+    min-height: 15rem;
+    padding: 0.5rem 1.25rem;
+  }
 }

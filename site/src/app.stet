@@ -5,13 +5,17 @@ import ./stage { Stage }
 
 view Page() {
   <main class="dark">
-    <header>
-      <h1>"A Billion " <em>"Shrimp"</em> " Rising"</h1>
-      <p>"How big is a number? Count it in shrimp."</p>
-    </header>
-    <Stage/>
-    <Caption/>
-    <DiveForm/>
-    <Planner/>
+    <div class="sidebar">
+      <header>
+        <h1>"A Billion " <em>"Shrimp"</em> " Rising"</h1>
+        <p>"How big is a number? Count it in shrimp."</p>
+      </header>
+      <Planner/>
+      <DiveForm/>
+    </div>
+    <div class="scene">
+      <Stage/>
+      <Caption/>
+    </div>
   </main>
 }

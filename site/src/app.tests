@@ -62,3 +62,16 @@ test "a change of mind in flight ends at the stop that was asked for last" {
   arrive(tab)
   expect headline(tab) == "365 shrimp"
 }
+
+test "the longest caption fits a phone, a tablet and a laptop, and leaves the swarm clear" {
+  set_time_limit(120s)
+  tab = open_sea()
+  tab.type("How many?", "777,777,777,777,777")
+  tab.press("enter")
+  for width in [360, 1000, 1280] {
+    tab.resize(width, 720)
+    arrive(tab)
+    expect not tab.overflows_horizontally(css("html"))
+    expect not tab.bounding_box(css(".story")).overlaps(tab.bounding_box(css("#porthole")))
+  }
+}

@@ -43,7 +43,7 @@ pub fn Flight.view_after(self, seconds: F64) -> Square {
   height = (@start + flown).cosh()
   share = @from.side * flown.sinh() / (2.0 * @distance * height)
   Square {
-    center: @from.center.plus(@to.center.minus(@from.center).times(share)),
+    center: @from.center.toward(@to.center, share),
     side: @from.side * @start.cosh() / height,
   }
 }

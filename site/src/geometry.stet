@@ -10,6 +10,10 @@ pub fn Point.minus(self, other: Point) -> Point { Point { x: @x - other.x, y: @y
 
 pub fn Point.times(self, factor: F64) -> Point { Point { x: @x * factor, y: @y * factor } }
 
+pub fn Point.toward(self, other: Point, share: F64) -> Point {
+  @plus(other.minus(self).times(share))
+}
+
 pub fn Point.distance_to(self, other: Point) -> F64 { (@x - other.x).hypot(@y - other.y) }
 
 // No part of a group is further from its center than this share of its side.

@@ -12,22 +12,42 @@ pub data Label { text: Text, at: Point, kind: Kind }
 pub fn for_groups(survey: Survey, lens: Lens) -> List<Label> {
   room = max(70.0, 0.16 * lens.screen.porthole.side)
   level = lens.tiers.find_where(tier => tier.side >= room) else top_level
-  (survey.divided + survey.in_view())
+  tiles = survey.in_view()
+  (survey.divided + tiles)
     .filter(patch => patch.group.level == level)
-    .map(patch => label_for(patch, lens))
+    .map(patch => if patch.group.is_full() {
+      on_edge(patch, lens)
+    } else {
+      below(patch, tiles, lens)
+    })
 }
 
-fn label_for(patch: Patch, lens: Lens) -> Label {
+// A full group has its label on its lower edge, where it hides the fewest shrimp.
+fn on_edge(patch: Patch, lens: Lens) -> Label {
   group = patch.group
-  size = lens.tiers[group.level].scale * F64(group.count()).sqrt()
-  at = patch.at.plus(Point { y: 0.46 * size + 10.0 })
-  if group.level == 0 {
-    return Label { text: "No. {group.first.with_commas()}", at, kind: :shrimp }
+  drop = if group.level % 2 == 0 { 0.58 } else { 0.46 }
+  at = patch.at.plus(Point { y: drop * lens.size(group.level) })
+  if group.level > 0 {
+    return Label { text: briefly(group.count()), at, kind: :full }
   }
 
-  text = briefly(group.count())
-  if not group.is_full() { return Label { text, at, kind: :partial } }
-  Label { text, at: patch.at.plus(Point { y: 0.2 * size }), kind: :full }
+  Label { text: "No. {group.first.with_commas()}", at, kind: :shrimp }
+}
+
+// A partial group may be small enough for a label to cover, so its label goes below all of it.
+fn below(patch: Patch, tiles: [Patch], lens: Lens) -> Label {
+  var bottom = patch.at.y
+  for tile in tiles {
+    if patch.group.holds(tile.group.first) {
+      bottom = max(bottom, tile.at.y + 0.5 * lens.size(tile.group.level))
+    }
+  }
+
+  Label {
+    text: briefly(patch.group.count()),
+    at: Point { x: patch.at.x, y: bottom + 10.0 },
+    kind: :partial,
+  }
 }
 
 // Points out the lit swarm, if it's small enough to miss.

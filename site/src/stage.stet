@@ -18,6 +18,9 @@ import ./water
 // A hidden tab gets no frames, and shouldn't skip ahead when it comes back.
 const longest_frame_seconds = 0.25
 
+// Gestures are read against the frame that was last drawn.
+var last_lens: Lens? = none
+
 pub view Stage() {
   var pointers = gestures.Pointers.new()
 
@@ -41,13 +44,13 @@ pub view Stage() {
 }
 
 fn steer(motion: Motion) {
-  porthole = measure()?.porthole else return
+  porthole = @last_lens?.screen.porthole else return
   pivot = Point { x: motion.x, y: motion.y }.minus(porthole.center).times(1.0 / porthole.side)
   trip.steer(pivot, Point { x: motion.dx, y: motion.dy }.times(1.0 / porthole.side), motion.scale)
 }
 
 fn steer_by_key(event: KeyEvent) {
-  screen = measure() else return
+  screen = @last_lens?.screen else return
   motion = gestures.key(event, screen.width, screen.height) else return
   event.prevent_default()
   if motion.scale == 1.0 { steer(motion) } else { zoom(motion.scale) }
@@ -60,8 +63,7 @@ fn zoom(scale: F64) {
 }
 
 fn visit(point: Point) {
-  screen = measure() else return
-  lens = Lens(trip.voyage.view, screen)
+  lens = @last_lens else return
   if picking.shrimp_at(point, trip.shrimp_in_sea, lens) is some(number) { trip.dive_to(number) }
 }
 
@@ -72,17 +74,26 @@ fn animate(canvas: HTMLCanvasElement) {
   loop {
     now = await Window.next_frame()
     is_calm = Window.matches_media("(prefers-reduced-motion: reduce)")
-    trip.advance(min((now - last_frame) / 1000.0, longest_frame_seconds), is_calm)
+    seconds = min((now - last_frame) / 1000.0, longest_frame_seconds)
     last_frame = now
+    trip.advance(seconds, is_calm)
 
-    screen = measure() else continue
+    measured = measure() else continue
+    screen = if is_calm { measured } else { ease_toward(measured, seconds) }
+    lens = Lens(trip.voyage.view, screen, time: if is_calm { 0.0 } else { now / 1000.0 })
     fit(canvas, pen, screen)
-    draw(
-      pen,
-      stamps,
-      Lens(trip.voyage.view, screen, time: if is_calm { 0.0 } else { now / 1000.0 }),
-    )
+    draw(pen, stamps, lens)
+    @last_lens = lens
   }
+}
+
+// A long caption takes room from the porthole, and the picture shouldn't jump when it does.
+fn ease_toward(screen: Screen, seconds: F64) -> Screen {
+  before = @last_lens?.screen.porthole else return screen
+  share = min(6.0 * seconds, 1.0)
+  center = before.center.toward(screen.porthole.center, share)
+  side = before.side + (screen.porthole.side - before.side) * share
+  Screen { ..screen, porthole: Square { center, side } }
 }
 
 fn draw(pen: CanvasRenderingContext2D, stamps: Stamps, lens: Lens) {

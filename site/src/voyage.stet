@@ -70,5 +70,5 @@ fn Voyage.steered(self, view: Square, pivot: Point, shift: Point, scale: F64) ->
 
   wanted = view.center.plus(pivot.minus(shift).times(view.side)).minus(pivot.times(side))
   overshoot = max(wanted.distance_to(@frame.center) / leash, 1.0)
-  Square { center: @frame.center.plus(wanted.minus(@frame.center).times(1.0 / overshoot)), side }
+  Square { center: @frame.center.toward(wanted, 1.0 / overshoot), side }
 }
