@@ -16,9 +16,7 @@ const animated_size = 4.5
 
 pub fn Painter.draw(self, survey: Survey) {
   in_view = survey.in_view()
-  @pen.image_smoothing_quality = :medium
   @pen.global_composite_operation = :lighter
-  for patch in survey.divided { @draw_haze(patch) }
   for patch in in_view { @draw_light(patch) }
 
   @pen.global_composite_operation = :source_over
@@ -29,10 +27,17 @@ pub fn Painter.draw(self, survey: Survey) {
   @pen.global_alpha = 1
 }
 
-fn Painter.draw_haze(self, patch: Patch) {
-  if not patch.group.is_full() { return }
-  grains = @grains(patch)
-  @press(:glow, patch, 0.16 * ramp(grains, 3.2, 8.0) * ramp(grains, 40.0, 14.0), swell: 1.5)
+// The glow that full groups cast on the water.
+pub fn Painter.draw_haze(self, survey: Survey) {
+  @pen.save()
+  @pen.global_composite_operation = :lighter
+  for patch in survey.divided {
+    if not patch.group.is_full() { continue }
+    grains = @grains(patch)
+    @press(:glow, patch, 0.16 * ramp(grains, 3.2, 8.0) * ramp(grains, 40.0, 14.0), swell: 1.5)
+  }
+
+  @pen.restore()
 }
 
 // A tile that has just been divided off looks as it did in its parent, and gains detail as it
@@ -61,12 +66,13 @@ fn Painter.draw_shrimp(self, patch: Patch) {
   @pen.save()
   @pen.global_alpha = presence
   @pen.translate(at.x, at.y)
-  @pen.scale(if look.faces_left { -size } else { size }, size)
+  @pen.scale(if look.faces_left { -1.0 } else { 1.0 }, 1.0)
   @pen.rotate(-look.tilt)
   if @grains(patch) > animated_size {
+    @pen.scale(size, size)
     shrimp_art.draw(@pen, look.shell.hue, look.markings, @lens.time + 40.0 * look.tilt)
   } else {
-    @stamps.press(@pen, stamps.portrait(look.markings), :shell(look.shell), Point {}, 1.0)
+    @stamps.press(@pen, stamps.portrait(look.markings), :shell(look.shell), Point {}, size)
   }
 
   @pen.restore()

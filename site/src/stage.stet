@@ -3,17 +3,11 @@ import browser
 import page
 import extra/gestures { Motion }
 import extra/zoomable/buttons { Buttons }
+import ./renderer
 import ./trip
 import ./geometry { Point, Square }
-import ./groups
-import ./label_art
-import ./labels
 import ./lens { Lens, Screen }
-import ./painter { Painter }
 import ./picking
-import ./stamps { Stamps, make_stamps }
-import ./survey { Survey }
-import ./water
 
 // A hidden tab gets no frames, and shouldn't skip ahead when it comes back.
 const longest_frame_seconds = 0.25
@@ -68,8 +62,7 @@ fn visit(point: Point) {
 }
 
 fn animate(canvas: HTMLCanvasElement) {
-  pen = canvas.get_context("2d") else return
-  stamps = make_stamps() else return
+  sea = renderer.attach(canvas) else return
   var last_frame = await Window.next_frame()
   loop {
     now = await Window.next_frame()
@@ -81,8 +74,7 @@ fn animate(canvas: HTMLCanvasElement) {
     measured = measure() else continue
     screen = if is_calm { measured } else { ease_toward(measured, seconds) }
     lens = Lens(trip.voyage.view, screen, time: if is_calm { 0.0 } else { now / 1000.0 })
-    fit(canvas, pen, screen)
-    draw(pen, stamps, lens)
+    sea.draw(lens, trip.voyage.crowd, trip.visited)
     @last_lens = lens
   }
 }
@@ -96,22 +88,6 @@ fn ease_toward(screen: Screen, seconds: F64) -> Screen {
   Screen { ..screen, porthole: Square { center, side } }
 }
 
-fn draw(pen: CanvasRenderingContext2D, stamps: Stamps, lens: Lens) {
-  crowd = trip.voyage.crowd
-  survey = Survey(crowd.count(), crowd.lit(), lens)
-  water.draw(pen, lens)
-  Painter { pen, stamps, lens, crowd }.draw(survey)
-
-  if trip.visited is some(number) and number <= crowd.count() {
-    shrimp = lens.descend(lens.place_swarm(groups.swarm(crowd.count())), number, 0)
-    label_art.draw_ring(pen, shrimp.at, lens.size(0))
-  }
-
-  if not crowd.is_at_rest() or crowd.count() == 1 { return }
-  for label in labels.for_groups(survey, lens) { label_art.draw(pen, label) }
-  if labels.for_lit_swarm(survey, lens) is some(label) { label_art.draw(pen, label) }
-}
-
 // The style sheet decides what the panels leave uncovered, by where it puts #porthole.
 fn measure() -> Screen? {
   (sea, clear) = (try page.rect("#sea"), try page.rect("#porthole"))
@@ -119,16 +95,4 @@ fn measure() -> Screen? {
   if side < 1.0 { return none }
   center = Point { x: clear.x - sea.x + clear.width / 2.0, y: clear.y - sea.y + clear.height / 2.0 }
   Screen { width: sea.width, height: sea.height, porthole: Square { center, side } }
-}
-
-fn fit(canvas: HTMLCanvasElement, pen: CanvasRenderingContext2D, screen: Screen) {
-  density = min(window.device_pixel_ratio, 2.0)
-  width = (screen.width * density).to_int_clamped()
-  height = (screen.height * density).to_int_clamped()
-  if canvas.width != width or canvas.height != height {
-    canvas.width = width
-    canvas.height = height
-  }
-
-  pen.set_transform(density, 0, 0, density, 0, 0)
 }

@@ -36,10 +36,14 @@ const stamp_pixels = 256.0
 // How wide a stamp is, for a group whose side is 1.
 const extent = 2.0 * geometry.reach
 
-// The sheet has a row for each picture, and a column for each color.
-pub type Stamps { sheet: HTMLCanvasElement }
+// A sheet has a row for each picture, and a column for each color.
+data Sheet { canvas: HTMLCanvasElement, stamp_pixels: F64 }
 
-pub fn make_stamps() -> Stamps? {
+// A picture flickers if it's shrunk by more than half, so there are several sizes, smallest first.
+pub type Stamps { sheets: List<Sheet>, density: F64 }
+
+// `density` is how many of the canvas's pixels there are to one of the page's.
+pub fn make_stamps(density: F64) -> Stamps? {
   sheet = document.create_element("canvas")
   hues = Shell.all.map(shell => shell.hue) + [lit_hue]
   sheet.width = stamp_pixels * F64(hues.size)
@@ -54,16 +58,29 @@ pub fn make_stamps() -> Stamps? {
     }
   }
 
-  Stamps { sheet }
+  var sheets: List<Sheet> = [Sheet { canvas: sheet, stamp_pixels }]
+  while sheets[0].stamp_pixels > 8.0 { sheets.insert(0, try halved(sheets[0])) }
+  Stamps { sheets, density }
+}
+
+fn halved(sheet: Sheet) -> Sheet? {
+  canvas = document.create_element("canvas")
+  canvas.width = sheet.canvas.width / 2
+  canvas.height = sheet.canvas.height / 2
+  pen = try canvas.get_context("2d")
+  pen.draw_image(sheet.canvas, 0, 0, canvas.width, canvas.height)
+  Sheet { canvas, stamp_pixels: sheet.stamp_pixels / 2.0 }
 }
 
 // Draws a picture of a group whose side is `size`.
 pub fn Stamps.press(self, pen: Pen, picture: Picture, color: Color, at: Point, size: F64) {
-  column = if color is :shell(shell) { Int(shell) } else { Shell.all.size }
-  (left, top) = (F64(column) * stamp_pixels, F64(Int(picture)) * stamp_pixels)
   width = size * extent
+  sharp_enough = @sheets.find_where(sheet => sheet.stamp_pixels >= width * @density)
+  Sheet { canvas, stamp_pixels: pixels } = @sheets[sharp_enough else (@sheets.size - 1)]
+  column = if color is :shell(shell) { Int(shell) } else { Shell.all.size }
+  (left, top) = (F64(column) * pixels, F64(Int(picture)) * pixels)
   (x, y) = (at.x - width / 2.0, at.y - width / 2.0)
-  pen.draw_image(@sheet, left, top, stamp_pixels, stamp_pixels, x, y, width, width)
+  pen.draw_image(canvas, left, top, pixels, pixels, x, y, width, width)
 }
 
 fn draw_picture(pen: Pen, picture: Picture, hue: F64) {

@@ -19,7 +19,6 @@ pub fn draw(pen: Pen, lens: Lens) {
   pen.fill_style = depths
   pen.fill_rect(0, 0, lens.screen.width, lens.screen.height)
   draw_sunbeams(pen, lens.screen, lens.time, 0.035 + 0.03 * daylight)
-  draw_specks(pen, lens)
 }
 
 fn draw_sunbeams(pen: Pen, screen: Screen, time: F64, strength: F64) {
@@ -39,7 +38,7 @@ fn draw_sunbeams(pen: Pen, screen: Screen, time: F64, strength: F64) {
 }
 
 // Each speck drifts outward as the camera dives, then fades and starts again from further in.
-fn draw_specks(pen: Pen, lens: Lens) {
+pub fn draw_specks(pen: Pen, lens: Lens) {
   Screen { width, height, porthole } = lens.screen
   pen.fill_style = "#a8dcf5"
   for speck in 0..speck_count {

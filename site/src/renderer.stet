@@ -1,0 +1,65 @@
+// Puts a frame together, from the water at the back to the labels in front.
+import browser
+import ./counts { Count }
+import ./crowd { Crowd }
+import ./groups
+import ./label_art
+import ./labels
+import ./lens { Lens, Screen }
+import ./painter { Painter }
+import ./stamps { Stamps, make_stamps }
+import ./survey { Survey }
+import ./water
+
+type Pen = CanvasRenderingContext2D
+
+// The water and the haze cover the screen many times over, but they're soft. So they're drawn on a
+// small canvas, which is then stretched.
+const backdrop_density = 0.125
+
+pub type Renderer { pen: Pen, backdrop: Pen, stamps: Stamps }
+
+pub fn attach(canvas: HTMLCanvasElement) -> Renderer? {
+  Renderer {
+    pen: try canvas.get_context("2d"),
+    backdrop: try document.create_element("canvas").get_context("2d"),
+    stamps: try make_stamps(screen_density()),
+  }
+}
+
+pub fn Renderer.draw(self, lens: Lens, crowd: Crowd, visited: Count?) {
+  survey = Survey(crowd.count(), crowd.lit(), lens)
+  fit(@backdrop, lens.screen, backdrop_density)
+  water.draw(@backdrop, lens)
+  Painter { pen: @backdrop, stamps: @stamps, lens, crowd }.draw_haze(survey)
+
+  fit(@pen, lens.screen, screen_density())
+  @pen.draw_image(@backdrop.canvas, 0, 0, lens.screen.width, lens.screen.height)
+  water.draw_specks(@pen, lens)
+  Painter { pen: @pen, stamps: @stamps, lens, crowd }.draw(survey)
+
+  if visited is some(number) and number <= crowd.count() {
+    shrimp = lens.descend(lens.place_swarm(groups.swarm(crowd.count())), number, 0)
+    label_art.draw_ring(@pen, shrimp.at, lens.size(0))
+  }
+
+  if crowd.is_at_rest() and crowd.count() > 1 {
+    for label in labels.for_groups(survey, lens) { label_art.draw(@pen, label) }
+    if labels.for_lit_swarm(survey, lens) is some(label) { label_art.draw(@pen, label) }
+  }
+}
+
+fn screen_density() -> F64 { min(window.device_pixel_ratio, 2.0) }
+
+// Gives the pen's canvas this many pixels to each of the screen's, and has it draw in the screen's.
+fn fit(pen: Pen, screen: Screen, density: F64) {
+  canvas = pen.canvas
+  width = (screen.width * density).to_int_clamped(low: 1)
+  height = (screen.height * density).to_int_clamped(low: 1)
+  if canvas.width != width or canvas.height != height {
+    canvas.width = width
+    canvas.height = height
+  }
+
+  pen.set_transform(F64(width) / screen.width, 0, 0, F64(height) / screen.height, 0, 0)
+}
