@@ -75,3 +75,14 @@ test "the longest caption fits a phone, a tablet and a laptop, and leaves the sw
     expect not tab.bounding_box(css(".story")).overlaps(tab.bounding_box(css("#porthole")))
   }
 }
+
+test "on a phone, choosing a stop scrolls up to the sea, but the tour leaves someone typing alone" {
+  tab = open_sea()
+  tab.resize(390, 600)
+  go_to(tab, "10")
+  expect tab.bounding_box(css("#sea")).y == 0.0
+  tab.click("Play the tour")
+  tab.click("How many?")
+  wait(5s)
+  expect headline(tab) == "86,400 shrimp" and tab.bounding_box(css("#sea")).y < 0.0
+}

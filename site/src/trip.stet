@@ -39,7 +39,7 @@ task follow_link {
 }
 
 pub fn go_to(count: Count) {
-  @is_playing = false
+  leave_the_tour()
   fly_to(count)
 }
 
@@ -52,11 +52,11 @@ pub fn dive_to(number: Count) {
     @heading = @stops[quantities.position_of(@stops, number)].count
   }
 
-  @is_playing = false
+  leave_the_tour()
   set_visited(number)
 
   // The swarm has to be there by the time that the camera turns to go down into it.
-  gather(0.5 * take_off(camera.close_up(number)))
+  gather(0.5 * @voyage.fly_to(camera.close_up(number)))
 }
 
 // Goes to the next stop or shrimp for 1, and to the previous for -1.
@@ -125,13 +125,13 @@ fn fly_to(count: Count) {
   @heading = count
   @seconds_waited = 0.0
   set_visited(none)
-  gather(take_off(camera.framing(@stop.count)))
+  gather(@voyage.fly_to(camera.framing(@stop.count)))
 }
 
-// Returns how many seconds the flight takes.
-fn take_off(view: Square) -> F64 {
+// Someone has chosen where to go. On a phone, they may have scrolled away from the sea to do so.
+fn leave_the_tour() {
+  @is_playing = false
   Window.scroll_into_view("sea")
-  @voyage.fly_to(view)
 }
 
 fn set_visited(shrimp: Count?) {
