@@ -86,3 +86,10 @@ test "on a phone, choosing a stop scrolls up to the sea, but the tour leaves som
   wait(5s)
   expect headline(tab) == "86,400 shrimp" and tab.bounding_box(css("#sea")).y < 0.0
 }
+
+test "pressing things at random breaks nothing" {
+  set_time_limit(180s)
+  tab = open_sea()
+  tab.resize(1000, 600)
+  tab.run_random_steps(40)
+}

@@ -66,3 +66,20 @@ test "zooming out by button or by key gathers the next swarm too" {
   arrive(tab)
   expect headline(tab) == "365 shrimp"
 }
+
+test "spreading two fingers zooms in, and visits nobody" {
+  tab = open_sea()
+  go_to(tab, "10")
+  tab.finger_down(css("#sea"), 778.0, middle_row)
+  tab.finger_down(css("#sea"), 838.0, middle_row, finger: 2)
+  tab.finger_move(css("#sea"), 718.0, middle_row)
+  tab.finger_move(css("#sea"), 898.0, middle_row, finger: 2)
+  tab.finger_up()
+  tab.finger_up(finger: 2)
+  arrive(tab)
+  expect headline(tab) == "10 shrimp"
+
+  // At three times the size, the second shrimp is where the tenth was.
+  tap(tab, seat_of_tenth, middle_row)
+  expect headline(tab) == "No. 2"
+}
