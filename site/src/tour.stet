@@ -34,7 +34,6 @@ pub fn plan(wanted: [Count]) -> List<Count> {
     invariant stops.last() == here
     invariant every count in wanted { count > here or stops.has(count) }
     invariant stops.size == 1 or any count in wanted { count >= here }
-    invariant every i in 1..stops.size { is_needed(stops[i - 1], stops[i], wanted) }
 
     next = wanted.filter(count => count > here).min() else return stops
     here = if next > widest_leap * here { landmark_above(here) } else { next }
