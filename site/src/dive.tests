@@ -25,7 +25,9 @@ test "a number dives to its shrimp, in the first swarm that has it" {
     "Milo Tideworth. A plain cherry shrimp who always loses count at eleven.",
     "One in a swarm of 1 billion. Counting one a second, you'd get to this shrimp in about 4 years.",
   ]
-  expect portrait(tab).size > 8
+
+  // It's cherry red, as the caption says. The shrimp before it and after it are both golden.
+  expect portrait(tab).count(color => color.g < 130 and color.b < 130) > 8
 }
 
 test "a number leads to the same shrimp from any swarm, and from its link" {

@@ -50,3 +50,11 @@ test "1.7 billion is drawn as seventeen hundred millions, with the first two lit
   count = 1_700_000_000
   expect read_back(show(count, 200_000_000), count, 8) == "bbooooooooooooooo..."
 }
+
+test "when the previous stop is removed, the one before that is lit in its place" {
+  set_time_limit(120s)
+  tab = show(13, 4)
+  tab.click("Remove 4")
+  arrive(tab)
+  expect read_back(tab, 13, 0) == "boooooooooooo......."
+}
