@@ -43,15 +43,48 @@ pub type Reason =
 // `previous` is the count of the stop before this one.
 pub data Stop { key count: Count, previous: Count?, reason: Reason, what: Text }
 
+spec fn is_wanted(count: Count, chosen: [Quantity], furthest_dive: Count?) -> Bool {
+  count == furthest_dive or any quantity in chosen { quantity.count == count }
+}
+
+spec fn is_in_reach(count: Count, from: Count) -> Bool { from < count <= 1000 * from }
+
 // Equal quantities share a stop.
 pub fn stops(chosen: [Quantity], furthest_dive: Count?) -> List<Stop> {
-  claim result.size > 0
+  // The tour starts at one shrimp, stops at all that's wanted, and goes no further.
+  claim result.size > 0 and result[0].count == 1 and result[0].previous is none
   claim every quantity in chosen { result.any(stop => stop.count == quantity.count) }
+  claim if furthest_dive is some(number) { result.any(stop => stop.count == number) }
+  claim result.size == 1 or is_wanted(result[result.size - 1].count, chosen, furthest_dive)
+
   claim every i in 1..result.size {
     result[i - 1].count < result[i].count <= 1000 * result[i - 1].count
   }
 
-  claim if furthest_dive is some(number) { result.any(stop => stop.count == number) }
+  // The blue swarm and the caption's comparison go by `previous`.
+  claim every i in 1..result.size { result[i].previous == result[i - 1].count }
+
+  // A stop that nobody wanted is there only because nothing that's wanted was in reach.
+  claim every i in 1..result.size {
+    if not is_wanted(result[i].count, chosen, furthest_dive) {
+      every quantity in chosen { not is_in_reach(quantity.count, result[i - 1].count) }
+        and if furthest_dive is some(number) { not is_in_reach(number, result[i - 1].count) }
+    }
+  }
+
+  // Each stop gives its true reason, which decides whether it can be removed.
+  claim every stop in result {
+    (stop.reason == :chosen) == is_wanted(stop.count, chosen, none)
+  }
+
+  claim every stop in result {
+    match stop.reason {
+      :chosen => true
+      :start => stop.count == 1
+      :dive => stop.count == furthest_dive
+      :inserted => tour.is_landmark(stop.count) and stop.count != furthest_dive
+    }
+  }
 
   var wanted = chosen.map(quantity => quantity.count)
   if furthest_dive is some(number) { wanted.push(number) }
@@ -76,5 +109,11 @@ fn names_for(count: Count, chosen: [Quantity]) -> Text {
 
 // The first stop that has the shrimp with this number, or the last stop if none has.
 pub fn position_of(all: [Stop], number: Count) -> Int {
+  require all.size > 0
+
+  claim 0 <= result < all.size
+  claim every i in 0..result { all[i].count < number }
+  claim number <= all[result].count or result == all.size - 1
+
   all.find_where(stop => stop.count >= number) else (all.size - 1)
 }

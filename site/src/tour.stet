@@ -12,6 +12,10 @@ table landmark_above(count: Count) -> Count {
   else                    => 1_000_000_000_000
 }
 
+pub spec fn is_landmark(count: Count) -> Bool {
+  count is 1_000 | 1_000_000 | 1_000_000_000 | 1_000_000_000_000
+}
+
 spec fn is_needed(previous: Count, stop: Count, wanted: [Count]) -> Bool {
   wanted.has(stop) or every count in wanted { count <= previous or count > 1000 * previous }
 }
@@ -27,6 +31,7 @@ pub fn plan(wanted: [Count]) -> List<Count> {
   // It inserts a stop only where nothing that's wanted is within a thousandfold.
   claim every i in 1..result.size { is_needed(result[i - 1], result[i], wanted) }
 
+  claim every stop in result { stop == 1 or wanted.has(stop) or is_landmark(stop) }
   claim result.size == 1 or wanted.has(result[result.size - 1])
 
   var stops: List<Count> = [1], here: Count = 1
