@@ -95,6 +95,6 @@ fn Painter.entrance(self, patch: Patch) -> (Point, F64) {
 fn Painter.grains(self, patch: Patch) -> F64 { @lens.tiers[patch.group.level].side / @lens.grain }
 
 fn Painter.color(self, patch: Patch) -> Color {
-  if patch.group.last <= @crowd.lit() { return :lit }
+  if patch.group.last <= @crowd.lit { return :lit }
   :shell(Shell.all[(3.3 + 2.6 * patch.tint).to_int_clamped(low: 0, high: Shell.all.size - 1)])
 }

@@ -28,7 +28,7 @@ pub fn attach(canvas: HTMLCanvasElement) -> Renderer? {
 }
 
 pub fn Renderer.draw(self, lens: Lens, crowd: Crowd, visited: Count?) {
-  survey = Survey(crowd.count(), crowd.lit(), lens)
+  survey = Survey(crowd.count, crowd.lit, lens)
   fit(@backdrop, lens.screen, backdrop_density)
   water.draw(@backdrop, lens)
   Painter { pen: @backdrop, stamps: @stamps, lens, crowd }.draw_haze(survey)
@@ -38,12 +38,12 @@ pub fn Renderer.draw(self, lens: Lens, crowd: Crowd, visited: Count?) {
   water.draw_specks(@pen, lens)
   Painter { pen: @pen, stamps: @stamps, lens, crowd }.draw(survey)
 
-  if visited is some(number) and number <= crowd.count() {
-    shrimp = lens.descend(lens.place_swarm(groups.swarm(crowd.count())), number, 0)
+  if visited is some(number) and number <= crowd.count {
+    shrimp = lens.descend(lens.place_swarm(groups.swarm(crowd.count)), number, 0)
     label_art.draw_ring(@pen, shrimp.at, lens.size(0))
   }
 
-  if crowd.is_at_rest() and crowd.count() > 1 {
+  if crowd.is_at_rest and crowd.count > 1 {
     for label in labels.for_groups(survey, lens) { label_art.draw(@pen, label) }
     if labels.for_lit_swarm(survey, lens) is some(label) { label_art.draw(@pen, label) }
   }

@@ -27,7 +27,7 @@ pub live stops = quantities.stops(@saved.value, @furthest_dive)
 pub live position = quantities.position_of(@stops, @heading)
 pub live stop = @stops[@position]
 pub live is_at_end = @position == @stops.size - 1
-pub live shrimp_in_sea = @voyage.crowd.count()
+pub live shrimp_in_sea = @voyage.crowd.count
 pub live has_arrived = @voyage.has_arrived()
 pub live can_zoom_in = not @voyage.is_zoomed_in()
 pub live can_zoom_out = not (@voyage.is_zoomed_out() and @is_at_end)

@@ -43,7 +43,7 @@ pub fn Voyage.advance(edit self, seconds: F64) {
   if @flown >= flight.seconds() { @flight = none }
 }
 
-pub fn Voyage.has_arrived(self) -> Bool { @flight is none and @crowd.is_at_rest() }
+pub fn Voyage.has_arrived(self) -> Bool { @flight is none and @crowd.is_at_rest }
 
 pub fn Voyage.is_zoomed_out(self) -> Bool { @destination().side >= furthest_zoom * @frame.side }
 

@@ -38,5 +38,5 @@ test "grabbing a flight stops the camera where it is, and the crowd carries on" 
   voyage.steer(Point {}, Point {}, 1.0)
   voyage.advance(20.0)
   expect voyage.view.side == grabbed.side and voyage.view.center.distance_to(grabbed.center) < 0.001
-  expect voyage.crowd.count() == 10
+  expect voyage.crowd.count == 10
 }
