@@ -76,3 +76,14 @@ test "a dive stops the tour" {
   tab.click("See its swarm")
   expect headline(tab) == "10 shrimp" and tab.is_visible("Play the tour")
 }
+
+test "a visit lasts while another tab keeps its swarm, and ends with its link when that goes" {
+  tab = open_sea()
+  dive(tab, "300")
+  tab.store(:local, "quantities", `[{"count":365,"what":""},{"count":40,"what":""}]`)
+  arrive(tab)
+  expect headline(tab) == "No. 300" and tab.address() == "/?shrimp=300"
+  tab.store(:local, "quantities", `[{"count":40,"what":""}]`)
+  arrive(tab)
+  expect headline(tab) == "40 shrimp" and tab.address() == "/"
+}

@@ -68,3 +68,28 @@ test "the swarm follows when another tab removes its stop" {
   arrive(tab)
   expect stop_counts(tab) == ["1", "40"] and headline(tab) == "40 shrimp"
 }
+
+test "adding a quantity keeps one that another tab saved unheard" {
+  tab = open_sea()
+  tab.store(:local, "quantities", `[{"count":40,"what":"thieves"}]`, is_heard: false)
+  tab.click("88 keys on a piano")
+  arrive(tab)
+  expect stop_counts(tab) == ["1", "40", "88"] and tab.is_visible("40 glowing blue")
+}
+
+test "a quantity that can't be saved still gets its swarm" {
+  tab = open_sea()
+  tab.set_storage_full(true)
+  tab.click("88 keys on a piano")
+  arrive(tab)
+  expect headline(tab) == "88 shrimp"
+}
+
+test "a saved count that the sea can't hold never becomes a stop" {
+  tab = open_sea()
+  starters = stop_counts(tab)
+  for count in ["0", "2.5", "1000000000000001"] {
+    tab.store(:local, "quantities", `[{"what":"","count":` + count + "}]")
+    expect stop_counts(tab) == starters
+  }
+}

@@ -61,6 +61,10 @@ pub fn stops(chosen: [Quantity], furthest_dive: Count?) -> List<Stop> {
     result[i - 1].count < result[i].count <= 1000 * result[i - 1].count
   }
 
+  claim every later in 0..result.size {
+    every i in 0..later { result[i].count < result[later].count }
+  }
+
   // The blue swarm and the caption's comparison go by `previous`.
   claim every i in 1..result.size { result[i].previous == result[i - 1].count }
 

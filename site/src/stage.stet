@@ -73,8 +73,9 @@ fn animate(canvas: HTMLCanvasElement) {
 
     measured = measure() else continue
     screen = if is_calm { measured } else { ease_toward(measured, seconds) }
-    lens = Lens(trip.voyage.view, screen, time: if is_calm { 0.0 } else { now / 1000.0 })
-    sea.draw(lens, trip.voyage.crowd, trip.visited)
+    voyage = trip.journey.voyage
+    lens = Lens(voyage.view, screen, time: if is_calm { 0.0 } else { now / 1000.0 })
+    sea.draw(lens, voyage.crowd, trip.visited)
     @last_lens = lens
   }
 }

@@ -27,6 +27,9 @@ pub fn plan(wanted: [Count]) -> List<Count> {
 
   // The tour never goes backward, stands still, or leaps more than a thousandfold.
   claim every i in 1..result.size { result[i - 1] < result[i] <= 1000 * result[i - 1] }
+  claim every later in 0..result.size {
+    every i in 0..later { result[i] < result[later] }
+  }
 
   // It inserts a stop only where nothing that's wanted is within a thousandfold.
   claim every i in 1..result.size { is_needed(result[i - 1], result[i], wanted) }

@@ -1,0 +1,168 @@
+// The tour, where we are on it, and the ways to move along it.
+import ./camera
+import ./counts { Count }
+import ./crowd { Swarm }
+import ./geometry { Point }
+import ./quantities { Quantity, Stop, position_of }
+import ./voyage { Voyage }
+
+// How long the tour waits at each stop, for its caption to be read.
+const seconds_at_a_stop = 4.0
+
+pub type Journey {
+  pub readonly stops: List<Stop>,
+  pub readonly position: Int = 0,
+  pub readonly visited: Count? = none,
+  pub readonly furthest_dive: Count? = none,
+  pub readonly voyage: Voyage,
+  pub readonly is_playing: Bool = false,
+  seconds_waited: F64 = 0.0,
+}
+  claim 0 <= @position < @stops.size
+  claim every i in 1..@stops.size {
+    @stops[i - 1].count < @stops[i].count <= 1000 * @stops[i - 1].count
+  }
+  // The sea has this stop's swarm, or is gathering it, with the previous stop's lit inside.
+  claim @voyage.crowd.goal == swarm_at(@stops[@position])
+  // A shrimp that's being visited is in that swarm.
+  claim if @visited is some(number) { number <= @stops[@position].count }
+
+spec fn swarm_at(stop: Stop) -> Swarm { Swarm { count: stop.count, lit: stop.previous else 0 } }
+
+pub fn Journey.new(chosen: [Quantity]) -> Journey {
+  claim result.stops == quantities.stops(chosen, none)
+  claim result.stop().count == 1 and result.visited is none
+
+  Journey { stops: quantities.stops(chosen, none), voyage: Voyage() }
+}
+
+pub fn Journey.stop(self) -> Stop { @stops[@position] }
+
+pub fn Journey.is_at_end(self) -> Bool { @position == @stops.size - 1 }
+
+pub fn Journey.go_to(edit self, count: Count) {
+  claim @stops == old @stops and @position == position_of(@stops, count)
+  claim @visited is none and not @is_playing
+
+  @is_playing = false
+  @fly_to(position_of(@stops, count))
+}
+
+pub fn Journey.dive_to(edit self, number: Count, chosen: [Quantity]) {
+  claim @visited == number and not @is_playing
+
+  // It stays in this swarm if that has the shrimp, and otherwise grows it to the first that does.
+  claim if number <= old @stop().count {
+    @stop() == old @stop()
+  } else {
+    every i in 0..@position { @stops[i].count < number }
+  }
+
+  claim if old @stops.any(stop => stop.count >= number) {
+    @stops == old @stops
+  } else {
+    @stops == quantities.stops(chosen, number)
+  }
+
+  @is_playing = false
+
+  // The swarm has to be there by the time that the camera turns to go down into it.
+  seconds = 0.5 * @voyage.fly_to(camera.close_up(number))
+  if @stops.all(stop => stop.count < number) {
+    @furthest_dive = number
+    @plan(chosen, number, seconds)
+  } else {
+    @gather(if number <= @stop().count { @position } else { position_of(@stops, number) }, seconds)
+  }
+
+  @visited = number
+}
+
+// The stop for a dive isn't among the chosen quantities, so it's removed here, before `follow`.
+pub fn Journey.forget_dive(edit self, count: Count) {
+  if @furthest_dive == count { @furthest_dive = none }
+}
+
+// Takes in a changed list. If our own stop has gone, it leaves for the next and returns false.
+pub fn Journey.follow(edit self, chosen: [Quantity]) -> Bool {
+  claim @stops == quantities.stops(chosen, old @furthest_dive)
+  claim result == @stops.any(stop => stop.count == old @stop().count)
+  claim if result {
+    @stop().count == old @stop().count and @visited == old @visited
+  }
+
+  (count, visited) = (@stop().count, @visited)
+  @plan(chosen, count, 1.0)
+  has_stayed = @stop().count == count
+  if has_stayed { @visited = visited } else { @go_to(count) }
+  has_stayed
+}
+
+pub fn Journey.play_or_pause(edit self) {
+  @is_playing = not @is_playing
+  if not @is_playing { return }
+  if @is_at_end() { @fly_to(0) } else { @seconds_waited = seconds_at_a_stop }
+}
+
+pub fn Journey.steer(edit self, pivot: Point, shift: Point, scale: F64) {
+  @take_the_helm(scale)
+  @voyage.steer(pivot, shift, scale)
+}
+
+pub fn Journey.zoom(edit self, scale: F64) {
+  @take_the_helm(scale)
+  @voyage.glide(scale)
+}
+
+// Steering by hand stops the tour, and backing out of one swarm gathers the next.
+fn Journey.take_the_helm(edit self, scale: F64) {
+  claim not @is_playing and @visited == old @visited
+
+  @is_playing = false
+  if scale < 1.0 and @voyage.is_zoomed_out() and not @is_at_end() { @gather(@position + 1, 1.5) }
+}
+
+pub fn Journey.advance(edit self, seconds: F64, is_calm: Bool) {
+  // A playing tour skips no stop, and leaves none until its whole swarm has gathered.
+  claim @stops == old @stops
+  claim if @position != old @position {
+    old @is_playing and @position == old @position + 1 and @voyage.crowd.count == old @stop().count
+  }
+
+  // With `is_calm`, the camera cuts from view to view, and doesn't fly.
+  @voyage.advance(if is_calm { F64.infinity() } else { seconds })
+  if not @is_playing or not @voyage.has_arrived() { return }
+  @seconds_waited += seconds
+  if @is_at_end() {
+    @is_playing = false
+  } else if @seconds_waited >= seconds_at_a_stop {
+    @fly_to(@position + 1)
+  }
+}
+
+fn Journey.fly_to(edit self, position: Int) {
+  @seconds_waited = 0.0
+  @visited = none
+  seconds = @voyage.fly_to(camera.framing(@stops[position].count))
+  @gather(position, seconds)
+}
+
+fn Journey.gather(edit self, position: Int, seconds: F64) {
+  proved require 0 <= position < @stops.size
+  proved require if @visited is some(number) { number <= @stops[position].count }
+
+  @position = position
+  gather_at(edit @voyage, @stops[position], seconds)
+}
+
+// Plans the tour afresh, and moves to the first stop that has this many shrimp.
+fn Journey.plan(edit self, chosen: [Quantity], count: Count, seconds: F64) {
+  @visited = none
+  @stops = quantities.stops(chosen, @furthest_dive)
+  @position = position_of(@stops, count)
+  gather_at(edit @voyage, @stops[@position], seconds)
+}
+
+fn gather_at(edit voyage: Voyage, stop: Stop, seconds: F64) {
+  voyage.gather(stop.count, stop.previous else 0, seconds)
+}

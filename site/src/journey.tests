@@ -1,0 +1,116 @@
+// With so few numbers, random steps often name the same one. Some are a thousandfold apart.
+table Number | count: Count {
+  one        | 1
+  few        | 7
+  year       | 365
+  thousand   | 1_000
+  just_over  | 1_001
+  billions   | 8_200_000_000
+  most       | 1_000_000_000_000_000
+}
+
+type Step =
+  | add(Number)
+  | remove(Number)
+  | replace_list(List<Number>)  // As another tab can.
+  | go_to(Number)
+  | dive_to(Number)
+  | back_out
+  | wait_a_second
+
+// What the journey should be, by README.md's rules.
+data Model {
+  chosen: List<Quantity> = [],
+  furthest_dive: Count? = none,
+  swarm: Count = 1,
+  visited: Count? = none,
+  is_steered: Bool = false,
+}
+
+fn Model.counts(self) -> List<Count> {
+  quantities.stops(@chosen, @furthest_dive).map(stop => stop.count)
+}
+
+fn Model.first_with(self, number: Int) -> Count? { @counts().first_where(it => it >= number) }
+
+fn Model.go_to(edit self, count: Count) {
+  @swarm = @first_with(count) else @counts().max() else panic("a tour has a stop")
+  @visited = none
+  @is_steered = false
+}
+
+fn unnamed(number: Number) -> Quantity { Quantity { count: number.count, what: "" } }
+
+fn change_list(edit journey: Journey, edit model: Model, take chosen: List<Quantity>) {
+  _ = journey.follow(chosen)
+  model.chosen = chosen
+  if not model.counts().has(model.swarm) { model.go_to(model.swarm) }
+}
+
+fn take_step(edit journey: Journey, edit model: Model, step: Step) {
+  match step {
+    :add(number) => change_list(edit journey, edit model, model.chosen + [unnamed(number)])
+    :remove(number) => {
+      journey.forget_dive(number.count)
+      if model.furthest_dive == number.count { model.furthest_dive = none }
+      change_list(edit journey, edit model, model.chosen.filter(it => it.count != number.count))
+    }
+    :replace_list(numbers) => change_list(edit journey, edit model, numbers.map(unnamed))
+    :go_to(number) => {
+      journey.go_to(number.count)
+      model.go_to(number.count)
+    }
+    :dive_to(number) => {
+      journey.dive_to(number.count, model.chosen)
+      if model.first_with(number.count) is none { model.furthest_dive = number.count }
+      model.go_to(max(model.swarm, number.count))
+      model.visited = number.count
+    }
+    :back_out => {
+      // From close up, it takes one pull to reach the edge of this swarm, and another to leave it.
+      journey.steer(Point {}, Point {}, 1e12)
+      for _ in 0..2 { journey.steer(Point {}, Point {}, 0.0) }
+      model.swarm = model.first_with(model.swarm + 1) else model.swarm
+      model.is_steered = true
+    }
+    :wait_a_second => journey.advance(1.0, false)
+  }
+}
+
+test "whatever is added, removed or steered, a journey ends up where a plain model does" (
+  steps: List<Step>,
+) {
+  var journey = Journey([]), model = Model {}
+  for step in steps {
+    take_step(edit journey, edit model, step)
+    expect journey.stops.map(stop => stop.count) == model.counts()
+    expect (journey.stop().count, journey.visited) == (model.swarm, model.visited)
+  }
+
+  journey.advance(13.0, false)
+  previous: Int = model.counts().last_where(it => it < model.swarm) else 0
+  expect (journey.voyage.crowd.count, journey.voyage.crowd.lit) == (model.swarm, previous)
+
+  if model.is_steered { return }
+  expect journey.voyage.view == match model.visited {
+    some(number) => camera.close_up(number)
+    none => camera.framing(model.swarm)
+  }
+}
+
+test "a playing tour rests at each stop in turn, with its swarm framed, and then ends" (
+  numbers: List<Number>,
+) {
+  var journey = Journey(numbers.map(unnamed)), rests: List<Count> = [1]
+  journey.play_or_pause()
+  for _ in 0..20 * journey.stops.size {
+    journey.advance(1.0, false)
+    count = journey.voyage.crowd.count
+    if journey.voyage.has_arrived() and rests.last() != count {
+      expect journey.voyage.view == camera.framing(count)
+      rests.push(count)
+    }
+  }
+
+  expect rests == journey.stops.map(stop => stop.count) and not journey.is_playing
+}
