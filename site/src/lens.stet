@@ -25,6 +25,7 @@ pub type Lens {
   pub readonly tiers: List<Tier>,
   view: Square,
 }
+  claim @tiers.size == top_level + 1
 
 // About how many patches a screen that's full of shrimp may be divided into.
 const most_patches = 3600.0
@@ -48,6 +49,8 @@ pub fn Lens.new(view: Square, screen: Screen, time: F64 = 0.0) -> Lens {
 
 // Places a whole swarm just where it would be inside a larger one.
 pub fn Lens.place_swarm(self, swarm: Group) -> Patch {
+  claim result.group == swarm
+
   sea = groups.swarm(counts.max_count)
   offset = geometry.center(sea).minus(@view.center).times(@tiers[0].side)
   outermost = Patch { group: sea, at: @screen.porthole.center.plus(offset) }

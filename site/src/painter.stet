@@ -15,6 +15,13 @@ pub data Painter { pen: CanvasRenderingContext2D, stamps: Stamps, lens: Lens, cr
 const animated_size = 4.5
 
 pub fn Painter.draw(self, survey: Survey) {
+  // Each tile in view is drawn once, with its shrimp if it's a single one, and nothing else is.
+  spec seen = survey.tiles.filter(tile => tile.is_in_view).map(tile => tile.patch)
+  claim Painter.draw_light.calls.size == seen.size
+  claim every patch in seen { Painter.draw_light(_, patch) called }
+  claim Painter.draw_shrimp.calls.size == seen.count(patch => patch.group.level == 0)
+  claim every patch in seen { if patch.group.level == 0 { Painter.draw_shrimp(_, patch) called } }
+
   in_view = survey.in_view()
   @pen.global_composite_operation = :lighter
   for patch in in_view { @draw_light(patch) }
@@ -79,6 +86,8 @@ fn Painter.draw_shrimp(self, patch: Patch) {
 }
 
 fn Painter.press(self, picture: Picture, patch: Patch, opacity: F64, swell: F64 = 1.0) {
+  claim before Stamps.press(color: color) { (color == :lit) == (patch.group.last <= @crowd.lit) }
+
   if opacity < 0.01 { return }
   (at, presence) = @entrance(patch)
   @pen.global_alpha = opacity * presence

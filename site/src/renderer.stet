@@ -28,6 +28,12 @@ pub fn attach(canvas: HTMLCanvasElement) -> Renderer? {
 }
 
 pub fn Renderer.draw(self, lens: Lens, crowd: Crowd, visited: Count?) {
+  // The swarm is painted once, with just the crowd's shrimp.
+  claim Painter.draw.calls.size == 1
+  claim before Painter.draw(_, painted) {
+    painted.covered == crowd.count and painted.lit == crowd.lit
+  }
+
   survey = Survey(crowd.count, crowd.lit, lens)
   fit(@backdrop, lens.screen, backdrop_density)
   water.draw(@backdrop, lens)

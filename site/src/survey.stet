@@ -29,6 +29,7 @@ fn is_uniform(group: groups.Group, lit: Int) -> Bool {
 
 pub fn Survey.new(count: Count, lit: Int, lens: Lens) -> Survey {
   claim result.covered == count and result.lit == lit
+  claim every tile in result.tiles { tile.is_in_view == lens.can_see(tile.patch) }
 
   var survey = Survey { lit }
   survey.add(lens.place_swarm(groups.swarm(count)), lens)
@@ -41,7 +42,9 @@ pub fn Survey.in_view(self) -> List<Patch> {
 
 fn Survey.add(edit self, patch: Patch, lens: Lens) {
   proved require patch.group.first == @covered + 1
+  proved require every tile in @tiles { tile.is_in_view == lens.can_see(tile.patch) }
   claim @covered == patch.group.last and @lit == old @lit
+  claim every tile in @tiles { tile.is_in_view == lens.can_see(tile.patch) }
 
   group = patch.group
   is_in_view = lens.can_see(patch)

@@ -38,3 +38,28 @@ test "a frame has a few thousand tiles at most, at any zoom" {
   view = Square { center: Point {}, side: 1.3.powi(each(0..72)) }
   expect Survey(counts.max_count - 1, 999_999, Lens(view, screen)).tiles.size < 5000
 }
+
+// `can_see` goes by a group's center, so this looks at where its shrimp really are.
+test "no shrimp on the screen is in a tile that's left out of view" (
+  number: Count,
+  zoom: u8,
+  time: u8,
+) {
+  view = Square { ..camera.close_up(number), side: 1.3.powi(zoom % 72) }
+  lens = Lens(view, screen, time: F64(time))
+  for tile in Survey(counts.max_count, 0, lens).tiles {
+    if tile.is_in_view { continue }
+    at = nearest_the_screen(tile.patch, lens).at
+    expect distance_outside(at) > 0.0
+  }
+}
+
+fn distance_outside(at: Point) -> F64 {
+  max(max(-at.x, at.x - screen.width), max(-at.y, at.y - screen.height))
+}
+
+fn nearest_the_screen(patch: Patch, lens: Lens) -> Patch {
+  if patch.group.level == 0 { return patch }
+  parts = patch.group.parts().map(part => lens.place_part(patch, part))
+  nearest_the_screen(parts.sorted_by(part => distance_outside(part.at).ordered_bits())[0], lens)
+}
