@@ -40,6 +40,7 @@ pub fn Group.parts(self) -> List<Group> {
   }
 
   claim every part in result { part.level == @level - 1 }
+  claim if @is_full() { result.size == 10 }
 
   level = @level - 1
   var parts = List<Group>(), first: Int = @first

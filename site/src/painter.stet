@@ -20,7 +20,9 @@ pub fn Painter.draw(self, survey: Survey) {
   claim Painter.draw_light.calls.size == seen.size
   claim every patch in seen { Painter.draw_light(_, patch) called }
   claim Painter.draw_shrimp.calls.size == seen.count(patch => patch.group.level == 0)
-  claim every patch in seen { if patch.group.level == 0 { Painter.draw_shrimp(_, patch) called } }
+  claim every patch in seen {
+    if patch.group.level == 0 { Painter.draw_shrimp(_, patch) called }
+  }
 
   in_view = survey.in_view()
   @pen.global_composite_operation = :lighter
@@ -50,6 +52,13 @@ pub fn Painter.draw_haze(self, survey: Survey) {
 // A tile that has just been divided off looks as it did in its parent, and gains detail as it
 // grows.
 fn Painter.draw_light(self, patch: Patch) {
+  // Only a group of ten looks like ten shrimp, and a single shrimp never looks like a group.
+  claim before Painter.press(_, picture, pressed) {
+    identical(pressed, patch) and (picture == :glow) == (patch.group.level == 0)
+  }
+
+  claim (Painter.press(_, :ten_shrimp) called) == (patch.group.level == 1)
+
   if patch.group.level == 0 {
     strength = if @color(patch) == :lit { 0.6 } else { 0.2 }
     return @press(:glow, patch, strength)

@@ -84,6 +84,18 @@ pub fn Stamps.press(self, pen: Pen, picture: Picture, color: Color, at: Point, s
 }
 
 fn draw_picture(pen: Pen, picture: Picture, hue: F64) {
+  // A picture has as many shrimp or specks as its name says.
+  claim match picture {
+    :glow => shrimp_art.draw never called and draw_specks never called
+    :plain_shrimp | :striped_shrimp | :spotted_shrimp => shrimp_art.draw.calls.size == 1
+    :ten_shrimp => shrimp_art.draw.calls.size == 10
+    else => draw_specks.calls.size == 1
+  }
+
+  claim before draw_specks(points: points) {
+    points.size == if picture is :flat_ten | :upright_ten { 10 } else { 100 }
+  }
+
   match picture {
     :glow => draw_glow(pen, hue)
     :plain_shrimp => shrimp_art.draw(pen, hue, :plain, 0.0)
@@ -99,6 +111,8 @@ fn draw_picture(pen: Pen, picture: Picture, hue: F64) {
 
 // Where the ten parts of a group are, if its side is 1.
 fn seats(level: Level) -> List<Point> {
+  claim result.size == 10
+
   whole = groups.swarm(capacity(level))
   middle = geometry.center(whole)
   whole.parts().map(part => geometry.center(part).minus(middle).times(1.0 / geometry.side(level)))
@@ -106,6 +120,8 @@ fn seats(level: Level) -> List<Point> {
 
 // Where the hundred parts of its parts are.
 fn inner_seats(level: Level) -> List<Point> {
+  claim result.size == 100
+
   scale = (1.0 - tightest_huddle) / geometry.side(1)
   seats(level).flat_map(outer => seats(level - 1).map(inner => outer.plus(inner.times(scale))))
 }
@@ -141,6 +157,8 @@ fn draw_ten_shrimp(pen: Pen, hue: F64) {
 // However many specks there are, they cover the same area, so dividing a group keeps its
 // brightness.
 fn draw_specks(pen: Pen, hue: F64, points: [Point]) {
+  claim dot.calls.size == points.size + 1  // The backlight is a dot too.
+
   draw_backlight(pen, hue)
   spacing = 1.0 / F64(points.size).sqrt()
   for i, point in points {
