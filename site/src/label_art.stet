@@ -1,8 +1,8 @@
 // Draws the marks that go over the picture.
 import browser
 import math { tau }
-import ./geometry { Point }
 import ./labels { Kind, Label }
+import ./lens { Patch }
 
 // The colors of the pill and of its text.
 table colors(kind: Kind) -> (Str, Str) {
@@ -34,10 +34,10 @@ pub fn draw(pen: CanvasRenderingContext2D, label: Label) {
 }
 
 // Circles the shrimp that's being visited, so that it can be found even when it's only a speck.
-pub fn draw_ring(pen: CanvasRenderingContext2D, at: Point, size: F64) {
+pub fn draw_ring(pen: CanvasRenderingContext2D, shrimp: Patch, size: F64) {
   pen.stroke_style = "#fff3ea"
   pen.line_width = 2
   pen.begin_path()
-  pen.arc(at.x, at.y, max(0.58 * size, 7.0), 0, tau)
+  pen.arc(shrimp.at.x, shrimp.at.y, max(0.58 * size, 7.0), 0, tau)
   pen.stroke()
 }

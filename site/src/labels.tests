@@ -37,3 +37,29 @@ test "the lit swarm is pointed out only while it's small" {
   expect for_lit_swarm(Survey(1_000_000_000, 500_000_000, lens), lens) is none
   expect for_lit_swarm(Survey(1_000_000_000, 0, lens), lens) is none
 }
+
+// The canvas and the porthole of a phone, a short wide window and a large monitor.
+const screens: List<Screen> = [
+  screen_of(360.0, 432.0, Point { x: 180.0, y: 240.0 }, 320.0),
+  screen_of(3440.0, 700.0, Point { x: 1888.0, y: 260.0 }, 520.0),
+  screen_of(3840.0, 2160.0, Point { x: 2088.0, y: 990.0 }, 1980.0),
+]
+
+fn screen_of(width: F64, height: F64, center: Point, side: F64) -> Screen {
+  Screen { width, height, porthole: Square { center, side } }
+}
+
+test "on any screen, a framed swarm's labels are on the canvas, and add up" {
+  // Which level is labeled depends on how large the groups look, so this goes up in small steps.
+  count = 1.03.powi(each(0..1170)).to_int_clamped(low: 1, high: counts.max_count)
+  for screen in screens {
+    lens = Lens(camera.framing(count), screen)
+    var total = 0
+    for label in for_groups(Survey(count, 0, lens), lens) {
+      expect 0.0 < label.at.x < screen.width and 0.0 < label.at.y < screen.height
+      total += if label.kind == :shrimp { 1 } else { reading.read_count(label.text) }
+    }
+
+    expect total == count
+  }
+}

@@ -59,6 +59,10 @@ pub fn Lens.place_swarm(self, swarm: Group) -> Patch {
 
 // Finds the group of this level, within a patch, that holds the shrimp with this number.
 pub fn Lens.descend(self, from: Patch, number: Int, level: Level) -> Patch {
+  require from.group.holds(number) and level <= from.group.level
+
+  claim result.group.holds(number) and result.group.level == level
+
   var patch = from
   while patch.group.level > level {
     part = patch.group.parts().first_where(it => it.holds(number)) else panic("not in this group")

@@ -34,6 +34,18 @@ pub fn Renderer.draw(self, lens: Lens, crowd: Crowd, visited: Count?) {
     painted.covered == crowd.count and painted.lit == crowd.lit
   }
 
+  // The ring goes around the visited shrimp, as soon as that's in the sea.
+  claim (label_art.draw_ring called) == (visited is some(number) and number <= crowd.count)
+  claim before label_art.draw_ring(shrimp: ringed) {
+    ringed.group.level == 0 and ringed.group.first == visited
+  }
+
+  // A swarm is labeled once it's all there, and not before.
+  claim (draw_labels called) == (crowd.is_at_rest and crowd.count > 1)
+  claim before draw_labels(survey: labeled) {
+    labeled.covered == crowd.goal.count and labeled.lit == crowd.goal.lit
+  }
+
   survey = Survey(crowd.count, crowd.lit, lens)
   fit(@backdrop, lens.screen, backdrop_density)
   water.draw(@backdrop, lens)
@@ -46,13 +58,18 @@ pub fn Renderer.draw(self, lens: Lens, crowd: Crowd, visited: Count?) {
 
   if visited is some(number) and number <= crowd.count {
     shrimp = lens.descend(lens.place_swarm(groups.swarm(crowd.count)), number, 0)
-    label_art.draw_ring(@pen, shrimp.at, lens.size(0))
+    label_art.draw_ring(@pen, shrimp, lens.size(0))
   }
 
-  if crowd.is_at_rest and crowd.count > 1 {
-    for label in labels.for_groups(survey, lens) { label_art.draw(@pen, label) }
-    if labels.for_lit_swarm(survey, lens) is some(label) { label_art.draw(@pen, label) }
-  }
+  if crowd.is_at_rest and crowd.count > 1 { draw_labels(@pen, survey, lens) }
+}
+
+fn draw_labels(pen: Pen, survey: Survey, lens: Lens) {
+  claim every label in labels.for_groups(survey, lens) { label_art.draw(_, label) called }
+  claim if labels.for_lit_swarm(survey, lens) is some(label) { label_art.draw(_, label) called }
+
+  for label in labels.for_groups(survey, lens) { label_art.draw(pen, label) }
+  if labels.for_lit_swarm(survey, lens) is some(label) { label_art.draw(pen, label) }
 }
 
 fn screen_density() -> F64 { min(window.device_pixel_ratio, 2.0) }

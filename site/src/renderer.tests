@@ -1,4 +1,4 @@
-import test_tabs { BrowserTab, css }
+import test_tabs { BrowserTab, TestColor, css }
 import ./camera
 import ./counts { Level, capacity }
 import ./driving { arrive, go_to, open_sea }
@@ -19,11 +19,11 @@ fn show(count: Count, lit: Count) -> BrowserTab {
   tab
 }
 
-fn framing(tab: BrowserTab, count: Count) -> Lens {
+fn looking_at(tab: BrowserTab, view: Square) -> Lens {
   box = tab.bounding_box(css("#porthole"))
   center = Point { x: box.x + box.width / 2.0, y: box.y + box.height / 2.0 }
   screen = Screen { width: 1280.0, height: 800.0, porthole: Square { center, side: box.height } }
-  Lens(camera.framing(count), screen)
+  Lens(view, screen)
 }
 
 // Where the group of this level that has this shrimp is, or would be in a large enough swarm.
@@ -34,7 +34,7 @@ fn place(lens: Lens, number: Count, level: Level) -> Point {
 // Looks at the canvas where each of 20 groups of a level would be. It gives "b" for one that's
 // blue, "o" for one in a shrimp's own colors, and "." for open water.
 fn read_back(tab: BrowserTab, count: Count, level: Level, from: Count = 1) -> Text {
-  lens = framing(tab, count)
+  lens = looking_at(tab, camera.framing(count))
   var seen = ""
   for rank in 0..20 {
     at = place(lens, from + rank * capacity(level), level)
@@ -70,4 +70,42 @@ test "when the previous stop is removed, the one before that is lit in its place
 test "3,013 ends in a picture of ten shrimp, and three on their own" {
   set_time_limit(120s)
   expect read_back(show(3013, 1000), 3013, 0, from: 3001) == "ooooooooooooo......."
+}
+
+// It looks along the diagonals, since the shrimp's label covers the bottom of its ring.
+fn is_ringed(tab: BrowserTab, lens: Lens, number: Count) -> Bool {
+  at = place(lens, number, 0)
+  out = 0.58 * lens.size(0) / 2.0.sqrt()
+  cream = TestColor { r: 255, g: 243, b: 234, a: 255 }
+  corners = [(out, out), (out, -out), (-out, out), (-out, -out)]
+  corners.all(((x, y)) => tab.color_at(css("#sea"), at.x + x, at.y + y) == cream)
+}
+
+test "a dive ends with a ring around its shrimp, even the first or last of a swarm" {
+  set_time_limit(120s)
+  number: Count = each(1, 365, 123_456_789)
+  tab = open_sea(address: "/?shrimp={number}")
+
+  // At twice the density, the middle of the ring's line isn't blended with the water.
+  tab.resize(1280, 800, pixel_ratio: 2.0)
+  arrive(tab)
+  expect is_ringed(tab, looking_at(tab, camera.close_up(number)), number)
+}
+
+// How many pixels it is from the first white ink to the last, along a line through a label.
+fn ink_width(tab: BrowserTab, at: Point) -> Int {
+  line = List.filled_by(60, i => tab.color_at(css("#sea"), at.x - 30.0 + F64(i), at.y))
+  first = line.find_where(color => color.r > 150) else return 0
+  (line.find_last_where(color => color.r > 150) else first) - first + 1
+}
+
+test "the label of a partial group is written on the canvas" {
+  set_time_limit(120s)
+  (count, digits): (Count, Int) = each((3008, 1), (3888, 3))
+  tab = show(count, 1000)
+  lens = looking_at(tab, camera.framing(count))
+  label = labels.for_groups(Survey(count, 1000, lens), lens)[3]
+
+  // A digit is from 5 to 8 pixels wide, depending on the system's font.
+  expect 5 * digits - 2 <= ink_width(tab, label.at) <= 8 * digits
 }
