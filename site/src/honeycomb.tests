@@ -18,3 +18,14 @@ test "no cell near the first shrimp is left empty" {
     for row in -12..=12 { expect homes.has(Cell { column, row }) }
   }
 }
+
+// `home` shares these offsets with the code, so no claim would notice two seats changing places.
+test "the ten seats are where they have always been" {
+  var rows: List<List<Text>> = List.filled(3, List.filled(4, "."))
+  for seat in 0..=9 {
+    Cell { column, row } = cell_at(seat)
+    rows[1 - row][column + 1] = "{seat}"
+  }
+
+  expect rows.map(row => row.join("")) == ["432.", "5019", ".678"]
+}
