@@ -44,6 +44,10 @@ pub fn read_count(text: Str) -> Count fails Misreading {
 }
 
 fn to_count(amount: i128) -> Count fails Misreading {
+  // Every whole amount that the sea can hold is taken, and none is rounded.
+  claim succeeds == (amount % one == 0 and one <= amount <= most)
+  claim if succeeds { result * one == amount }
+
   if amount > most { fail Misreading.too_large }
   if amount % one != 0 { fail Misreading.not_whole }
   Count.of(Int(amount / one)) else fail Misreading.too_small
@@ -105,6 +109,9 @@ fn read_numeral(word: Str) -> i128 fails Misreading {
   (whole, after_point) = word.cut('.')
   fraction = after_point else ""
   if word == "." or not has_proper_commas(whole) { fail Misreading.not_a_number }
+
+  // In much of the world, "5.000" is five thousand.
+  if fraction == "000" { fail Misreading.not_a_number }
   digits = whole.replace(",", "") + fraction.pad_end(places, fill: '0')
   if not digits.bytes.all(byte => byte.is_digit()) { fail Misreading.not_a_number }
   if fraction.size > places { fail Misreading.not_whole }
@@ -118,8 +125,9 @@ fn read_numeral(word: Str) -> i128 fails Misreading {
   amount
 }
 
-// Someone who types "2,5" doesn't mean 25, so a comma may only separate thousands.
+// Someone who types "2,5" or "0,500" doesn't mean 25 or 500, so commas only separate thousands.
 fn has_proper_commas(whole: Str) -> Bool {
   runs = whole.split(',').list()
-  runs.size <= 1 or (1 <= runs[0].size <= 3 and runs[1..].all(run => run.size == 3))
+  if runs.size <= 1 { return true }
+  1 <= runs[0].size <= 3 and not whole.starts_with("0") and runs[1..].all(run => run.size == 3)
 }

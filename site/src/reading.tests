@@ -19,6 +19,9 @@ test "a number is never guessed at" {
     "shrimp",
     "3 billon",
     "2,5",
+    "0,500",
+    "0 500",
+    "5.000",
     "1,0000",
     "10-20",
     "1 2",
@@ -54,4 +57,34 @@ test "every way that the page writes a count reads back as that count" (count: C
 
 test "no text makes the reader panic" (text: Text) {
   _ = read_count(text) catch _ { return }
+}
+
+// Writes the whole part of a numeral back, and accepts only what could have come from that.
+fn numeral_value(text: Str) -> Int? {
+  (whole, fraction) = text.cut('.')
+  value = try whole.replace(",", "").replace(" ", "").to_int()
+  grouped = value.with_commas()
+  if value == 0 { return none }
+  if text == grouped.replace(",", " ") { return value }
+  if fraction is some(zeros) and (zeros != "0".repeat(zeros.size) or zeros.size == 3) {
+    return none
+  }
+
+  if whole == grouped or whole == value.zero_pad(whole.size) { value } else { none }
+}
+
+fn reading(text: Str) -> Int? {
+  read_count(text) catch _ { return none }
+}
+
+test "any seven digits, commas, points and spaces are a proper numeral, or else refused" {
+  set_time_limit(120s)
+  var texts: List<Text> = [""]
+  for _ in 0..7 {
+    texts = texts.flat_map(text => ["0", "5", ",", ".", " "].map(it => text + it))
+  }
+
+  for text in texts {
+    expect (text, reading(text)) == (text, numeral_value(text.trim()))
+  }
 }
