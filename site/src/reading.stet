@@ -17,30 +17,97 @@ const one: i128 = 1_000_000_000_000_000
 const most: i128 = one * max_count
 
 // A piece of a number, such as "two hundred". Whatever follows has to be less than its `room`.
-data Phrase { amount: i128, room: Int = 0 }
+data Phrase { amount: i128, room: Int = 0, ends_in_comma: Bool = false }
+
+type Word =
+  | edge  // Where the text starts or ends.
+  | numeral(amount: i128)
+  | spelled(number: Int)
+  | article
+  | multiplier(size: Int)
+  | abbreviation(size: Int)
+  | conjunction
+  | comma
+  | hyphen
+
+const dozen = 12
+
+// Whatever else is typed may be a range, a list or a slip, so it isn't guessed at.
+fn can_follow(previous: Word, next: Word) -> Bool {
+  starts_a_phrase = next is :numeral(_) | :spelled(_) | :article
+  match previous {
+    :edge => starts_a_phrase or next is :multiplier(_)
+    :numeral(_) => next is :multiplier(_) | :abbreviation(_) | :edge
+    :spelled(_) => next is :spelled(_) | :hyphen | :multiplier(_) | :abbreviation(_) | :edge
+    :article => next is :multiplier(_)
+
+    // "A million hundred" might be a sum or a product.
+    :multiplier(size) => match next {
+      :multiplier(further) | :abbreviation(further) => further >= size or further == dozen
+      else => next is not :hyphen
+    }
+    :abbreviation(_) => next is :edge
+    :conjunction => starts_a_phrase
+    :comma => starts_a_phrase or next is :conjunction
+    :hyphen => next is :spelled(_) | :multiplier(_)
+  }
+}
 
 pub fn read_count(text: Str) -> Count fails Misreading {
   plain = unicode.trim(text).lower_ascii()
   if plain.is_empty() { fail Misreading.blank }
   if plain.starts_with("-") { fail Misreading.too_small }
 
-  var phrases = List<Phrase>()
-  for word in words_of(plain) {
-    phrase = if multiplier(word) is some(size) {
-      multiply(edit phrases, size)
-    } else {
-      read_word(word)
+  var phrases = List<Phrase>(), previous = Word.edge
+  for spelling in words_of(plain) {
+    word = read_word(spelling)
+    if not can_follow(previous, word) { fail Misreading.not_a_number }
+    match word {
+      :numeral(amount) => append(edit phrases, Phrase { amount })
+      :spelled(number) => {
+        room = if number < 20 { 0 } else { 10 }
+        append(edit phrases, Phrase { amount: one * number, room })
+      }
+      :multiplier(size) if previous is :edge | :article => {
+        append(edit phrases, Phrase { amount: one * size, room: size })
+      }
+      :multiplier(size) | :abbreviation(size) => multiply(edit phrases, size)
+      :comma => phrases[phrases.size - 1].ends_in_comma = true
+      else => {}
     }
 
-    if phrases.last() is some(last) and phrase.amount >= one * last.room {
-      fail Misreading.not_a_number
-    }
-
-    phrases.push(phrase)
+    previous = word
   }
 
-  if phrases.is_empty() { fail Misreading.not_a_number }
+  if not can_follow(previous, :edge) { fail Misreading.not_a_number }
   to_count(phrases.sum(phrase => phrase.amount))
+}
+
+fn append(edit phrases: List<Phrase>, phrase: Phrase) fails Misreading {
+  if phrases.last() is some(last) and not (0 < phrase.amount < one * last.room) {
+    fail Misreading.not_a_number
+  }
+
+  phrases.push(phrase)
+}
+
+// Replaces the phrases that a word such as "million" applies to with their product.
+fn multiply(edit phrases: List<Phrase>, size: Int) fails Misreading {
+  var amount = phrases.pop()?.amount else panic("a number comes before its multiplier")
+  while phrases.last() is some(last) and last.room < size {
+    // "A hundred and one million" is one number, but "a thousand and one million" may be two.
+    if last.room is not (10 | 100) or last.ends_in_comma { fail Misreading.not_a_number }
+    amount += last.amount
+    _ = phrases.pop()
+  }
+
+  // "A hundred and two dozen" might be 124 or 1,224.
+  if size == dozen and not phrases.is_empty() { fail Misreading.not_a_number }
+  if amount > most / size { fail Misreading.too_large }
+
+  // The fraction in "1.5 million" has already filled the lower places.
+  room = if amount > 0 and amount % one == 0 { size } else { 0 }
+  append(edit phrases, Phrase { amount: amount * size, room })
 }
 
 fn to_count(amount: i128) -> Count fails Misreading {
@@ -60,48 +127,34 @@ fn words_of(text: Str) -> List<Text> {
   var spaced = "", previous: Char = ' '
   for letter in text.chars {
     if previous.is_digit() and letter is 'a'..='z' { spaced.push(' ') }
-    spaced.push_char(if previous is 'a'..='z' and letter is ',' | '-' { ' ' } else { letter })
+    if previous is 'a'..='z' and letter is ',' | '-' {
+      spaced.add(" {letter} ")
+    } else {
+      spaced.push_char(letter)
+    }
+
     previous = letter
   }
 
-  var words = List<Text>()
-  for word in spaced.words() {
-    if word != "and" { words.push(word) }
-  }
-
-  words
+  spaced.words().list().map(word => Text(word))
 }
 
-fn multiplier(word: Str) -> Int? {
+fn read_word(word: Str) -> Word fails Misreading {
+  if small_words.find(word) is some(number) { return :spelled(number) }
+  if tens_words.find(word) is some(tens) { return :spelled(tens * 10) }
+  if Scale.from_name(word) is some(scale) { return :multiplier(scale.size) }
   match word {
-    "dozen" => 12
-    "hundred" => 100
-    "k" => Scale.thousand.size
-    "m" => Scale.million.size
-    "b" | "bn" => Scale.billion.size
-    else => Scale.from_name(word)?.size
-  }
-}
-
-// Takes the phrases that a word such as "million" applies to, and gives their product with it.
-fn multiply(edit phrases: List<Phrase>, size: Int) -> Phrase fails Misreading {
-  var amount = phrases.pop()?.amount else one
-  while phrases.last() is some(last) and last.room < size {
-    amount += last.amount
-    _ = phrases.pop()
-  }
-
-  if amount > most / size { fail Misreading.too_large }
-  Phrase { amount: amount * size, room: size }
-}
-
-fn read_word(word: Str) -> Phrase fails Misreading {
-  if small_words.find(word) is some(number) { return Phrase { amount: one * number } }
-  if tens_words.find(word) is some(tens) { return Phrase { amount: one * tens * 10, room: 10 } }
-  match word {
-    "a" => Phrase { amount: one }
+    "a" => :article
+    "and" => :conjunction
+    "," => :comma
+    "-" => :hyphen
+    "dozen" => :multiplier(dozen)
+    "hundred" => :multiplier(100)
+    "k" => :abbreviation(Scale.thousand.size)
+    "m" => :abbreviation(Scale.million.size)
+    "b" | "bn" => :abbreviation(Scale.billion.size)
     "quintillion" | "sextillion" | "googol" | "googolplex" | "infinity" => fail Misreading.too_large
-    else => Phrase { amount: read_numeral(word) }
+    else => :numeral(read_numeral(word))
   }
 }
 

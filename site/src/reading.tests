@@ -88,3 +88,46 @@ test "any seven digits, commas, points and spaces are a proper numeral, or else 
     expect (text, reading(text)) == (text, numeral_value(text.trim()))
   }
 }
+
+test "a list, a range or a stray word isn't taken for one number" {
+  text = each(
+    "a thousand and a million",
+    "one thousand, one million",
+    "a hundred and a thousand",
+    "twenty and one hundred",
+    "a dozen and one hundred",
+    "a hundred and two dozen",
+    "a million hundred thousand",
+    "1.5 million 600 thousand",
+    "five hundred-one thousand",
+    "one hundred, one thousand",
+    "5k-10m",
+    "5 k m",
+    "twenty a",
+    "twenty zero",
+    "5 and",
+    "a",
+    "m",
+  )
+  expect read_count(text) fails Misreading.not_a_number
+}
+
+test read_count {
+  "3m"                         => 3_000_000
+  "3b"                         => 3_000_000_000
+  "3 bn"                       => 3_000_000_000
+  "twenty-five hundred"        => 2_500
+  "two-hundred"                => 200
+  "a million and a thousand"   => 1_001_000
+  "a hundred and one thousand" => 101_000
+  "two million, three hundred and four thousand, and five" => 2_304_005
+}
+
+test "two counts side by side are their sum, or else refused" (a: Count, b: Count) {
+  first = wording.in_words(a)
+  for joint in [" and ", ", ", " "] {
+    // Without a comma, "twenty" or "one hundred" can begin "twenty one thousand".
+    if a % 1000 != 0 and joint != ", " { continue }
+    if reading("{first}{joint}{wording.in_words(b)}") is some(count) { expect count == a + b }
+  }
+}
