@@ -22,3 +22,12 @@ test "a tap on a billion finds the one speck that's there, and none in open wate
   expect shrimp_at(speck.at, billion, lens) == 730_000_001
   expect shrimp_at(Point { x: 5.0, y: 5.0 }, billion, lens) is none
 }
+
+test "a tap never finds a shrimp beyond the swarm, even where the next would be" (count: Count) {
+  next = Count.of(count + 1) else return
+  for view in [camera.framing(count), camera.close_up(next)] {
+    lens = Lens(view, screen)
+    seat = lens.descend(lens.place_swarm(groups.swarm(next)), next, 0)
+    if shrimp_at(seat.at, count, lens) is some(number) { expect number <= count }
+  }
+}
