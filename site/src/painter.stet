@@ -59,6 +59,9 @@ fn Painter.draw_light(self, patch: Patch) {
 
   claim (Painter.press(_, :ten_shrimp) called) == (patch.group.level == 1)
 
+  // One picture fades in as the other fades out, so the tile never vanishes.
+  claim any Painter.press(opacity: opacity) returned _ { not (opacity < 0.2) }
+
   if patch.group.level == 0 {
     strength = if @color(patch) == :lit { 0.6 } else { 0.2 }
     return @press(:glow, patch, strength)
@@ -76,6 +79,16 @@ fn Painter.draw_light(self, patch: Patch) {
 }
 
 fn Painter.draw_shrimp(self, patch: Patch) {
+  // Near or far, it's drawn once, with the shell and markings that go with its number.
+  spec own = character.look(patch.group.first)
+  claim shrimp_art.draw.calls.size + Stamps.press.calls.size == 1
+  claim before shrimp_art.draw(_, hue, markings) {
+    hue == own.shell.hue and markings == own.markings
+  }
+  claim before Stamps.press(_, _, picture, color) {
+    picture == stamps.portrait(own.markings) and color == :shell(own.shell)
+  }
+
   look = character.look(patch.group.first)
   size = @lens.size(0)
   (at, presence) = @entrance(patch)
@@ -95,6 +108,7 @@ fn Painter.draw_shrimp(self, patch: Patch) {
 }
 
 fn Painter.press(self, picture: Picture, patch: Patch, opacity: F64, swell: F64 = 1.0) {
+  claim opacity < 0.01 or Stamps.press(_, _, picture) called
   claim before Stamps.press(color: color) { (color == :lit) == (patch.group.last <= @crowd.lit) }
 
   if opacity < 0.01 { return }

@@ -109,3 +109,22 @@ test "the label of a partial group is written on the canvas" {
   // A digit is from 5 to 8 pixels wide, depending on the system's font.
   expect 5 * digits - 2 <= ink_width(tab, label.at) <= 8 * digits
 }
+
+// Whether a line through a label's words has the other brightness from its pill just above them.
+fn has_ink(tab: BrowserTab, label: labels.Label) -> Bool {
+  is_pill_bright = label.kind == :lit
+  xs = List.filled_by(16, i => label.at.x - 8.0 + F64(i))
+  xs.all(x => is_bright(tab, x, label.at.y - 7.0) == is_pill_bright)
+    and xs.any(x => is_bright(tab, x, label.at.y) != is_pill_bright)
+}
+
+fn is_bright(tab: BrowserTab, x: F64, y: F64) -> Bool { tab.color_at(css("#sea"), x, y).g > 128 }
+
+test "so are the labels of full groups, and of the lit swarm" {
+  set_time_limit(120s)
+  tab = show(300_000, 888)
+  lens = looking_at(tab, camera.framing(300_000))
+  survey = Survey(300_000, 888, lens)
+  expect labels.for_groups(survey, lens).map(label => has_ink(tab, label)) == [true, true, true]
+  expect labels.for_lit_swarm(survey, lens) is some(label) and has_ink(tab, label)
+}
