@@ -22,6 +22,8 @@ pub type Journey {
   claim every i in 1..@stops.size {
     @stops[i - 1].count < @stops[i].count <= 1000 * @stops[i - 1].count
   }
+  claim @stops[0].count == 1 and @stops[0].previous is none
+  claim every i in 1..@stops.size { @stops[i].previous == @stops[i - 1].count }
   // The sea has this stop's swarm, or is gathering it, with the previous stop's lit inside.
   claim @voyage.crowd.goal == swarm_at(@stops[@position])
   // A shrimp that's being visited is in that swarm.
