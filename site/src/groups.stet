@@ -69,7 +69,9 @@ pub data Term { groups: Int, size: Count }
 pub fn terms(count: Count) -> List<Term> {
   claim result.sum(term => term.groups * term.size) == count
   claim every term in result { 1 <= term.groups <= 9 }
-  claim every term in result { any level in 0..=top_level { term.size == capacity(level) } }
+  claim every term in result {
+    any level in 0..=top_level { term.size == capacity(level) }
+  }
 
   var found = List<Term>(), rest: Int = count
   for level in reverse 0..=top_level {

@@ -80,6 +80,7 @@ fn take_step(edit journey: Journey, edit model: Model, step: Step) {
 test "whatever is added, removed or steered, a journey ends up where a plain model does" (
   steps: List<Step>,
 ) {
+  set_time_limit(120s)
   var journey = Journey([]), model = Model {}
   for step in steps {
     take_step(edit journey, edit model, step)

@@ -85,6 +85,7 @@ fn Painter.draw_shrimp(self, patch: Patch) {
   claim before shrimp_art.draw(_, hue, markings) {
     hue == own.shell.hue and markings == own.markings
   }
+
   claim before Stamps.press(_, _, picture, color) {
     picture == stamps.portrait(own.markings) and color == :shell(own.shell)
   }
