@@ -1,0 +1,60 @@
+// Runs before the page, and notes what reaches its canvases.
+//
+// recorded.frame.labels has each text in the latest frame, with the box around its ink.
+// recorded.frame.pictures has each thing that's painted or stamped, as the list of its fills' colors.
+// recorded.frame.stamped is how many of those were stamped.
+window.recorded = { frame: null };
+
+{
+  const pens = CanvasRenderingContext2D.prototype;
+  const stampFills = [];  // Positions are shares of the sheet, so they serve for its smaller copies.
+  let lastOrigin = null;
+
+  const watch = (prototype, name, note) => {
+    const method = prototype[name];
+    prototype[name] = function (...args) {
+      note(this, ...args);
+      return method.apply(this, args);
+    };
+  };
+
+  watch(CanvasGradient.prototype, "addColorStop", (gradient, _, color) => {
+    gradient.colors = (gradient.colors ?? "") + color;
+  });
+
+  watch(pens, "fill", pen => {
+    const color = pen.fillStyle.colors ?? pen.fillStyle;
+    const { e: x, f: y } = pen.getTransform();
+    if (pen.canvas.id == "sea") {
+      if (lastOrigin != `${x} ${y}`) recorded.frame.pictures.push([]);
+      lastOrigin = `${x} ${y}`;
+      recorded.frame.pictures.at(-1).push(color);
+    } else if (x > 0) {  // The water is drawn from its canvas's corner, and a stamp from its middle.
+      stampFills.push({ x: x / pen.canvas.width, y: y / pen.canvas.height, color });
+    }
+  });
+
+  const fillsWithin = (sheet, left, top, width, height) => stampFills
+    .filter(({ x }) => left < x * sheet.width && x * sheet.width < left + width)
+    .filter(({ y }) => top < y * sheet.height && y * sheet.height < top + height)
+    .map(fill => fill.color);
+
+  const stamps = {};
+  watch(pens, "drawImage", (pen, sheet, ...box) => {
+    if (pen.canvas.id != "sea") return;
+    lastOrigin = null;
+    if (box.length == 4) {  // A frame starts with the whole of the water.
+      recorded.frame = { labels: [], pictures: [], stamped: 0 };
+    } else {
+      recorded.frame.stamped += 1;
+      recorded.frame.pictures.push(stamps[box.slice(0, 4)] ??= fillsWithin(sheet, ...box));
+    }
+  });
+
+  watch(pens, "fillText", (pen, text, x, y, widest = Infinity) => {
+    const ink = pen.measureText(text);
+    const half = Math.min(ink.width, widest) / 2;
+    const [top, bottom] = [y - ink.actualBoundingBoxAscent, y + ink.actualBoundingBoxDescent];
+    recorded.frame.labels.push({ text, left: x - half, right: x + half, top, bottom });
+  });
+}

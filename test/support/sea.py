@@ -1,0 +1,114 @@
+"""Opens the built page in Chromium, for what a page test can't see or do."""
+import contextlib
+import functools
+import http.server
+import json
+import os
+import pathlib
+import shutil
+import subprocess
+import tempfile
+import threading
+import time
+
+RECORDER = pathlib.Path(__file__).with_name("recorder.js").read_text()
+
+
+class Sea:
+    """A tab with reduced motion, so that every frame of a view is the same."""
+
+    def __init__(self, chromium, address):
+        self.chromium, self.address = chromium, address
+        self.unread, self.last_id, self.session = b"", 0, None
+        tab = self.call("Target.createTarget", url="about:blank")["targetId"]
+        self.session = self.call("Target.attachToTarget", targetId=tab, flatten=True)["sessionId"]
+        self.call("Page.enable")
+        self.call("Page.addScriptToEvaluateOnNewDocument", source=RECORDER)
+        calm = {"name": "prefers-reduced-motion", "value": "reduce"}
+        self.call("Emulation.setEmulatedMedia", features=[calm])
+        self.visit("/")
+        self.resize(1280, 800)
+
+    def call(self, method, **params):
+        """Sends one command of the DevTools protocol, and waits for its answer."""
+        self.last_id += 1
+        command = {"id": self.last_id, "method": method, "params": params}
+        if not method.startswith(("Browser.", "Target.")):
+            command["sessionId"] = self.session
+        self.chromium.stdin.write(json.dumps(command).encode() + b"\0")
+        self.chromium.stdin.flush()
+        while True:
+            while b"\0" not in self.unread:
+                more = self.chromium.stdout.read1()
+                assert more, "Chromium has gone"
+                self.unread += more
+            text, self.unread = self.unread.split(b"\0", 1)
+            answer = json.loads(text)
+            if answer.get("id") == self.last_id:
+                assert "error" not in answer, answer
+                return answer["result"]
+
+    def run(self, code):
+        answer = self.call("Runtime.evaluate", expression=code, returnByValue=True, awaitPromise=True)
+        assert "exceptionDetails" not in answer, answer
+        return answer["result"].get("value")
+
+    def wait_for(self, condition):
+        deadline = time.monotonic() + 60
+        while not self.run(condition):
+            assert time.monotonic() < deadline, f"never true: {condition}"
+            time.sleep(0.02)
+
+    def settle(self):
+        self.wait_for("!!document.querySelector('.caption:not([aria-busy=true])')")
+        for _ in range(3):
+            self.run("new Promise(requestAnimationFrame)")
+
+    def resize(self, width, height):
+        self.call("Emulation.setDeviceMetricsOverride",
+                  width=width, height=height, deviceScaleFactor=1, mobile=False)
+        self.settle()
+
+    def visit(self, path):
+        self.call("Page.navigate", url=self.address + path)
+        self.settle()
+
+    def show(self, *counts):
+        """Makes a tour of these quantities, and goes to its last stop."""
+        saved = json.dumps([{"count": count, "what": ""} for count in counts])
+        self.run(f"localStorage.setItem('quantities', '{saved}')")
+        self.visit("/")
+        self.run("document.querySelector('.stops li:last-child .stop').click()")
+        self.wait_for(f"document.querySelector('.figure').textContent == '{max(counts):,}'")
+        self.settle()
+
+    def frame(self):
+        """What the latest frame drew, as recorder.js describes it."""
+        return self.run("recorded.frame")
+
+
+class QuietFiles(http.server.SimpleHTTPRequestHandler):
+    def log_message(self, *_):
+        pass
+
+
+def find_chromium():
+    named = [os.environ.get(name) for name in ("CHROME", "CHROME_PATH")]
+    usual = ["chromium", "chromium-browser", "google-chrome", "chrome-headless-shell"]
+    found = [path for path in named + [shutil.which(name) for name in usual] if path]
+    assert found, "put Chromium on PATH, or set CHROME_PATH"
+    return found[0]
+
+
+@contextlib.contextmanager
+def open_sea(*flags):
+    files = functools.partial(QuietFiles, directory=os.environ["SITE"])
+    server = http.server.ThreadingHTTPServer(("127.0.0.1", 0), files)
+    threading.Thread(target=server.serve_forever, daemon=True).start()
+    with tempfile.TemporaryDirectory(ignore_cleanup_errors=True) as profile:
+        # Chromium takes commands on descriptor 3, answers on 4, and exits when they're closed.
+        command = ["sh", "-c", 'exec "$0" "$@" 3<&0 4>&1 >/dev/null 2>&1', find_chromium(),
+                   "--headless", "--no-sandbox", "--hide-scrollbars", "--remote-debugging-pipe",
+                   f"--user-data-dir={profile}", *flags]
+        with subprocess.Popen(command, stdin=subprocess.PIPE, stdout=subprocess.PIPE) as chromium:
+            yield Sea(chromium, "http://%s:%d" % server.server_address)
