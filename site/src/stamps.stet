@@ -96,6 +96,11 @@ fn draw_picture(pen: Pen, picture: Picture, hue: F64) {
     points.size == if picture is :flat_ten | :upright_ten { 10 } else { 100 }
   }
 
+  // A portrait has the color and the markings that it's looked up by.
+  claim before shrimp_art.draw(_, shell_hue, markings) {
+    picture == :ten_shrimp or (picture == portrait(markings) and identical(shell_hue, hue))
+  }
+
   match picture {
     :glow => draw_glow(pen, hue)
     :plain_shrimp => shrimp_art.draw(pen, hue, :plain, 0.0)
