@@ -52,6 +52,19 @@ test "the tour plays every stop in order, ends, and can be played again" {
   expect headline(tab) == "1 shrimp"
 }
 
+test "pausing and playing again in flight doesn't skip the stop that's ahead" {
+  set_time_limit(120s)
+  tab = open_sea(flies: true)
+  tab.resize(400, 500)
+  for button in ["Play the tour", "Pause", "Play the tour"] {
+    tab.click(button)
+    wait(600ms)
+  }
+
+  wait(4s)
+  expect headline(tab) == "10 shrimp"
+}
+
 test "a change of mind in flight ends at the stop that was asked for last" {
   set_time_limit(120s)
   tab = open_sea(flies: true)
