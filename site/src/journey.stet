@@ -28,6 +28,8 @@ pub type Journey {
   claim @voyage.crowd.goal == swarm_at(@stops[@position])
   // A shrimp that's being visited is in that swarm.
   claim if @visited is some(number) { number <= @stops[@position].count }
+  // A playing tour's wait at a stop doesn't begin until it's there.
+  claim if @is_playing and not @voyage.has_arrived() { @seconds_waited == 0.0 }
 
 spec fn swarm_at(stop: Stop) -> Swarm { Swarm { count: stop.count, lit: stop.previous else 0 } }
 
@@ -101,6 +103,10 @@ pub fn Journey.follow(edit self, chosen: [Quantity]) -> Bool {
 }
 
 pub fn Journey.play_or_pause(edit self) {
+  // It goes on from this stop, or starts again if this is the last.
+  claim @is_playing != old @is_playing and @stops == old @stops
+  claim @position == if @is_playing and old @is_at_end() { 0 } else { old @position }
+
   @is_playing = not @is_playing
   if not @is_playing { return }
   if @is_at_end() { @fly_to(0) } else { @seconds_waited = seconds_at_a_stop }
@@ -130,6 +136,8 @@ pub fn Journey.advance(edit self, seconds: F64, is_calm: Bool) {
   claim if @position != old @position {
     old @is_playing and @position == old @position + 1 and @voyage.crowd.count == old @stop().count
   }
+
+  claim if @position != old @position { old @seconds_waited + seconds >= 4.0 }
 
   // With `is_calm`, the camera cuts from view to view, and doesn't fly.
   @voyage.advance(if is_calm { F64.infinity() } else { seconds })
