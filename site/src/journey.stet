@@ -107,9 +107,11 @@ pub fn Journey.play_or_pause(edit self) {
   claim @is_playing != old @is_playing and @stops == old @stops
   claim @position == if @is_playing and old @is_at_end() { 0 } else { old @position }
 
+  if not @is_playing and @is_at_end() { @fly_to(0) }
+
+  // Someone who's already at a stop has had their look at it.
+  @seconds_waited = if @voyage.has_arrived() { seconds_at_a_stop } else { 0.0 }
   @is_playing = not @is_playing
-  if not @is_playing { return }
-  if @is_at_end() { @fly_to(0) } else { @seconds_waited = seconds_at_a_stop }
 }
 
 pub fn Journey.steer(edit self, pivot: Point, shift: Point, scale: F64) {
@@ -161,12 +163,14 @@ fn Journey.gather(edit self, position: Int, seconds: F64) {
   proved require 0 <= position < @stops.size
   proved require if @visited is some(number) { number <= @stops[position].count }
 
+  @seconds_waited = 0.0
   @position = position
   gather_at(edit @voyage, @stops[position], seconds)
 }
 
 // Plans the tour afresh, and moves to the first stop that has this many shrimp.
 fn Journey.plan(edit self, chosen: [Quantity], count: Count, seconds: F64) {
+  @seconds_waited = 0.0
   @visited = none
   @stops = quantities.stops(chosen, @furthest_dive)
   @position = position_of(@stops, count)

@@ -115,3 +115,19 @@ test "a playing tour rests at each stop in turn, with its swarm framed, and then
 
   expect rests == journey.stops.map(stop => stop.count) and not journey.is_playing
 }
+
+test "whenever Play is pressed on the way to a stop, the tour rests there for four seconds" {
+  var journey = Journey(quantities.starters)
+  journey.go_to(365)
+  journey.advance(each(0.0, 1.0, 3.0), false)
+  journey.play_or_pause()
+
+  var quarters_at_rest = 0
+  while journey.stop().count == 365 {
+    journey.advance(0.25, false)
+    if journey.voyage.has_arrived() { quarters_at_rest += 1 }
+  }
+
+  // It leaves in the sixteenth.
+  expect quarters_at_rest == 15
+}
