@@ -37,5 +37,30 @@ def the_swarm_outlasts_a_crash_of_the_gpu(sea):
         assert time.monotonic() < deadline, (before, after)
 
 
+def wipe(sea, index):
+    sea.run(f"""{{
+      const canvas = recorded.canvases[{index}];
+      canvas.width += 0;
+      canvas.dispatchEvent(new Event("contextrestored"));
+    }}""")
+    sea.settle()
+
+
+def the_picture_outlasts_the_loss_of_any_canvas(sea):
+    sea.resize(400, 600)
+    pixels = "document.querySelector('#sea').toDataURL()"
+
+    # Between them, these have stamps of every size.
+    for count in [1, 13, 123_456]:
+        sea.show(count)
+        before = sea.run(pixels)
+        for index in range(sea.run("recorded.canvases.length")):
+            wipe(sea, index)
+            assert sea.run(pixels) == before, f"{count} shrimp changed when canvas {index} was wiped"
+
+
+with open_sea() as sea:
+    the_picture_outlasts_the_loss_of_any_canvas(sea)
+
 with open_sea(*SOFTWARE_GPU) as sea:
     the_swarm_outlasts_a_crash_of_the_gpu(sea)

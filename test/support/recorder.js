@@ -3,7 +3,7 @@
 // recorded.frame.labels has each text in the latest frame, with the box around its ink.
 // recorded.frame.pictures has each thing that's painted or stamped, as the list of its fills' colors.
 // recorded.frame.stamped is how many of those were stamped.
-window.recorded = { frame: null };
+window.recorded = { canvases: [], frame: null };
 
 {
   const pens = CanvasRenderingContext2D.prototype;
@@ -17,6 +17,8 @@ window.recorded = { frame: null };
       return method.apply(this, args);
     };
   };
+
+  watch(HTMLCanvasElement.prototype, "getContext", canvas => recorded.canvases.push(canvas));
 
   watch(CanvasGradient.prototype, "addColorStop", (gradient, _, color) => {
     gradient.colors = (gradient.colors ?? "") + color;
