@@ -50,7 +50,7 @@ def the_picture_outlasts_the_loss_of_any_canvas(sea):
     sea.resize(400, 600)
     pixels = "document.querySelector('#sea').toDataURL()"
 
-    # Between them, these have stamps of every size.
+    # Between them, these have large stamps and small ones.
     for count in [1, 13, 123_456]:
         sea.show(count)
         before = sea.run(pixels)

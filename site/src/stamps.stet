@@ -31,24 +31,53 @@ pub table portrait(markings: Markings) -> Picture {
 }
 
 const lit_hue = 178.0
-const stamp_pixels = 256.0
+const hues: List<F64> = Shell.all.map(shell => shell.hue) + [lit_hue]
+
+// A picture flickers if it's shrunk by more than half, so there's a sheet for each of these sizes.
+const stamp_sizes = [8.0, 16.0, 32.0, 64.0, 128.0, 256.0]
 
 // How wide a stamp is, for a group whose side is 1.
 const extent = 2.0 * geometry.reach
 
 // A sheet has a row for each picture, and a column for each color.
-data Sheet { canvas: HTMLCanvasElement, stamp_pixels: F64 }
+data Sheet { canvas: HTMLCanvasElement, pen: Pen, stamp_pixels: F64 }
 
-// A picture flickers if it's shrunk by more than half, so there are several sizes, smallest first.
 pub type Stamps { sheets: List<Sheet>, density: F64 }
 
 // `density` is how many of the canvas's pixels there are to one of the page's.
 pub fn make_stamps(density: F64) -> Stamps? {
-  sheet = document.create_element("canvas")
-  hues = Shell.all.map(shell => shell.hue) + [lit_hue]
-  sheet.width = stamp_pixels * F64(hues.size)
-  sheet.height = stamp_pixels * F64(Picture.all.size)
-  pen = try sheet.get_context("2d")
+  var sheets = List<Sheet>()
+  for pixels in stamp_sizes { sheets.push(try blank_sheet(pixels)) }
+  stamps = Stamps { sheets, density }
+  stamps.paint()
+
+  // A browser that loses its GPU gives each canvas back blank.
+  for sheet in stamps.sheets { sheet.canvas.on_contextrestored(_ => stamps.paint()) }
+
+  stamps
+}
+
+fn blank_sheet(stamp_pixels: F64) -> Sheet? {
+  canvas = document.create_element("canvas")
+  canvas.width = stamp_pixels * F64(hues.size)
+  canvas.height = stamp_pixels * F64(Picture.all.size)
+  Sheet { canvas, pen: try canvas.get_context("2d"), stamp_pixels }
+}
+
+// Paints the largest sheet, and shrinks each into the next.
+fn Stamps.paint(self) {
+  for i, sheet in reverse @sheets {
+    Sheet { canvas, pen, .. } = sheet
+    pen.reset_transform()
+    pen.clear_rect(0, 0, canvas.width, canvas.height)
+    match @sheets.get(i + 1) {
+      some(larger) => pen.draw_image(larger.canvas, 0, 0, canvas.width, canvas.height)
+      none => draw_pictures(pen, sheet.stamp_pixels)
+    }
+  }
+}
+
+fn draw_pictures(pen: Pen, stamp_pixels: F64) {
   scale = stamp_pixels / extent
   for row, picture in Picture.all {
     for column, hue in hues {
@@ -57,26 +86,13 @@ pub fn make_stamps(density: F64) -> Stamps? {
       draw_picture(pen, picture, hue)
     }
   }
-
-  var sheets: List<Sheet> = [Sheet { canvas: sheet, stamp_pixels }]
-  while sheets[0].stamp_pixels > 8.0 { sheets.insert(0, try halved(sheets[0])) }
-  Stamps { sheets, density }
-}
-
-fn halved(sheet: Sheet) -> Sheet? {
-  canvas = document.create_element("canvas")
-  canvas.width = sheet.canvas.width / 2
-  canvas.height = sheet.canvas.height / 2
-  pen = try canvas.get_context("2d")
-  pen.draw_image(sheet.canvas, 0, 0, canvas.width, canvas.height)
-  Sheet { canvas, stamp_pixels: sheet.stamp_pixels / 2.0 }
 }
 
 // Draws a picture of a group whose side is `size`.
 pub fn Stamps.press(self, pen: Pen, picture: Picture, color: Color, at: Point, size: F64) {
   width = size * extent
   sharp_enough = @sheets.find_where(sheet => sheet.stamp_pixels >= width * @density)
-  Sheet { canvas, stamp_pixels: pixels } = @sheets[sharp_enough else (@sheets.size - 1)]
+  Sheet { canvas, stamp_pixels: pixels, .. } = @sheets[sharp_enough else (@sheets.size - 1)]
   column = if color is :shell(shell) { Int(shell) } else { Shell.all.size }
   (left, top) = (F64(column) * pixels, F64(Int(picture)) * pixels)
   (x, y) = (at.x - width / 2.0, at.y - width / 2.0)
