@@ -89,6 +89,16 @@ test "the longest caption fits a phone, a tablet and a laptop, and leaves the sw
   }
 }
 
+test "a long headline keeps its digits on one line" {
+  tab = open_sea()
+  tab.resize(970, 720)
+  one_line = tab.bounding_box(css(".figure")).height
+  tab.type("How many?", "912,345,678,901,234")
+  tab.press("enter")
+  arrive(tab)
+  expect tab.bounding_box(css(".figure")).height == one_line
+}
+
 test "on a phone, choosing a stop scrolls up to the sea, but the tour leaves someone typing alone" {
   tab = open_sea()
   tab.resize(390, 600)
