@@ -1,0 +1,31 @@
+#!/usr/bin/env -S python3 -B
+"""A number that's split or partly hidden reads as another number, so each has to show whole."""
+from support.sea import open_sea
+
+BROKEN_NUMBERS = """{
+  const broken = [], texts = document.createTreeWalker(document.body, NodeFilter.SHOW_TEXT);
+  for (let text; text = texts.nextNode();) {
+    for (const { 0: number, index } of text.data.matchAll(/[0-9][0-9,.]*[0-9]/g)) {
+      const range = new Range();
+      range.setStart(text, index);
+      range.setEnd(text, index + number.length);
+      const lines = range.getClientRects();
+      if (lines.length != 1 || lines[0].right > innerWidth) broken.push(number);
+    }
+  }
+  broken;
+}"""
+
+
+def the_longest_numbers_are_whole_at_any_width(sea):
+    sea.show(444_444_444_444_444, 888_888_888_888_887)
+    for address in [None, "/?shrimp=1000000000000000"]:
+        if address:
+            sea.visit(address)
+        for width in range(320, 1480, 40):
+            sea.resize(width, 500)
+            assert sea.run(BROKEN_NUMBERS) == [], (width, sea.run(BROKEN_NUMBERS))
+
+
+with open_sea() as sea:
+    the_longest_numbers_are_whole_at_any_width(sea)
