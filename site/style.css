@@ -124,15 +124,17 @@ form input, form button { align-self: end; min-width: 2.4rem; height: 2.4rem }
   background: linear-gradient(transparent, rgb(4 6 16 / 0.92) 1.75rem);
 }
 
-.story { min-width: 0; overflow-wrap: anywhere }
+.story { flex: 1; container-type: inline-size; overflow-wrap: anywhere }
 .story h2 { margin: 0; color: var(--mist); font-size: 1.4rem; font-weight: 400; line-height: 1.1 }
 .story p { margin: 0.2rem 0 0 }
 .story > div { transition: opacity 0.4s }
 .story > .waiting { opacity: 0.4 }
 
+/* The longest number is about eleven ems wide, and has to fit on one line. */
 .figure {
   color: #fff3ea;
-  font-size: clamp(1.7rem, 3.5vw, 3rem);
+  white-space: nowrap;
+  font-size: min(clamp(1.7rem, 3.5vw, 3rem), 100cqi / 11);
   font-variant-numeric: lining-nums tabular-nums;
 }
 
