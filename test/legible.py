@@ -27,5 +27,28 @@ def the_longest_numbers_are_whole_at_any_width(sea):
             assert sea.run(BROKEN_NUMBERS) == [], (width, sea.run(BROKEN_NUMBERS))
 
 
+def overlap(a, b):
+    return (a["left"] < b["right"] and b["left"] < a["right"]
+            and a["top"] < b["bottom"] and b["top"] < a["bottom"])
+
+
+def spoiled_labels(sea):
+    labels, width = sea.frame()["labels"], sea.run("innerWidth")
+    assert labels
+    return [label["text"] for label in labels
+            if label["left"] < 0 or label["right"] > width
+            or any(overlap(label, other) for other in labels if other is not label)]
+
+
+def labels_are_whole_on_a_phone(sea):
+    sea.resize(360, 640)
+    spoiled = []
+    for count in [1_000_000_000, 912_345_678_901_234]:
+        sea.show(count)
+        spoiled += spoiled_labels(sea)
+    assert spoiled == [], spoiled
+
+
 with open_sea() as sea:
     the_longest_numbers_are_whole_at_any_width(sea)
+    labels_are_whole_on_a_phone(sea)
