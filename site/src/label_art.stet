@@ -17,11 +17,11 @@ pub fn draw(pen: CanvasRenderingContext2D, label: Label) {
   (x, y) = (label.at.x, label.at.y)
   pen.font = "600 11px system-ui, sans-serif"
   pen.text_align = :center
-  width = pen.measure_text(label.text).width + 12.0
+  (width, height) = (label.width(), labels.height)
 
   pen.fill_style = paper
   pen.begin_path()
-  pen.round_rect(x - width / 2.0, y - 9.0, width, 18.0, 9.0)
+  pen.round_rect(x - width / 2.0, y - height / 2.0, width, height, height / 2.0)
   if label.kind == :lit {
     pen.move_to(x + 5.0, y + 8.0)
     pen.line_to(x, y + 15.0)
@@ -30,7 +30,7 @@ pub fn draw(pen: CanvasRenderingContext2D, label: Label) {
 
   pen.fill()
   pen.fill_style = ink
-  pen.fill_text(label.text, x, y + 4.0)
+  pen.fill_text(label.text, x, y + 4.0, max_width: labels.text_width(label.text))
 }
 
 // Circles the shrimp that's being visited, so that it can be found even when it's only a speck.

@@ -8,6 +8,18 @@ import ./wording { briefly }
 pub type Kind = full | partial | lit | shrimp
 pub data Label { text: Text, at: Point, kind: Kind }
 
+// A label is a pill around its words. These are in pixels.
+pub const height = 18.0
+pub const padding = 4.0
+
+// The room that words get. A wider font is squeezed to fit, so the layout is the same in any font.
+pub fn text_width(text: Str) -> F64 {
+  narrow = text.bytes.count(letter => letter is ' ' | ',' | '.' | 'i' | 'l' | 't')
+  3.0 * F64(narrow) + 6.5 * F64(text.size - narrow)
+}
+
+pub fn Label.width(self) -> F64 { text_width(@text) + 2.0 * padding }
+
 // Labels each group of the smallest level that has room for words.
 pub fn for_groups(survey: Survey, lens: Lens) -> List<Label> {
   room = max(70.0, 0.16 * lens.screen.porthole.side)

@@ -1,6 +1,7 @@
 import ./camera
 import ./geometry { Square }
 import ./lens { Screen }
+import ./noise { noise }
 import ./reading
 
 fn looking_at(view: Square) -> Lens {
@@ -38,8 +39,9 @@ test "the lit swarm is pointed out only while it's small" {
   expect for_lit_swarm(Survey(1_000_000_000, 0, lens), lens) is none
 }
 
-// The canvas and the porthole of a phone, a short wide window and a large monitor.
+// The canvas and the porthole of two phones, a short wide window and a large monitor.
 const screens: List<Screen> = [
+  screen_of(320.0, 396.0, Point { x: 160.0, y: 218.0 }, 284.0),
   screen_of(360.0, 432.0, Point { x: 180.0, y: 240.0 }, 320.0),
   screen_of(3440.0, 700.0, Point { x: 1888.0, y: 260.0 }, 520.0),
   screen_of(3840.0, 2160.0, Point { x: 2088.0, y: 990.0 }, 1980.0),
@@ -61,5 +63,50 @@ test "on any screen, a framed swarm's labels are on the canvas, and add up" {
     }
 
     expect total == count
+  }
+}
+
+fn all_labels(count: counts.Count, lit: Int, lens: Lens) -> List<Label> {
+  survey = Survey(count, lit, lens)
+  var all = for_groups(survey, lens)
+  if for_lit_swarm(survey, lens) is some(label) { all.push(label) }
+  all
+}
+
+// The labels that have another's pill over some of their words.
+fn covered(all: [Label]) -> List<Label> {
+  all.filter(
+    label => all.count(other => {
+      apart = label.at.minus(other.at)
+      2.0 * apart.x.abs() < text_width(label.text) + other.width() and apart.y.abs() < 15.0
+    }) > 1
+  )
+}
+
+test "a framed swarm's labels are whole and apart, however it sways" (
+  digits: u32,
+  places: u8,
+  leap: u16,
+  time: u8,
+) {
+  set_time_limit(120s)
+  size = 10.0.pow(F64(places % 15) + noise(digits, 0))
+  count = size.to_int_clamped(low: 2, high: counts.max_count)
+  lit = (size / 1000.0.pow(noise(leap, 1))).to_int_clamped(low: 1, high: count - 1)
+  for screen in screens {
+    all = all_labels(count, lit, Lens(camera.framing(count), screen, time: F64(time)))
+    expect covered(all) == []
+    for label in all {
+      expect label.width() / 2.0 <= label.at.x <= screen.width - label.width() / 2.0
+      expect height / 2.0 <= label.at.y <= screen.height - height / 2.0
+    }
+  }
+}
+
+test "labels are apart all the way down to any shrimp" (number: counts.Count, zoom: u8, time: u8) {
+  set_time_limit(120s)
+  for side in [1.9 + F64(zoom) / 50.0, 1.07.powi(zoom)] {
+    lens = Lens(Square { ..camera.close_up(number), side }, screens[1], time: F64(time))
+    expect covered(all_labels(number, number / 900, lens)) == []
   }
 }
