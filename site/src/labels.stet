@@ -1,5 +1,5 @@
 // Chooses the words that go on the picture.
-import ./counts { top_level }
+import ./counts { Count, Level, capacity, top_level }
 import ./geometry { Point }
 import ./lens { Lens, Patch }
 import ./survey { Survey }
@@ -20,11 +20,84 @@ pub fn text_width(text: Str) -> F64 {
 
 pub fn Label.width(self) -> F64 { text_width(@text) + 2.0 * padding }
 
-// Labels each group of the smallest level that has room for words.
-pub fn for_groups(survey: Survey, lens: Lens) -> List<Label> {
+// Two pills may share their padding.
+fn Label.covers(self, other: Label) -> Bool {
+  apart = @at.minus(other.at)
+  apart.y.abs() < height and apart.x.abs() < (@width() + other.width()) / 2.0 - padding
+}
+
+spec fn are_apart(all: [Label]) -> Bool {
+  every later in 0..all.size {
+    every i in 0..later { not all[later].covers(all[i]) }
+  }
+}
+
+// Whether they differ in nothing but how high they are.
+spec fn is_like(a: Label, b: Label) -> Bool {
+  a.text == b.text and a.kind == b.kind and identical(a.at.x, b.at.x)
+}
+
+// All of a frame's labels. The lit swarm's points at it, and a partial group is easily hidden, so
+// those two get the first choice of place.
+pub fn for_frame(survey: Survey, lens: Lens) -> List<Label> {
+  // None that was chosen is left out, and none covers another.
+  claim every label in for_groups(survey, lens) { result.any(it => is_like(it, label)) }
+  claim if for_lit_swarm(survey, lens) is some(label) { result.any(it => is_like(it, label)) }
+  claim are_apart(result)
+
+  var wanted = for_groups(survey, lens).sorted_by(label => label.kind != :partial)
+  if for_lit_swarm(survey, lens) is some(label) { wanted.insert(0, label) }
+  spread(wanted)
+}
+
+// Moves each label up or down, whichever is nearer, until it's clear of those before it.
+fn spread(wanted: [Label]) -> List<Label> {
+  claim result.size == wanted.size
+  claim every i, label in result { is_like(label, wanted[i]) }
+  claim are_apart(result)
+
+  var placed = List<Label>()
+  for label in wanted {
+    (raised, lowered) = (moved_clear(label, placed, -1.0), moved_clear(label, placed, 1.0))
+    is_raised = label.at.y - raised.at.y <= lowered.at.y - label.at.y
+    placed.push(if is_raised { raised } else { lowered })
+  }
+
+  placed
+}
+
+// `direction` is 1 for down, and -1 for up.
+fn moved_clear(take label: Label, placed: [Label], direction: F64) -> Label {
+  while placed.first_where(other => label.covers(other)) is some(other) {
+    // The lit swarm is just below its label.
+    gap = if other.kind == :lit and direction > 0.0 { height } else { 1.0 }
+    label.at.y = other.at.y + direction * (height + gap)
+  }
+
+  label
+}
+
+// The smallest level whose groups are wider than their labels. `last` is the last shrimp in view.
+fn level_with_room(last: Count, lens: Lens) -> Level {
   room = max(70.0, 0.16 * lens.screen.porthole.side)
-  level = lens.tiers.find_where(tier => tier.side >= room) else top_level
+  for level in 0..top_level {
+    // Neighbors huddle and sway to within about three quarters of their side.
+    needed = 1.3 * (text_width(full_text(level, last)) + padding)
+    if lens.tiers[level].side >= max(room, needed) { return level }
+  }
+
+  top_level
+}
+
+fn full_text(level: Level, number: Count) -> Text {
+  if level == 0 { "No. {number.with_commas()}" } else { briefly(capacity(level)) }
+}
+
+// Labels each group of one level.
+pub fn for_groups(survey: Survey, lens: Lens) -> List<Label> {
   tiles = survey.in_view()
+  last = tiles.last()?.group.last else return []
+  level = level_with_room(last, lens)
   (survey.divided + tiles)
     .filter(patch => patch.group.level == level)
     .map(patch => if patch.group.is_full() {
@@ -39,11 +112,8 @@ fn on_edge(patch: Patch, lens: Lens) -> Label {
   group = patch.group
   drop = if group.level % 2 == 0 { 0.58 } else { 0.46 }
   at = patch.at.plus(Point { y: drop * lens.size(group.level) })
-  if group.level > 0 {
-    return Label { text: briefly(group.count()), at, kind: :full }
-  }
-
-  Label { text: "No. {group.first.with_commas()}", at, kind: :shrimp }
+  kind: Kind = if group.level == 0 { :shrimp } else { :full }
+  Label { text: full_text(group.level, group.first), at, kind }
 }
 
 // A partial group may be small enough for a label to cover, so its label goes below all of it.
@@ -55,11 +125,12 @@ fn below(patch: Patch, tiles: [Patch], lens: Lens) -> Label {
     }
   }
 
-  Label {
-    text: briefly(patch.group.count()),
-    at: Point { x: patch.at.x, y: bottom + 10.0 },
-    kind: :partial,
-  }
+  // It may be much wider than its group, so it's held on the screen for as long as that is.
+  text = briefly(patch.group.count())
+  half = text_width(text) / 2.0 + padding
+  x = min(max(patch.at.x, half), lens.screen.width - half)
+    .clamp(patch.at.x - half, patch.at.x + half)
+  Label { text, at: Point { x, y: bottom + 10.0 }, kind: :partial }
 }
 
 // Points out the lit swarm, if it's small enough to miss.

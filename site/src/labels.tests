@@ -66,13 +66,6 @@ test "on any screen, a framed swarm's labels are on the canvas, and add up" {
   }
 }
 
-fn all_labels(count: counts.Count, lit: Int, lens: Lens) -> List<Label> {
-  survey = Survey(count, lit, lens)
-  var all = for_groups(survey, lens)
-  if for_lit_swarm(survey, lens) is some(label) { all.push(label) }
-  all
-}
-
 // The labels that have another's pill over some of their words.
 fn covered(all: [Label]) -> List<Label> {
   all.filter(
@@ -94,8 +87,16 @@ test "a framed swarm's labels are whole and apart, however it sways" (
   count = size.to_int_clamped(low: 2, high: counts.max_count)
   lit = (size / 1000.0.pow(noise(leap, 1))).to_int_clamped(low: 1, high: count - 1)
   for screen in screens {
-    all = all_labels(count, lit, Lens(camera.framing(count), screen, time: F64(time)))
+    lens = Lens(camera.framing(count), screen, time: F64(time))
+    survey = Survey(count, lit, lens)
+    all = for_frame(survey, lens)
     expect covered(all) == []
+
+    // A labeled group is at least 70 pixels across, so this keeps each label by its own.
+    for label in for_groups(survey, lens) {
+      expect all.any(it => it.text == label.text and it.at.distance_to(label.at) < 50.0)
+    }
+
     for label in all {
       expect label.width() / 2.0 <= label.at.x <= screen.width - label.width() / 2.0
       expect height / 2.0 <= label.at.y <= screen.height - height / 2.0
@@ -107,6 +108,6 @@ test "labels are apart all the way down to any shrimp" (number: counts.Count, zo
   set_time_limit(120s)
   for side in [1.9 + F64(zoom) / 50.0, 1.07.powi(zoom)] {
     lens = Lens(Square { ..camera.close_up(number), side }, screens[1], time: F64(time))
-    expect covered(all_labels(number, number / 900, lens)) == []
+    expect covered(for_frame(Survey(number, number / 900, lens), lens)) == []
   }
 }

@@ -65,11 +65,9 @@ pub fn Renderer.draw(self, lens: Lens, crowd: Crowd, visited: Count?) {
 }
 
 fn draw_labels(pen: Pen, survey: Survey, lens: Lens) {
-  claim every label in labels.for_groups(survey, lens) { label_art.draw(_, label) called }
-  claim if labels.for_lit_swarm(survey, lens) is some(label) { label_art.draw(_, label) called }
+  claim every label in labels.for_frame(survey, lens) { label_art.draw(_, label) called }
 
-  for label in labels.for_groups(survey, lens) { label_art.draw(pen, label) }
-  if labels.for_lit_swarm(survey, lens) is some(label) { label_art.draw(pen, label) }
+  for label in labels.for_frame(survey, lens) { label_art.draw(pen, label) }
 }
 
 fn screen_density() -> F64 { min(window.device_pixel_ratio, 2.0) }
