@@ -32,12 +32,17 @@ def overlap(a, b):
             and a["top"] < b["bottom"] and b["top"] < a["bottom"])
 
 
+# All that the page puts in front of the canvas.
+COVERS = """[...document.querySelectorAll("button, h1, h2, p, .planner")]
+  .map(element => element.getBoundingClientRect().toJSON())"""
+
+
 def spoiled_labels(sea):
-    labels, width = sea.frame()["labels"], sea.run("innerWidth")
+    labels, covers, width = sea.frame()["labels"], sea.run(COVERS), sea.run("innerWidth")
     assert labels
     return [label["text"] for label in labels
             if label["left"] < 0 or label["right"] > width
-            or any(overlap(label, other) for other in labels if other is not label)]
+            or any(overlap(label, other) for other in labels + covers if other is not label)]
 
 
 def labels_are_whole_on_a_phone(sea):
@@ -49,6 +54,13 @@ def labels_are_whole_on_a_phone(sea):
     assert spoiled == [], spoiled
 
 
+def the_last_group_of_a_day_is_clear_of_the_buttons(sea):
+    sea.resize(390, 664)
+    sea.show(86_400)
+    assert spoiled_labels(sea) == [], spoiled_labels(sea)
+
+
 with open_sea() as sea:
     the_longest_numbers_are_whole_at_any_width(sea)
     labels_are_whole_on_a_phone(sea)
+    the_last_group_of_a_day_is_clear_of_the_buttons(sea)
