@@ -60,7 +60,22 @@ def the_last_group_of_a_day_is_clear_of_the_buttons(sea):
     assert spoiled_labels(sea) == [], spoiled_labels(sea)
 
 
+def nothing_hides_a_label_in_any_window(sea):
+    # These put a partial group in each seat that can have one, both lying flat and standing upright.
+    counts = [seat * size + size * 8 // 9 for size in (10**13, 10**14) for seat in range(1, 10)]
+    sea.show(*counts)
+    windows = [(320, 568), (390, 664), (568, 320), (844, 390), (768, 1024), (960, 639), (970, 1000),
+               (1280, 800)]
+    for window in windows:
+        sea.resize(*window)
+        for i, count in enumerate(counts):
+            sea.run(f"[...document.querySelectorAll('.stop')].at({i - len(counts)}).click()")
+            sea.wait_for_swarm(count)
+            assert spoiled_labels(sea) == [], (window, count, spoiled_labels(sea))
+
+
 with open_sea() as sea:
     the_longest_numbers_are_whole_at_any_width(sea)
     labels_are_whole_on_a_phone(sea)
     the_last_group_of_a_day_is_clear_of_the_buttons(sea)
+    nothing_hides_a_label_in_any_window(sea)

@@ -79,7 +79,10 @@ class Sea:
         self.run(f"localStorage.setItem('quantities', '{saved}')")
         self.visit("/")
         self.run("document.querySelector('.stops li:last-child .stop').click()")
-        self.wait_for(f"document.querySelector('.figure').textContent == '{max(counts):,}'")
+        self.wait_for_swarm(max(counts))
+
+    def wait_for_swarm(self, count):
+        self.wait_for(f"document.querySelector('.figure').textContent == '{count:,}'")
         self.settle()
 
     def frame(self):
