@@ -4,6 +4,7 @@
 
 :root {
   --radius: 10px;
+  --helm-height: 0rem;
   --coral: #ffa184;
   --glow: #6ff5ea;
   --mist: #a6bad0;
@@ -25,6 +26,7 @@ main { display: grid; grid-template: 100dvh / 21rem minmax(0, 1fr) }
 #sea:focus-visible { outline-offset: -2px }
 #porthole { position: relative; flex: 1; min-height: 10rem; pointer-events: none }
 #porthole button { pointer-events: auto }
+.helm { position: absolute; inset: 0 }
 
 .hint {
   width: 11.5rem;
@@ -152,6 +154,15 @@ form input, form button { align-self: end; min-width: 2.4rem; height: 2.4rem }
 .tour-buttons button { min-width: 2.75rem; height: 2.75rem; border-radius: 2rem }
 .tour-buttons .primary { min-width: 9.5rem }
 
+/* Unless the window is wide, a swarm reaches the porthole's corners, so the helm goes below it. */
+
+@media (aspect-ratio < 3 / 2) {
+  :root { --helm-height: 3rem }
+  #porthole { margin-bottom: var(--helm-height) }
+  .helm { top: 100%; height: var(--helm-height) }
+  .hint { margin-block: 0.25rem; padding-block: 0.1rem }
+}
+
 /* On a phone the sea comes first, and the rest is scrolled to. */
 
 @media (width < 60rem) {
@@ -168,9 +179,12 @@ form input, form button { align-self: end; min-width: 2.4rem; height: 2.4rem }
   .scene { order: -2 }
   .dive { order: -1 }
 
-  #sea { height: calc(50svh + 7rem); mask-image: linear-gradient(to top, transparent, black 2rem) }
+  #sea {
+    height: calc(50svh + 7rem + var(--helm-height));
+    mask-image: linear-gradient(to top, transparent, black 2rem);
+  }
+
   #porthole { flex: none; height: 50svh }
-  .hint { width: fit-content; margin: -0.5rem 0.55rem; padding-block: 0.1rem }
 
   .caption {
     flex-direction: column-reverse;

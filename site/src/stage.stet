@@ -32,8 +32,14 @@ pub view Stage() {
     on.mount={await animate(element)}
   ></canvas>
   <div id="porthole">
-    <p class="hint">"Scroll or pinch to zoom. Tap any shrimp to meet it."</p>
-    <Buttons can_zoom_in={trip.can_zoom_in} can_zoom_out={trip.can_zoom_out} on.zoom={zoom(value)}/>
+    <div class="helm">
+      <p class="hint">"Scroll or pinch to zoom. Tap any shrimp to meet it."</p>
+      <Buttons
+        can_zoom_in={trip.can_zoom_in}
+        can_zoom_out={trip.can_zoom_out}
+        on.zoom={zoom(value)}
+      />
+    </div>
   </div>
 }
 
