@@ -31,3 +31,14 @@ test "a tap never finds a shrimp beyond the swarm, even where the next would be"
     if shrimp_at(seat.at, count, lens) is some(number) { expect number <= count }
   }
 }
+
+// Near the end of a swarm, single shrimp are next to those in pictures of ten.
+test "a tap on any shrimp that can be made out finds that one" (count: Count, zoom: u8, time: u8) {
+  set_time_limit(120s)
+  view = Square { ..camera.close_up(count), side: 2.0 + F64(zoom) / 2.0 }
+  lens = Lens(view, screen, time: F64(time))
+  for number in [count, max(count - zoom % 10, 1), max(count - time % 30, 1)] {
+    at = lens.descend(lens.place_swarm(groups.swarm(count)), number, 0).at
+    if at.distance_to(middle) < 300.0 { expect shrimp_at(at, count, lens) == number }
+  }
+}

@@ -40,3 +40,42 @@ test "grabbing a flight stops the camera where it is, and the crowd carries on" 
   expect voyage.view.side == grabbed.side and voyage.view.center.distance_to(grabbed.center) < 0.001
   expect voyage.crowd.count == 10
 }
+
+type Move =
+  | frame(Count)
+  | dive(Count)
+  | pinch(x: i8, y: i8, doublings: i8)
+  | press_zoom(is_inward: Bool)
+  | wait(tenths: u8)
+
+fn make_move(edit voyage: Voyage, move: Move) {
+  match move {
+    :frame(count) => {
+      seconds = voyage.fly_to(camera.framing(count))
+      voyage.gather(count, count / 2, seconds)
+    }
+    :dive(number) => _ = voyage.fly_to(camera.close_up(number))
+    :pinch(x, y, doublings) => {
+      at = Point { x: F64(x), y: F64(y) }.times(0.01)
+      voyage.steer(at, at.times(-0.5), 2.0.powi(doublings))
+    }
+    :press_zoom(is_inward) => voyage.glide(if is_inward { 4.0 } else { 0.25 })
+    :wait(tenths) => voyage.advance(F64(tenths % 80) / 10.0)
+  }
+}
+
+fn distance_off(voyage: Voyage) -> F64 { voyage.view.center.distance_to(voyage.frame.center) }
+
+test "however flights are interrupted, steering keeps its leash and the camera can fly home" (
+  moves: List<Move>,
+) {
+  set_time_limit(120s)
+  var voyage = Voyage()
+  for move in moves {
+    leash = max(distance_off(voyage), 0.7 * voyage.frame.side)
+    make_move(edit voyage, move)
+    expect voyage.view.side > 0.99
+    if move is :pinch(_, _, _) { expect distance_off(voyage) < leash + 0.001 }
+    expect Flight(voyage.view, voyage.frame).seconds() < 13.0
+  }
+}
