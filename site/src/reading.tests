@@ -14,6 +14,13 @@ test "digits, words and mixtures of them are read exactly" {
   expect read_count("1,000 trillion") == max_count
 }
 
+test "a field takes one number, and a point is a decimal point" {
+  expect read_count("1 billion, 365") == 1_000_000_365
+  expect read_count("100 200") == 100_200
+  expect read_count("2.500 million") == 2_500_000
+  expect read_count("2m 500k") fails Misreading.not_a_number
+}
+
 test "a number is never guessed at" {
   text = each(
     "shrimp",
