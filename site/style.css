@@ -108,6 +108,21 @@ form input, form button { align-self: end; min-width: 2.4rem; height: 2.4rem }
 
 .stops .icon { margin-right: 0.25rem; color: var(--mist) }
 
+/* The offer stays in view, however long the list is. */
+.undo:has(button) {
+  position: sticky;
+  bottom: 0;
+  display: flex;
+  gap: 0.5rem;
+  align-items: center;
+  justify-content: space-between;
+  margin: 0.25rem -0.5rem;
+  padding: 0.3rem 0.3rem 0.3rem 0.75rem;
+  border: 1px solid var(--line);
+  border-radius: var(--radius);
+  background: #0c172b;
+}
+
 .ideas { outline: none }
 .ideas h2 { margin: 0.5rem 0 0.4rem; font-size: 0.85rem; font-weight: 500 }
 .ideas button { display: block; width: 100%; padding: 0.2rem 0; color: var(--mist); font-size: 0.85rem; text-align: start }
@@ -178,6 +193,7 @@ form input, form button { align-self: end; min-width: 2.4rem; height: 2.4rem }
 
   .scene { order: -2 }
   .dive { order: -1 }
+  .planner { overflow-y: visible }
 
   #sea {
     height: calc(50svh + 7rem + var(--helm-height));

@@ -2,6 +2,7 @@
 import icons { Icon }
 import unicode
 import ./count_field { CountField, Entry }
+import ./counts { Count }
 import ./quantities { Quantity, Stop }
 import ./trip
 import ./wording { briefly }
@@ -9,9 +10,12 @@ import ./wording { briefly }
 pub view Planner() {
   <section class="planner" aria-label="The tour">
     <QuantityForm/>
-    <ol class="stops" tabindex="-1">
-      for stop in trip.stops { <StopRow stop={stop}/> }
-    </ol>
+    <div>
+      <ol class="stops" tabindex="-1">
+        for stop in trip.stops { <StopRow stop={stop}/> }
+      </ol>
+      <UndoOffer/>
+    </div>
     if not trip.ideas.is_empty() { <Ideas/> }
   </section>
 }
@@ -37,6 +41,22 @@ view QuantityForm() {
   </form>
 }
 
+// A screen reader announces a status only if its element was already there.
+view UndoOffer() {
+  fn undo(count: Count) {
+    // The focus moves first, so that a phone ends up at the sea, as it does after adding.
+    Window.focus("stop-{count}")
+    trip.undo_removal()
+  }
+
+  <div class="undo" role="status">
+    if trip.removed_count is some(count) {
+      <span>"Removed {briefly(count)}."</span>
+      <button class="small" on.click={undo(count)}>"Undo"</button>
+    }
+  </div>
+}
+
 view Ideas() {
   <div class="ideas" tabindex="-1">
     <h2>"Add something familiar"</h2>
@@ -51,6 +71,7 @@ view Ideas() {
 view StopRow(stop: Stop) {
   <li class.inserted={stop.reason == :inserted}>
     <button
+      id="stop-{stop.count}"
       class="plain stop"
       aria-current={if stop.count == trip.stop.count { "step" }}
       on.click={trip.go_to(stop.count)}

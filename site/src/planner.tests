@@ -1,4 +1,4 @@
-import test_tabs { css, role }
+import test_tabs { BrowserTab, css, role }
 import ./driving { arrive, go_to, headline, open_sea, stop_counts }
 
 with test_tabs
@@ -92,4 +92,101 @@ test "a saved count that the sea can't hold never becomes a stop" {
     tab.store(:local, "quantities", `[{"what":"","count":` + count + "}]")
     expect stop_counts(tab) == starters
   }
+}
+
+fn add(tab: BrowserTab, count: Str, what: Str = "") {
+  tab.type("How many?", count)
+  tab.type("Of what?", what)
+  tab.click("Add to the tour")
+}
+
+fn offer(tab: BrowserTab) -> List<Text> { tab.texts(css(".undo > *")) }
+
+fn row(tab: BrowserTab, count: Count) -> List<Text> { tab.texts(css("#stop-{count}")) }
+
+const larger_stops: List<Text> = ["86,400", "1 million", "1 billion", "8.2 billion", "3 trillion"]
+
+test "Undo brings back every name, saves them, goes to their stop and focuses its row" {
+  tab = open_sea()
+  add(tab, "365", "marbles in a jar")
+  tab.click("Remove 365")
+  expect stop_counts(tab) == ["1", "10", "1,000"] + larger_stops
+  expect offer(tab) == ["Removed 365.", "Undo"]
+
+  tab.click("Undo")
+  arrive(tab)
+  expect offer(tab) == [] and stop_counts(tab) == ["1", "10", "365"] + larger_stops
+  expect headline(tab) == "365 shrimp"
+  expect tab.is_focused("365 days in a year · marbles in a jar")
+  tab.reload()
+  expect row(tab, 365) == ["365 days in a year · marbles in a jar"]
+}
+
+test "only the latest removal can be undone, until something is added or the page is reloaded" {
+  tab = open_sea()
+  for button in ["Remove 10", "Remove 365", "Undo"] { tab.click(button) }
+  expect stop_counts(tab) == ["1", "365"] + larger_stops and offer(tab) == []
+
+  tab.click("Remove 8.2 billion")
+  expect offer(tab) == ["Removed 8.2 billion.", "Undo"]
+  add(tab, "88")
+  expect offer(tab) == []
+
+  tab.click("Remove 88")
+  expect offer(tab) == ["Removed 88.", "Undo"]
+  tab.reload()
+  expect offer(tab) == []
+}
+
+test "Undo keeps what another tab has added, and doubles nothing" {
+  tab = open_sea()
+  tab.click("Remove 365")
+  other = open_sea()
+  add(other, "88")
+  other.click("365 days in a year")
+  arrive(tab)
+  expect offer(tab) == ["Removed 365.", "Undo"] and offer(other) == []
+  tab.click("Undo")
+  expect stop_counts(tab) == ["1", "10", "88", "365"] + larger_stops
+  expect row(tab, 365) == ["365 days in a year"]
+}
+
+test "a removal and its Undo go by the saved list, even if this tab hasn't heard of it" {
+  tab = open_sea()
+  tab.store(:local, "quantities", `[{"count":365,"what":"marbles"}]`, is_heard: false)
+  tab.click("Remove 365")
+  tab.store(:local, "quantities", `[{"count":40,"what":"thieves"}]`, is_heard: false)
+  tab.click("Undo")
+  tab.reload()
+  expect tab.texts(css(".stop")) == ["1 shrimp, all alone", "40 thieves", "365 marbles"]
+}
+
+test "the offer outlasts what leaves the list alone, and a dive's own stop gets none" {
+  tab = open_sea()
+  tab.click("Remove 365")
+  add(tab, "2.5")
+  add(tab, "10", "fingers on two hands")
+  tab.type("Visit shrimp number", "5 trillion")
+  tab.click("Dive")
+  expect offer(tab) == ["Removed 365.", "Undo"]
+  tab.click("Remove 5 trillion")
+  expect offer(tab) == []
+}
+
+test "a removal that couldn't be saved can still be undone" {
+  tab = open_sea()
+  tab.set_storage_full(true)
+  for button in ["Remove 365", "Undo"] { tab.click(button) }
+  expect row(tab, 365) == ["365 days in a year"]
+}
+
+test "in a short window the offer is in view, and Undo goes to the sea as adding does" {
+  tab = open_sea()
+  tab.resize(each(390, 1280), 400)
+  tab.click("Remove 10")
+  button = tab.bounding_box("Undo")
+  expect 0.0 <= button.y <= 400.0 - button.height
+  tab.press_in("Undo", "enter")
+  arrive(tab)
+  expect tab.is_focused("10 fingers on two hands") and tab.bounding_box(css("#sea")).y == 0.0
 }

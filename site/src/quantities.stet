@@ -34,6 +34,46 @@ pub fn ideas(chosen: [Quantity]) -> List<Quantity> {
     .sorted_by(idea => idea.count)
 }
 
+// Takes out every quantity of this size, and returns them.
+pub fn remove(edit chosen: List<Quantity>, count: Count) -> List<Quantity> {
+  claim chosen == (old chosen).filter(quantity => quantity.count != count)
+  claim result == (old chosen).filter(quantity => quantity.count == count)
+
+  removed = chosen.filter(quantity => quantity.count == count)
+  chosen.retain(quantity => quantity.count != count)
+  removed
+}
+
+// Adds those that aren't there yet, and returns whether there were any.
+pub fn add(edit chosen: List<Quantity>, wanted: [Quantity]) -> Bool {
+  claim every quantity in wanted { chosen.has(quantity) }
+  claim result == (chosen.size > old chosen.size)
+
+  // What was there stays as it was, and nothing is doubled or made up.
+  claim chosen.size >= old chosen.size and chosen[..old chosen.size] == old chosen
+  claim every i in old chosen.size..chosen.size {
+    wanted.has(chosen[i]) and not chosen[..i].has(chosen[i])
+  }
+
+  size = chosen.size
+  for quantity in wanted {
+    if not chosen.has(quantity) { chosen.push(quantity) }
+  }
+
+  chosen.size > size
+}
+
+// Adding back what was removed leaves the quantities and names that were there before.
+pub proof fn undoing_loses_nothing(before: List<Quantity>, count: Count, quantity: Quantity) {
+  claim after_undoing(before, count).has(quantity) == before.has(quantity)
+}
+
+fn after_undoing(take chosen: List<Quantity>, count: Count) -> List<Quantity> {
+  removed = remove(edit chosen, count)
+  _ = add(edit chosen, removed)
+  chosen
+}
+
 pub type Reason =
   | start
   | chosen

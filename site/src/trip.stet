@@ -13,6 +13,10 @@ pub var journey = Journey(@saved.value)
 
 tested claim @journey.stops == quantities.stops(@saved.value, @journey.furthest_dive)
 
+// What this tab's latest removal took out, for as long as that can be undone.
+var removed: List<Quantity> = []
+
+pub live removed_count = @removed.first()?.count
 pub live ideas = quantities.ideas(@saved.value)
 pub live stops = @journey.stops
 pub live position = @journey.position
@@ -61,15 +65,23 @@ pub fn zoom(scale: F64) { @journey.zoom(scale) }
 pub fn advance(seconds: F64, is_calm: Bool) { @journey.advance(seconds, is_calm) }
 
 pub fn add(quantity: Quantity) {
-  @saved.change(chosen => if not chosen.has(quantity) { chosen.push(quantity) })
+  if @saved.change(chosen => quantities.add(edit chosen, [quantity])) { @removed = [] }
   follow_the_list()
   go_to(quantity.count)
 }
 
 pub fn remove(count: Count) {
-  @saved.change(chosen => chosen.retain(quantity => quantity.count != count))
+  @removed = @saved.change(chosen => quantities.remove(edit chosen, count))
   @journey.forget_dive(count)
   follow_the_list()
+}
+
+pub fn undo_removal() {
+  count = @removed_count else return
+  wanted = replace(edit @removed, [])
+  _ = @saved.change(chosen => quantities.add(edit chosen, wanted))
+  follow_the_list()
+  go_to(count)
 }
 
 fn follow_the_list() {
