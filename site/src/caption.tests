@@ -1,4 +1,4 @@
-import test_tabs
+import test_tabs { BrowserTab, css, wait }
 import ./driving { arrive, go_to, headline, open_sea }
 
 with test_tabs
@@ -16,4 +16,65 @@ test "when Next stop reaches the last stop, Play again has the focus" {
   tab.press_in("Next stop", "enter")
   arrive(tab)
   expect tab.is_focused("Play again")
+}
+
+// The things that can change the caption's buttons, without moving the focus themselves.
+type Change = press | tour_plays | list_is_emptied | list_ends_at_ten
+
+fn button_at(place: Int) -> Text { css(".tour-buttons button:nth-child({place})") }
+
+fn is_visiting(tab: BrowserTab) -> Bool { headline(tab).starts_with("No.") }
+
+fn expect_focus_is_kept(tab: BrowserTab, place: Int, change: Change) {
+  was_visiting = is_visiting(tab)
+  tab.focus(button_at(place))
+  match change {
+    :press => tab.press("enter")
+    :tour_plays => wait(5s)
+    :list_is_emptied => tab.store(:local, "quantities", "[]")
+    :list_ends_at_ten => tab.store(:local, "quantities", `[{"count":10,"what":""}]`)
+  }
+
+  if is_visiting(tab) == was_visiting and not tab.is_disabled(button_at(place)) {
+    expect tab.is_focused(button_at(place))
+  } else {
+    expect tab.is_focused(if tab.is_disabled(button_at(2)) { css("#sea") } else { button_at(2) })
+  }
+}
+
+test "a button keeps the focus while it can, and then the middle one or the sea gets it" {
+  set_time_limit(300s)
+  change = each(Change.all)
+  tab = open_sea()
+  tab.resize(400, 300)
+  for place in 1..=3 {
+    // A dive would pause the tour.
+    for shrimp in ["", "2", "300", "999999999999999"] {
+      if change == :tour_plays and shrimp != "" { continue }
+      tab.store(:local, "quantities", `[{"count":10,"what":""},{"count":365,"what":""}]`)
+      tab.visit("/?shrimp={shrimp}")
+      if shrimp == "" {
+        tab.click(if change == :tour_plays { "Play the tour" } else { "Next stop" })
+      }
+
+      arrive(tab)
+      expect_focus_is_kept(tab, place, change)
+    }
+  }
+}
+
+test "the sea gets the focus from See its swarm, if there's no tour to play" {
+  tab = open_sea(address: "/?shrimp=1")
+  tab.store(:local, "quantities", "[]")
+  tab.press_in("See its swarm", "enter")
+  expect tab.is_focused(css("#sea"))
+}
+
+test "the caption takes no focus that it didn't have" {
+  tab = open_sea()
+  go_to(tab, "8.2 billion")
+  tab.focus("Next stop")
+  tab.focus("Zoom in")
+  tab.store(:local, "quantities", "[]")
+  expect tab.is_disabled("Next stop") and tab.is_focused("Zoom in")
 }
