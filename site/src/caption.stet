@@ -8,6 +8,17 @@ import ./trip
 import ./wording { briefly }
 
 pub view Caption() {
+  // A button that goes away or is disabled would drop the focus, so this hands it on.
+  task keep_the_focus {
+    restart on trip.visited, trip.position, trip.stops
+
+    if not has_focus(".caption button") { return }
+    await next_draw()
+    if has_focus(".caption button:enabled") { return }
+    middle = ".caption .primary:enabled"
+    Window.focus_match(if Window.find(middle, "").is_empty() { "#sea" } else { middle }, 0)
+  }
+
   <section class="caption" aria-label="What you're looking at" aria-busy={not trip.has_arrived}>
     if trip.visited is some(number) {
       <ShrimpStory number={number}/>
@@ -18,6 +29,8 @@ pub view Caption() {
     }
   </section>
 }
+
+fn has_focus(selector: Str) -> Bool { Window.find(selector, "").any(found => found.1) }
 
 view SwarmStory(stop: Stop) {
   <div class="story">
