@@ -1,8 +1,11 @@
+import math
 import test_tabs { BrowserTab, TestColor, css }
 import ./camera
 import ./counts { Level, capacity }
-import ./driving { arrive, go_to, open_sea }
+import ./driving { arrive, go_to, headline, open_sea }
 import ./geometry { Point, Square }
+import ./journey
+import ./quantities
 import ./wording
 
 with test_tabs
@@ -72,11 +75,12 @@ test "3,013 ends in a picture of ten shrimp, and three on their own" {
   expect read_back(show(3013, 1000), 3013, 0, from: 3001) == "ooooooooooooo......."
 }
 
+const cream = TestColor { r: 255, g: 243, b: 234, a: 255 }
+
 // It looks along the diagonals, since the shrimp's label covers the bottom of its ring.
 fn is_ringed(tab: BrowserTab, lens: Lens, number: Count) -> Bool {
   at = place(lens, number, 0)
   out = 0.58 * lens.size(0) / 2.0.sqrt()
-  cream = TestColor { r: 255, g: 243, b: 234, a: 255 }
   corners = [(out, out), (out, -out), (-out, out), (-out, -out)]
   corners.all(((x, y)) => tab.color_at(css("#sea"), at.x + x, at.y + y) == cream)
 }
@@ -90,6 +94,33 @@ test "a dive ends with a ring around its shrimp, even the first or last of a swa
   tab.resize(1280, 800, pixel_ratio: 2.0)
   arrive(tab)
   expect is_ringed(tab, looking_at(tab, camera.close_up(number)), number)
+}
+
+// Looks for the ring all the way around a speck, in eight directions.
+fn is_speck_ringed(tab: BrowserTab, at: Point) -> Bool {
+  List.filled_by(8, i => F64(i) * math.tau / 8.0).all(angle => {
+    (x, y) = (at.x + 7.0 * angle.cos(), at.y + 7.0 * angle.sin())
+    tab.color_at(css("#sea"), x, y) == cream
+  })
+}
+
+test "backing out to trillions leaves a ring 14 pixels across around the visited speck" {
+  set_time_limit(180s)
+  tab = open_sea(address: "/?shrimp=123456789")
+  var same_trip = journey.Journey(quantities.starters)
+  same_trip.dive_to(123_456_789, quantities.starters)
+  for _ in 0..12 {
+    tab.click("Zoom out")
+    arrive(tab)
+    same_trip.zoom(0.25)
+    same_trip.advance(1.0, true)
+  }
+
+  expect tab.attribute(css("#sea"), "aria-label") == "3,000,000,000,000 shrimp in dark water"
+  expect headline(tab) == "No. 123,456,789"
+  tab.resize(1280, 800, pixel_ratio: 2.0)
+  arrive(tab)
+  expect is_speck_ringed(tab, place(looking_at(tab, same_trip.voyage.view), 123_456_789, 0))
 }
 
 // How many pixels it is from the first white ink to the last, along a line through a label.
