@@ -1,6 +1,6 @@
 #!/usr/bin/env -S python3 -B
 """A number that's split or partly hidden reads as another number, so each has to show whole."""
-from support.sea import open_sea
+from support.sea import open_sea, overlap
 
 BROKEN_NUMBERS = """{
   const broken = [], texts = document.createTreeWalker(document.body, NodeFilter.SHOW_TEXT);
@@ -27,18 +27,8 @@ def the_longest_numbers_are_whole_at_any_width(sea):
             assert sea.run(BROKEN_NUMBERS) == [], (width, sea.run(BROKEN_NUMBERS))
 
 
-def overlap(a, b):
-    return (a["left"] < b["right"] and b["left"] < a["right"]
-            and a["top"] < b["bottom"] and b["top"] < a["bottom"])
-
-
-# All that the page puts in front of the canvas.
-COVERS = """[...document.querySelectorAll("button, h1, h2, p, .planner")]
-  .map(element => element.getBoundingClientRect().toJSON())"""
-
-
 def spoiled_labels(sea):
-    labels, covers, width = sea.frame()["labels"], sea.run(COVERS), sea.run("innerWidth")
+    labels, covers, width = sea.frame()["labels"], sea.covers(), sea.run("innerWidth")
     assert labels
     return [label["text"] for label in labels
             if label["left"] < 0 or label["right"] > width

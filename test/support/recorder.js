@@ -1,6 +1,8 @@
 // Runs before the page, and notes what reaches its canvases.
 //
-// recorded.frame.labels has each text in the latest frame, with the box around its ink.
+// recorded.frame.labels has each text in the latest frame, with the box around its ink, its
+// color and its pill.
+// recorded.frame.outlines has each path that's stroked, apart from those in a shrimp.
 // recorded.frame.pictures has each thing that's painted or stamped, as the list of its fills' colors.
 // recorded.frame.stamped is how many of those were stamped.
 window.recorded = { canvases: [], frame: null };
@@ -8,7 +10,7 @@ window.recorded = { canvases: [], frame: null };
 {
   const pens = CanvasRenderingContext2D.prototype;
   const stampFills = [];  // Positions are shares of the sheet, so they serve for its smaller copies.
-  let lastOrigin = null;
+  let lastOrigin = null, path = null;
 
   const watch = (prototype, name, note) => {
     const method = prototype[name];
@@ -22,6 +24,17 @@ window.recorded = { canvases: [], frame: null };
 
   watch(CanvasGradient.prototype, "addColorStop", (gradient, _, color) => {
     gradient.colors = (gradient.colors ?? "") + color;
+  });
+
+  watch(pens, "beginPath", () => path = {});
+  watch(pens, "arc", (_, x, y, radius) => path.circle = { x, y, radius });
+  watch(pens, "roundRect", (pen, left, top, width, height) => {
+    path.pill = { left, top, right: left + width, bottom: top + height, color: pen.fillStyle };
+  });
+
+  watch(pens, "stroke", pen => {
+    if (pen.canvas.id != "sea" || !pen.getTransform().isIdentity) return;
+    recorded.frame.outlines.push({ ...path, color: pen.strokeStyle });
   });
 
   watch(pens, "fill", pen => {
@@ -46,7 +59,7 @@ window.recorded = { canvases: [], frame: null };
     if (pen.canvas.id != "sea") return;
     lastOrigin = null;
     if (box.length == 4) {  // A frame starts with the whole of the water.
-      recorded.frame = { labels: [], pictures: [], stamped: 0 };
+      recorded.frame = { labels: [], outlines: [], pictures: [], stamped: 0 };
     } else {
       recorded.frame.stamped += 1;
       recorded.frame.pictures.push(stamps[box.slice(0, 4)] ??= fillsWithin(sheet, ...box));
@@ -57,6 +70,7 @@ window.recorded = { canvases: [], frame: null };
     const ink = pen.measureText(text);
     const half = Math.min(ink.width, widest) / 2;
     const [top, bottom] = [y - ink.actualBoundingBoxAscent, y + ink.actualBoundingBoxDescent];
-    recorded.frame.labels.push({ text, left: x - half, right: x + half, top, bottom });
+    const box = { left: x - half, right: x + half, top, bottom };
+    recorded.frame.labels.push({ text, ...box, color: pen.fillStyle, pill: path.pill });
   });
 }

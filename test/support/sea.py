@@ -89,6 +89,16 @@ class Sea:
         """What the latest frame drew, as recorder.js describes it."""
         return self.run("recorded.frame")
 
+    def covers(self):
+        """The boxes of all that the page puts in front of the canvas."""
+        return self.run("""[...document.querySelectorAll("button, h1, h2, p, .planner")]
+          .map(element => element.getBoundingClientRect().toJSON())""")
+
+
+def overlap(a, b):
+    return (a["left"] < b["right"] and b["left"] < a["right"]
+            and a["top"] < b["bottom"] and b["top"] < a["bottom"])
+
 
 class QuietFiles(http.server.SimpleHTTPRequestHandler):
     def log_message(self, *_):

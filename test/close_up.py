@@ -1,0 +1,39 @@
+#!/usr/bin/env -S python3 -B
+"""A dive's close-up has to say which shrimp it is, and show nothing that could be taken for that."""
+import math
+
+from support.sea import open_sea, overlap
+
+
+def brightness(color):
+    return sum(bytes.fromhex(color[1:]))
+
+
+def distance(box, x, y):
+    return math.hypot(max(box["left"] - x, 0, x - box["right"]), max(box["top"] - y, 0, y - box["bottom"]))
+
+
+def check_close_up(sea, number):
+    frame, width = sea.frame(), sea.run("innerWidth")
+    texts = [label["text"] for label in frame["labels"]]
+    assert texts.count(f"No. {number:,}") == 1, (number, width, texts)
+    assert all(text.startswith("No. ") for text in texts), (number, width, texts)
+
+    own = frame["labels"].pop(texts.index(f"No. {number:,}"))
+    pill, [ring] = own["pill"], [outline["circle"] for outline in frame["outlines"]]
+    assert 2 < distance(pill, ring["x"], ring["y"]) - ring["radius"] < 10, (own, ring)
+    assert 0 <= pill["left"] and pill["right"] <= width, (own, width)
+    assert not any(overlap(pill, other) for other in frame["labels"] + sea.covers()), (own, width)
+    assert all(brightness(own["color"]) > brightness(other["color"]) + 100 for other in frame["labels"])
+
+
+def a_dive_shows_its_number_on_a_small_screen(sea):
+    for window, number in [((844, 390), 123_456_789), ((390, 800), 123_456_789),
+                           ((1280, 800), 123_456_789), ((320, 568), 912_345_678_901_234)]:
+        sea.resize(*window)
+        sea.visit(f"/?shrimp={number}")
+        check_close_up(sea, number)
+
+
+with open_sea() as sea:
+    a_dive_shows_its_number_on_a_small_screen(sea)
