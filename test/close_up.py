@@ -2,7 +2,7 @@
 """A dive's close-up has to say which shrimp it is, and show nothing that could be taken for that."""
 import math
 
-from support.sea import open_sea, overlap
+from support.sea import WINDOWS, open_sea, overlap
 
 
 def brightness(color):
@@ -35,5 +35,15 @@ def a_dive_shows_its_number_on_a_small_screen(sea):
         check_close_up(sea, number)
 
 
+def so_does_any_dive_in_any_window(sea):
+    # The first is alone in the sea, the second is lit, and the next two are the last of their swarms.
+    for number in [1, 7, 365, 3_000_000_000_001, 888_888_888_888_888, 10**15]:
+        sea.visit(f"/?shrimp={number}")
+        for window in WINDOWS:
+            sea.resize(*window)
+            check_close_up(sea, number)
+
+
 with open_sea() as sea:
+    so_does_any_dive_in_any_window(sea)
     a_dive_shows_its_number_on_a_small_screen(sea)

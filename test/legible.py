@@ -1,6 +1,6 @@
 #!/usr/bin/env -S python3 -B
 """A number that's split or partly hidden reads as another number, so each has to show whole."""
-from support.sea import open_sea, overlap
+from support.sea import WINDOWS, open_sea, overlap
 
 BROKEN_NUMBERS = """{
   const broken = [], texts = document.createTreeWalker(document.body, NodeFilter.SHOW_TEXT);
@@ -54,9 +54,7 @@ def nothing_hides_a_label_in_any_window(sea):
     # These put a partial group in each seat that can have one, both lying flat and standing upright.
     counts = [seat * size + size * 8 // 9 for size in (10**13, 10**14) for seat in range(1, 10)]
     sea.show(*counts)
-    windows = [(320, 568), (390, 664), (568, 320), (844, 390), (768, 1024), (960, 639), (970, 1000),
-               (1280, 800)]
-    for window in windows:
+    for window in WINDOWS:
         sea.resize(*window)
         for i, count in enumerate(counts):
             sea.run(f"[...document.querySelectorAll('.stop')].at({i - len(counts)}).click()")

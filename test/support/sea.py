@@ -13,6 +13,9 @@ import time
 
 RECORDER = pathlib.Path(__file__).with_name("recorder.js").read_text()
 
+WINDOWS = [(320, 568), (390, 664), (568, 320), (844, 390), (768, 1024), (960, 639), (970, 1000),
+           (1280, 800)]
+
 
 class Sea:
     """A tab with reduced motion, so that every frame of a view is the same."""
