@@ -10,6 +10,7 @@ table colors(kind: Kind) -> (Str, Str) {
   :partial => ("rgb(20 34 62 / 0.9)", "#ffffff")
   :lit     => ("#6ff5ea", "#032b2b")
   :shrimp  => ("rgb(6 10 26 / 0.82)", "#a6bad0")
+  :visited => ("#b8401c", "#ffffff")
 }
 
 pub fn draw(pen: CanvasRenderingContext2D, label: Label) {

@@ -5,12 +5,15 @@ import ./lens { Lens, Patch }
 import ./survey { Survey }
 import ./wording { briefly }
 
-pub type Kind = full | partial | lit | shrimp
+pub type Kind = full | partial | lit | shrimp | visited
 pub data Label { text: Text, at: Point, kind: Kind }
 
 // A label is a pill around its words. These are in pixels.
 pub const height = 18.0
 pub const padding = 4.0
+
+// A group is labeled only if it's at least this share of the porthole across.
+const least_share = 0.16
 
 // The room that words get. A wider font is squeezed to fit, so the layout is the same in any font.
 pub fn text_width(text: Str) -> F64 {
@@ -37,17 +40,50 @@ spec fn is_like(a: Label, b: Label) -> Bool {
   a.text == b.text and a.kind == b.kind and identical(a.at.x, b.at.x)
 }
 
-// All of a frame's labels. The lit swarm's points at it, and a partial group is easily hidden, so
-// those two get the first choice of place.
-pub fn for_frame(survey: Survey, lens: Lens) -> List<Label> {
+// All of a frame's labels. `visited` is the shrimp that has the ring.
+pub fn for_frame(survey: Survey, lens: Lens, visited: Patch? = none) -> List<Label> {
   // None that was chosen is left out, and none covers another.
-  claim every label in for_groups(survey, lens) { result.any(it => is_like(it, label)) }
-  claim if for_lit_swarm(survey, lens) is some(label) { result.any(it => is_like(it, label)) }
+  claim every label in choose(survey, lens, visited) { result.any(it => is_like(it, label)) }
   claim are_apart(result)
+
+  // A close-up has the visited shrimp's number, and no count that could be taken for it.
+  claim if visited is some(shrimp) and is_close_up(shrimp, lens) {
+    result[0].kind == :visited
+      and result[0].text == "No. {shrimp.group.first.with_commas()}"
+      and every i in 1..result.size { result[i].kind == :shrimp }
+  }
+
+  spread(choose(survey, lens, visited))
+}
+
+// They're in the order in which they get their choice of place.
+fn choose(survey: Survey, lens: Lens, visited: Patch?) -> List<Label> {
+  if visited is some(shrimp) and is_close_up(shrimp, lens) {
+    return for_close_up(shrimp, survey, lens)
+  }
+
+  for_swarm(survey, lens)
+}
+
+fn is_close_up(shrimp: Patch, lens: Lens) -> Bool {
+  lens.can_see(shrimp) and lens.tiers[0].side >= least_share * lens.screen.porthole.side
+}
+
+// The visited shrimp's number goes just below its ring. The others have theirs if there's room.
+fn for_close_up(shrimp: Patch, survey: Survey, lens: Lens) -> List<Label> {
+  at = shrimp.at.plus(Point { y: 0.58 * lens.size(0) + 5.0 + height / 2.0 })
+  own = Label { text: full_text(0, shrimp.group.first), at, kind: :visited }
+  [own] + for_groups(survey, lens).filter(it => it.kind == :shrimp and it.text != own.text)
+}
+
+// The lit swarm's label points at it, and a partial group is easily hidden, so those come first.
+fn for_swarm(survey: Survey, lens: Lens) -> List<Label> {
+  claim every label in for_groups(survey, lens) { result.any(it => identical(it, label)) }
+  claim if for_lit_swarm(survey, lens) is some(label) { result.any(it => identical(it, label)) }
 
   var wanted = for_groups(survey, lens).sorted_by(label => label.kind != :partial)
   if for_lit_swarm(survey, lens) is some(label) { wanted.insert(0, label) }
-  spread(wanted)
+  wanted
 }
 
 // Moves each label up or down, whichever is nearer, until it's clear of those before it.
@@ -79,7 +115,7 @@ fn moved_clear(take label: Label, placed: [Label], direction: F64) -> Label {
 
 // The smallest level whose groups are wider than their labels. `last` is the last shrimp in view.
 fn level_with_room(last: Count, lens: Lens) -> Level {
-  room = max(70.0, 0.16 * lens.screen.porthole.side)
+  room = max(70.0, least_share * lens.screen.porthole.side)
   for level in 0..top_level {
     // Neighbors huddle and sway to within about three quarters of their side.
     needed = 1.3 * (text_width(full_text(level, last)) + padding)

@@ -1,5 +1,6 @@
 import ./camera
 import ./geometry { Square }
+import ./groups
 import ./lens { Screen }
 import ./noise { noise }
 import ./reading
@@ -46,6 +47,8 @@ const screens: List<Screen> = [
   screen_of(3440.0, 700.0, Point { x: 1888.0, y: 260.0 }, 520.0),
   screen_of(3840.0, 2160.0, Point { x: 2088.0, y: 990.0 }, 1980.0),
 ]
+
+const sideways_phone = screen_of(568.0, 272.0, Point { x: 284.0, y: 158.0 }, 160.0)
 
 fn screen_of(width: F64, height: F64, center: Point, side: F64) -> Screen {
   Screen { width, height, porthole: Square { center, side } }
@@ -109,5 +112,24 @@ test "labels are apart all the way down to any shrimp" (number: counts.Count, zo
   for side in [1.9 + F64(zoom) / 50.0, 1.07.powi(zoom)] {
     lens = Lens(Square { ..camera.close_up(number), side }, screens[1], time: F64(time))
     expect covered(for_frame(Survey(number, number / 900, lens), lens)) == []
+  }
+}
+
+fn find(number: Count, lens: Lens) -> Patch {
+  lens.descend(lens.place_swarm(groups.swarm(number)), number, 0)
+}
+
+test "however it sways, a close-up has its number below the ring and inside the porthole" (
+  number: Count,
+  time: u8,
+) {
+  set_time_limit(120s)
+  for screen in screens + [sideways_phone] {
+    lens = Lens(camera.close_up(number), screen, time: F64(time))
+    shrimp = find(number, lens)
+    all = for_frame(Survey(counts.max_count, number, lens), lens, shrimp)
+    expect covered(all) == [] and all.count(label => label.text == all[0].text) == 1
+    expect all[0].at.y - height / 2.0 > shrimp.at.y + 0.58 * lens.size(0) + 2.0
+    expect all[0].at.y + height / 2.0 < screen.porthole.center.y + screen.porthole.side / 2.0
   }
 }

@@ -5,7 +5,7 @@ import ./crowd { Crowd }
 import ./groups
 import ./label_art
 import ./labels
-import ./lens { Lens, Screen }
+import ./lens { Lens, Patch, Screen }
 import ./painter { Painter }
 import ./stamps { Stamps, make_stamps }
 import ./survey { Survey }
@@ -40,10 +40,14 @@ pub fn Renderer.draw(self, lens: Lens, crowd: Crowd, visited: Count?) {
     ringed.group.level == 0 and ringed.group.first == visited
   }
 
-  // A swarm is labeled once it's all there, and not before.
-  claim (draw_labels called) == (crowd.is_at_rest and crowd.count > 1)
+  // A swarm is labeled once it's all there, and not before. A lone shrimp needs a visitor for that.
+  claim (draw_labels called) == (crowd.is_at_rest and (crowd.count > 1 or visited == 1))
   claim before draw_labels(survey: labeled) {
     labeled.covered == crowd.goal.count and labeled.lit == crowd.goal.lit
+  }
+
+  claim before draw_labels(visited: named) {
+    if visited is some(number) and number <= crowd.count { named?.group.first == number }
   }
 
   survey = Survey(crowd.count, crowd.lit, lens)
@@ -56,18 +60,20 @@ pub fn Renderer.draw(self, lens: Lens, crowd: Crowd, visited: Count?) {
   water.draw_specks(@pen, lens)
   Painter { pen: @pen, stamps: @stamps, lens, crowd }.draw(survey)
 
+  var ringed: Patch? = none
   if visited is some(number) and number <= crowd.count {
     shrimp = lens.descend(lens.place_swarm(groups.swarm(crowd.count)), number, 0)
     label_art.draw_ring(@pen, shrimp, lens.size(0))
+    ringed = shrimp
   }
 
-  if crowd.is_at_rest and crowd.count > 1 { draw_labels(@pen, survey, lens) }
+  if crowd.is_at_rest and (crowd.count > 1 or visited == 1) { draw_labels(@pen, survey, lens, ringed) }
 }
 
-fn draw_labels(pen: Pen, survey: Survey, lens: Lens) {
-  claim every label in labels.for_frame(survey, lens) { label_art.draw(_, label) called }
+fn draw_labels(pen: Pen, survey: Survey, lens: Lens, visited: Patch?) {
+  claim every label in labels.for_frame(survey, lens, visited) { label_art.draw(_, label) called }
 
-  for label in labels.for_frame(survey, lens) { label_art.draw(pen, label) }
+  for label in labels.for_frame(survey, lens, visited) { label_art.draw(pen, label) }
 }
 
 fn screen_density() -> F64 { min(window.device_pixel_ratio, 2.0) }

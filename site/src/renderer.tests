@@ -77,7 +77,6 @@ test "3,013 ends in a picture of ten shrimp, and three on their own" {
 
 const cream = TestColor { r: 255, g: 243, b: 234, a: 255 }
 
-// It looks along the diagonals, since the shrimp's label covers the bottom of its ring.
 fn is_ringed(tab: BrowserTab, lens: Lens, number: Count) -> Bool {
   at = place(lens, number, 0)
   out = 0.58 * lens.size(0) / 2.0.sqrt()
