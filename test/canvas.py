@@ -46,8 +46,16 @@ def a_stamped_shrimp_looks_like_the_painted_one(sea):
     assert shrimp(sea) == painted and sea.frame()["stamped"] == 60
 
 
+def a_shrimp_in_a_picture_of_ten_is_the_size_of_a_single_one(sea):
+    sea.resize(320, 568)
+    sea.show(493)
+    sizes = [it["size"] for it in sea.frame()["shrimp"]]
+    assert len(sizes) == 493 and max(sizes) < 1.1 * min(sizes), (min(sizes), max(sizes))
+
+
 with open_sea() as sea:
     labels_have_their_own_letters(sea)
     there_is_an_eye_for_each_shrimp(sea)
     there_is_a_speck_for_each_small_group(sea)
     a_stamped_shrimp_looks_like_the_painted_one(sea)
+    a_shrimp_in_a_picture_of_ten_is_the_size_of_a_single_one(sea)

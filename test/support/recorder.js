@@ -5,10 +5,12 @@
 // recorded.frame.outlines has each path that's stroked, apart from those in a shrimp.
 // recorded.frame.pictures has each thing that's painted or stamped, as the list of its fills' colors.
 // recorded.frame.stamped is how many of those were stamped.
+// recorded.frame.shrimp has the center and the size of each shrimp, however it was drawn.
 window.recorded = { canvases: [], frame: null };
 
 {
   const pens = CanvasRenderingContext2D.prototype;
+  const EYE = "#151029";
   const stampFills = [];  // Positions are shares of the sheet, so they serve for its smaller copies.
   let lastOrigin = null, path = null;
 
@@ -39,30 +41,44 @@ window.recorded = { canvases: [], frame: null };
 
   watch(pens, "fill", pen => {
     const color = pen.fillStyle.colors ?? pen.fillStyle;
-    const { e: x, f: y } = pen.getTransform();
+    const { a, b, e: x, f: y } = pen.getTransform();
+    const size = Math.hypot(a, b) / 1.15;  // That's how much shrimp_art.stet enlarges its drawing.
     if (pen.canvas.id == "sea") {
       if (lastOrigin != `${x} ${y}`) recorded.frame.pictures.push([]);
       lastOrigin = `${x} ${y}`;
       recorded.frame.pictures.at(-1).push(color);
+      if (color == EYE) recorded.frame.shrimp.push({ x, y, size });
     } else if (x > 0) {  // The water is drawn from its canvas's corner, and a stamp from its middle.
-      stampFills.push({ x: x / pen.canvas.width, y: y / pen.canvas.height, color });
+      const { width, height } = pen.canvas;
+      stampFills.push({ x: x / width, y: y / height, size: size / width, color });
     }
   });
 
   const fillsWithin = (sheet, left, top, width, height) => stampFills
     .filter(({ x }) => left < x * sheet.width && x * sheet.width < left + width)
     .filter(({ y }) => top < y * sheet.height && y * sheet.height < top + height)
-    .map(fill => fill.color);
+    .map(({ x, y, size, color }) => ({  // These become shares of the stamp.
+      x: (x * sheet.width - left) / width,
+      y: (y * sheet.height - top) / height,
+      size: size * sheet.width / width,
+      color,
+    }));
 
   const stamps = {};
   watch(pens, "drawImage", (pen, sheet, ...box) => {
     if (pen.canvas.id != "sea") return;
     lastOrigin = null;
     if (box.length == 4) {  // A frame starts with the whole of the water.
-      recorded.frame = { labels: [], outlines: [], pictures: [], stamped: 0 };
+      recorded.frame = { labels: [], outlines: [], pictures: [], shrimp: [], stamped: 0 };
     } else {
       recorded.frame.stamped += 1;
-      recorded.frame.pictures.push(stamps[box.slice(0, 4)] ??= fillsWithin(sheet, ...box));
+      const fills = stamps[box.slice(0, 4)] ??= fillsWithin(sheet, ...box);
+      recorded.frame.pictures.push(fills.map(fill => fill.color));
+      const [left, top, side] = box.slice(4);
+      for (const eye of fills.filter(fill => fill.color == EYE)) {
+        const { x, y } = pen.getTransform().transformPoint({ x: left + eye.x * side, y: top + eye.y * side });
+        recorded.frame.shrimp.push({ x, y, size: eye.size * side });
+      }
     }
   });
 
