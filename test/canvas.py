@@ -1,5 +1,8 @@
 #!/usr/bin/env -S python3 -B
 """Reads back what reaches the canvas, which is where the proofs about drawing stop."""
+import itertools
+import math
+
 from support.sea import open_sea
 
 EYE = "#151029"
@@ -53,9 +56,20 @@ def a_shrimp_in_a_picture_of_ten_is_the_size_of_a_single_one(sea):
     assert len(sizes) == 493 and max(sizes) < 1.1 * min(sizes), (min(sizes), max(sizes))
 
 
+def no_shrimp_is_drawn_over_another(sea):
+    # Between them, these are painted afresh, stamped singly, and stamped in tens.
+    for count in [13, 365, 1_013]:
+        sea.show(count)
+        for window in [(320, 568), (844, 390), (1280, 800)]:
+            sea.resize(*window)
+            for a, b in itertools.combinations(sea.frame()["shrimp"], 2):
+                assert math.hypot(a["x"] - b["x"], a["y"] - b["y"]) > a["size"], (count, window, a, b)
+
+
 with open_sea() as sea:
     labels_have_their_own_letters(sea)
     there_is_an_eye_for_each_shrimp(sea)
     there_is_a_speck_for_each_small_group(sea)
     a_stamped_shrimp_looks_like_the_painted_one(sea)
+    no_shrimp_is_drawn_over_another(sea)
     a_shrimp_in_a_picture_of_ten_is_the_size_of_a_single_one(sea)
