@@ -67,7 +67,9 @@ pub fn Renderer.draw(self, lens: Lens, crowd: Crowd, visited: Count?) {
     ringed = shrimp
   }
 
-  if crowd.is_at_rest and (crowd.count > 1 or visited == 1) { draw_labels(@pen, survey, lens, ringed) }
+  if crowd.is_at_rest and (crowd.count > 1 or visited == 1) {
+    draw_labels(@pen, survey, lens, ringed)
+  }
 }
 
 fn draw_labels(pen: Pen, survey: Survey, lens: Lens, visited: Patch?) {

@@ -39,6 +39,9 @@ const stamp_sizes = [8.0, 16.0, 32.0, 64.0, 128.0, 256.0]
 // How wide a stamp is, for a group whose side is 1.
 const extent = 2.0 * geometry.reach
 
+// How large each of that group's parts is, once it has huddled.
+const part_side = (1.0 - tightest_huddle) / geometry.side(1)
+
 // A sheet has a row for each picture, and a column for each color.
 data Sheet { canvas: HTMLCanvasElement, pen: Pen, stamp_pixels: F64 }
 
@@ -143,8 +146,7 @@ fn seats(level: Level) -> List<Point> {
 fn inner_seats(level: Level) -> List<Point> {
   claim result.size == 100
 
-  scale = (1.0 - tightest_huddle) / geometry.side(1)
-  seats(level).flat_map(outer => seats(level - 1).map(inner => outer.plus(inner.times(scale))))
+  seats(level).flat_map(outer => seats(level - 1).map(inner => outer.plus(inner.times(part_side))))
 }
 
 fn draw_glow(pen: Pen, hue: F64) {
@@ -169,6 +171,7 @@ fn draw_ten_shrimp(pen: Pen, hue: F64) {
   for i, seat in seats(1) {
     pen.save()
     pen.translate(seat.x, seat.y)
+    pen.scale(part_side, part_side)
     pen.rotate(-0.8 * noise(i, 0))
     shrimp_art.draw(pen, hue + 30.0 * (noise(i, 1) - 0.5), :plain, 0.0)
     pen.restore()
