@@ -1,16 +1,10 @@
 #!/usr/bin/env -S python3 -B
 """A dive's close-up has to say which shrimp it is, and show nothing that could be taken for that."""
-import math
-
-from support.sea import WINDOWS, open_sea, overlap
+from support.sea import WINDOWS, distance, open_sea, overlap
 
 
 def brightness(color):
     return sum(bytes.fromhex(color[1:]))
-
-
-def distance(box, x, y):
-    return math.hypot(max(box["left"] - x, 0, x - box["right"]), max(box["top"] - y, 0, y - box["bottom"]))
 
 
 def check_close_up(sea, number):

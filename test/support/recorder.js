@@ -3,6 +3,7 @@
 // recorded.frame.labels has each text in the latest frame, with the box around its ink, its
 // color and its pill.
 // recorded.frame.outlines has each path that's stroked, apart from those in a shrimp.
+// recorded.frame.pointers has the corners of each triangle that's filled.
 // recorded.frame.pictures has each thing that's painted or stamped, as the list of its fills' colors.
 // recorded.frame.stamped is how many of those were stamped.
 // recorded.frame.shrimp has the center and the size of each shrimp, however it was drawn.
@@ -28,7 +29,8 @@ window.recorded = { canvases: [], frame: null };
     gradient.colors = (gradient.colors ?? "") + color;
   });
 
-  watch(pens, "beginPath", () => path = {});
+  watch(pens, "beginPath", () => path = { corners: [] });
+  for (const step of ["moveTo", "lineTo"]) watch(pens, step, (_, x, y) => path.corners.push({ x, y }));
   watch(pens, "arc", (_, x, y, radius) => path.circle = { x, y, radius });
   watch(pens, "roundRect", (pen, left, top, width, height) => {
     path.pill = { left, top, right: left + width, bottom: top + height, color: pen.fillStyle };
@@ -47,6 +49,7 @@ window.recorded = { canvases: [], frame: null };
       if (lastOrigin != `${x} ${y}`) recorded.frame.pictures.push([]);
       lastOrigin = `${x} ${y}`;
       recorded.frame.pictures.at(-1).push(color);
+      if (path.corners.length == 3) recorded.frame.pointers.push(path.corners);
       if (color == EYE) recorded.frame.shrimp.push({ x, y, size });
     } else if (x > 0) {  // The water is drawn from its canvas's corner, and a stamp from its middle.
       const { width, height } = pen.canvas;
@@ -69,7 +72,7 @@ window.recorded = { canvases: [], frame: null };
     if (pen.canvas.id != "sea") return;
     lastOrigin = null;
     if (box.length == 4) {  // A frame starts with the whole of the water.
-      recorded.frame = { labels: [], outlines: [], pictures: [], shrimp: [], stamped: 0 };
+      recorded.frame = { labels: [], outlines: [], pointers: [], pictures: [], shrimp: [], stamped: 0 };
     } else {
       recorded.frame.stamped += 1;
       const fills = stamps[box.slice(0, 4)] ??= fillsWithin(sheet, ...box);

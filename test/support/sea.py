@@ -3,6 +3,7 @@ import contextlib
 import functools
 import http.server
 import json
+import math
 import os
 import pathlib
 import shutil
@@ -88,6 +89,15 @@ class Sea:
         self.wait_for(f"document.querySelector('.figure').textContent == '{count:,}'")
         self.settle()
 
+    def go_to(self, count):
+        self.run(f"document.getElementById('stop-{count}').click()")
+        self.wait_for_swarm(count)
+
+    def tap(self, x, y):
+        for step in ["mousePressed", "mouseReleased"]:
+            self.call("Input.dispatchMouseEvent", type=step, x=x, y=y, button="left", clickCount=1)
+        self.settle()
+
     def frame(self):
         """What the latest frame drew, as recorder.js describes it."""
         return self.run("recorded.frame")
@@ -96,6 +106,10 @@ class Sea:
         """The boxes of all that the page puts in front of the canvas."""
         return self.run("""[...document.querySelectorAll("button, h1, h2, p, .planner")]
           .map(element => element.getBoundingClientRect().toJSON())""")
+
+
+def distance(box, x, y):
+    return math.hypot(max(box["left"] - x, 0, x - box["right"]), max(box["top"] - y, 0, y - box["bottom"]))
 
 
 def overlap(a, b):

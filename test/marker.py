@@ -1,0 +1,49 @@
+#!/usr/bin/env -S python3 -B
+"""A group that's too small to see has to be marked, and a tap has to reach it."""
+from support.sea import distance, open_sea, overlap
+
+
+def middle(box):
+    return (box["left"] + box["right"]) / 2, (box["top"] + box["bottom"]) / 2
+
+
+def box_around(corners):
+    xs, ys = [it["x"] for it in corners], [it["y"] for it in corners]
+    return {"left": min(xs), "right": max(xs), "top": min(ys), "bottom": max(ys)}
+
+
+def check_marker(sea, count, rest):
+    """The swarm's last group has `rest` shrimp."""
+    sea.go_to(count)
+    frame, width = sea.frame(), sea.run("innerWidth")
+    [pill] = [label["pill"] for label in frame["labels"] if label["text"] == f"{rest:,}"]
+    assert len(frame["outlines"]) == 1, (count, width, "no marker")
+    [outline] = frame["outlines"]
+    assert "circle" not in outline and outline["color"] != "#fff3ea", "it looks like the ring"
+
+    marker = box_around(outline["corners"])
+    assert marker["right"] - marker["left"] >= 12
+    assert any(distance(pill, left["x"], left["y"]) == 0 and distance(marker, tip["x"], tip["y"]) < 2
+               for left, tip, _ in frame["pointers"]), (count, width, frame["pointers"])
+
+    pills, covers = [label["pill"] for label in frame["labels"]], sea.covers()
+    assert not any(overlap(marker, other) for other in pills), (count, width)
+    for box in [marker, pill]:
+        assert box["left"] >= 0 and box["right"] <= width and box["top"] >= 0, (count, width, box)
+        assert not any(overlap(box, other) for other in covers), (count, width, box)
+        sea.tap(*middle(box))
+        headline = sea.run("document.querySelector('.story h2').textContent")
+        assert headline == f"No. {count - rest + 1:,}", (count, width, headline)
+        sea.go_to(count)
+
+
+def the_last_shrimp_of_a_billion_and_one_can_be_found(sea):
+    sea.show(1_000_365, 1_000_000_000, 1_000_000_001)
+    for window in [(1280, 800), (390, 800)]:
+        sea.resize(*window)
+        check_marker(sea, 1_000_000_001, 1)
+        check_marker(sea, 1_000_365, 365)
+
+
+with open_sea() as sea:
+    the_last_shrimp_of_a_billion_and_one_can_be_found(sea)
