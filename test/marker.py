@@ -45,5 +45,17 @@ def the_last_shrimp_of_a_billion_and_one_can_be_found(sea):
         check_marker(sea, 1_000_365, 365)
 
 
+def so_can_a_tiny_group_in_any_seat(sea):
+    # Groups lie flat at one of these sizes, and stand upright at the other.
+    swarms = [(seat * size + rest, rest) for size, rest in [(10**5, 7), (10**14, 88_888_888)]
+              for seat in range(1, 10)]
+    sea.show(*[count for count, _ in swarms])
+    for window in [(320, 568), (568, 320), (960, 639)]:
+        sea.resize(*window)
+        for count, rest in swarms:
+            check_marker(sea, count, rest)
+
+
 with open_sea() as sea:
+    so_can_a_tiny_group_in_any_seat(sea)
     the_last_shrimp_of_a_billion_and_one_can_be_found(sea)
