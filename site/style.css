@@ -169,9 +169,10 @@ form input, form button { align-self: end; min-width: 2.4rem; height: 2.4rem }
 .tour-buttons button { min-width: 2.75rem; height: 2.75rem; border-radius: 2rem }
 .tour-buttons .primary { min-width: 9.5rem }
 
-/* Unless the window is wide, a swarm reaches the porthole's corners, so the helm goes below it. */
+/* Unless the window is wide, a swarm reaches the porthole's corners, so the helm goes below it. The
+   sidebar takes a third of the narrowest windows that have one, so those have to be wider still. */
 
-@media (aspect-ratio < 3 / 2) {
+@media (aspect-ratio < 3 / 2), (60rem <= width < 66rem) and (aspect-ratio < 2) {
   :root { --helm-height: 3rem }
   #porthole { margin-bottom: var(--helm-height) }
   .helm { top: 100%; height: var(--helm-height) }

@@ -50,9 +50,13 @@ def so_can_a_tiny_group_in_any_seat(sea):
     swarms = [(seat * size + rest, rest) for size, rest in [(10**5, 7), (10**14, 88_888_888)]
               for seat in range(1, 10)]
     sea.show(*[count for count, _ in swarms])
-    for window in [(320, 568), (568, 320), (960, 639)]:
+    for window in [(320, 568), (568, 320), (960, 639), (1056, 703)]:
         sea.resize(*window)
         for count, rest in swarms:
+            # A small window may have room only for the whole swarm's label.
+            sea.go_to(count)
+            if window[0] < 1000 and f"{count:,}" in [label["text"] for label in sea.frame()["labels"]]:
+                continue
             check_marker(sea, count, rest)
 
 

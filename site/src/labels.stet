@@ -1,16 +1,26 @@
 // Chooses the words that go on the picture.
 import ./counts { Count, Level, capacity, top_level }
 import ./geometry { Point }
+import ./groups
 import ./lens { Lens, Patch }
 import ./survey { Survey }
 import ./wording { briefly }
 
 pub type Kind = full | partial | lit | shrimp | visited
-pub data Label { text: Text, at: Point, kind: Kind }
+
+// The place that a label points at, and the first of the shrimp that are there.
+pub data Target { at: Point, first: Count }
+
+pub data Label { text: Text, at: Point, kind: Kind, target: Target? = none }
 
 // A label is a pill around its words. These are in pixels.
 pub const height = 18.0
 pub const padding = 4.0
+pub const pointer_length = 7.0
+pub const marker_radius = 12.0
+
+// A partial group gets a marker if it's fewer pixels across than this.
+const smallest_unmarked = 12.0
 
 // A group is labeled only if it's at least this share of the porthole across.
 const least_share = 0.16
@@ -22,6 +32,22 @@ pub fn text_width(text: Str) -> F64 {
 }
 
 pub fn Label.width(self) -> F64 { text_width(@text) + 2.0 * padding }
+
+// A partial group that's too small to see or to tap has a marker on its place.
+pub fn Label.marker(self) -> Target? {
+  if @kind == :partial { @target } else { none }
+}
+
+// The nearest point of the line between the centers of the pill's round ends.
+pub fn Label.nearest_to(self, point: Point) -> Point {
+  half = max(@width() - height, 0.0) / 2.0
+  Point { x: point.x.clamp(@at.x - half, @at.x + half), y: @at.y }
+}
+
+// From the edge of the pill. It's negative inside.
+pub fn Label.distance_to(self, point: Point) -> F64 {
+  @nearest_to(point).distance_to(point) - height / 2.0
+}
 
 // Two pills may share their padding.
 fn Label.covers(self, other: Label) -> Bool {
@@ -37,7 +63,10 @@ spec fn are_apart(all: [Label]) -> Bool {
 
 // Whether they differ in nothing but how high they are.
 spec fn is_like(a: Label, b: Label) -> Bool {
-  a.text == b.text and a.kind == b.kind and identical(a.at.x, b.at.x)
+  a.text == b.text
+    and a.kind == b.kind
+    and identical(a.at.x, b.at.x)
+    and identical(a.target, b.target)
 }
 
 // All of a frame's labels. `visited` is the shrimp that has the ring.
@@ -53,7 +82,8 @@ pub fn for_frame(survey: Survey, lens: Lens, visited: Patch? = none) -> List<Lab
       and every i in 1..result.size { result[i].kind == :shrimp }
   }
 
-  spread(choose(survey, lens, visited))
+  chosen = choose(survey, lens, visited)
+  spread(chosen, chosen.filter_map(label => label.marker()?.at))
 }
 
 // They're in the order in which they get their choice of place.
@@ -86,16 +116,20 @@ fn for_swarm(survey: Survey, lens: Lens) -> List<Label> {
   wanted
 }
 
-// Moves each label up or down, whichever is nearer, until it's clear of those before it.
-fn spread(wanted: [Label]) -> List<Label> {
+// Moves each label up or down, whichever is nearer, until it's clear of the marks and of the labels
+// before it.
+fn spread(wanted: [Label], marks: [Point]) -> List<Label> {
   claim result.size == wanted.size
   claim every i, label in result { is_like(label, wanted[i]) }
   claim are_apart(result)
 
   var placed = List<Label>()
   for label in wanted {
-    (raised, lowered) = (moved_clear(label, placed, -1.0), moved_clear(label, placed, 1.0))
-    is_raised = label.at.y - raised.at.y <= lowered.at.y - label.at.y
+    raised = moved_clear(label, placed, marks, -1.0)
+    lowered = moved_clear(label, placed, marks, 1.0)
+
+    // The lit swarm is just below its label.
+    is_raised = label.kind == :lit or label.at.y - raised.at.y <= lowered.at.y - label.at.y
     placed.push(if is_raised { raised } else { lowered })
   }
 
@@ -103,14 +137,16 @@ fn spread(wanted: [Label]) -> List<Label> {
 }
 
 // `direction` is 1 for down, and -1 for up.
-fn moved_clear(take label: Label, placed: [Label], direction: F64) -> Label {
-  while placed.first_where(other => label.covers(other)) is some(other) {
-    // The lit swarm is just below its label.
-    gap = if other.kind == :lit and direction > 0.0 { height } else { 1.0 }
-    label.at.y = other.at.y + direction * (height + gap)
+fn moved_clear(take label: Label, placed: [Label], marks: [Point], direction: F64) -> Label {
+  loop {
+    if placed.first_where(other => label.covers(other)) is some(other) {
+      gap = if other.kind == :lit and direction > 0.0 { height } else { 1.0 }
+      label.at.y = other.at.y + direction * (height + gap)
+    } else {
+      mark = marks.first_where(it => label.distance_to(it) < marker_radius) else return label
+      label.at.y = mark.y + direction * (marker_radius + height / 2.0 + 1.0)
+    }
   }
-
-  label
 }
 
 // The smallest level whose groups are wider than their labels. `last` is the last shrimp in view.
@@ -154,19 +190,46 @@ fn on_edge(patch: Patch, lens: Lens) -> Label {
 
 // A partial group may be small enough for a label to cover, so its label goes below all of it.
 fn below(patch: Patch, tiles: [Patch], lens: Lens) -> Label {
-  var bottom = patch.at.y
-  for tile in tiles {
-    if patch.group.holds(tile.group.first) {
-      bottom = max(bottom, tile.at.y + 0.5 * lens.size(tile.group.level))
+  target = marker_for(patch, lens)
+  var at = patch.at
+  if target?.at is some(place) {
+    // It goes above a marker that's at the bottom of the porthole.
+    drop = marker_radius + pointer_length + height / 2.0
+    floor = lens.screen.porthole.center.y + lens.screen.porthole.side / 2.0
+    at = place.plus(Point { y: if place.y + drop + height / 2.0 < floor { drop } else { -drop } })
+  } else {
+    for tile in tiles {
+      if patch.group.holds(tile.group.first) {
+        at.y = max(at.y, tile.at.y + 0.5 * lens.size(tile.group.level))
+      }
     }
+
+    at.y += 10.0
   }
 
   // It may be much wider than its group, so it's held on the screen for as long as that is.
   text = briefly(patch.group.count())
   half = text_width(text) / 2.0 + padding
-  x = min(max(patch.at.x, half), lens.screen.width - half)
-    .clamp(patch.at.x - half, patch.at.x + half)
-  Label { text, at: Point { x, y: bottom + 10.0 }, kind: :partial }
+  at.x = min(max(at.x, half), lens.screen.width - half).clamp(at.x - half, at.x + half)
+  Label { text, at, kind: :partial, target }
+}
+
+// Marks the middle of a partial group, if it's tiny.
+fn marker_for(patch: Patch, lens: Lens) -> Target? {
+  (first, count) = (patch.group.first, patch.group.count())
+
+  // All of its shrimp are in its first group of this level.
+  level = groups.swarm(count).level
+  if lens.tiers[level].scale * F64(count).sqrt() >= smallest_unmarked { return none }
+  snug = lens.descend(patch, first, level)
+  if level == 0 { return Target { at: snug.at, first } }
+
+  var sum = Point {}
+  for part in snug.group.parts() {
+    sum = sum.plus(lens.place_part(snug, part).at.times(F64(part.count())))
+  }
+
+  Target { at: sum.times(1.0 / F64(count)), first }
 }
 
 // Points out the lit swarm, if it's small enough to miss.
@@ -175,6 +238,7 @@ pub fn for_lit_swarm(survey: Survey, lens: Lens) -> Label? {
   if size > 60.0 { return none }
   lit = survey.in_view().filter(patch => patch.group.last <= survey.lit)
   top = try lit.min_by(patch => patch.at.y.ordered_bits())
-  at = top.at.minus(Point { y: 0.5 * lens.size(top.group.level) + 18.0 })
-  Label { text: briefly(survey.lit), at, kind: :lit }
+  edge = top.at.minus(Point { y: 0.5 * lens.size(top.group.level) + 2.0 })
+  at = edge.minus(Point { y: pointer_length + height / 2.0 })
+  Label { text: briefly(survey.lit), at, kind: :lit, target: Target { at: edge, first: 1 } }
 }

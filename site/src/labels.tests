@@ -1,8 +1,8 @@
 import ./camera
 import ./geometry { Square }
-import ./groups
 import ./lens { Screen }
 import ./noise { noise }
+import ./picking
 import ./reading
 
 fn looking_at(view: Square) -> Lens {
@@ -131,5 +131,48 @@ test "however it sways, a close-up has its number below the ring and inside the 
     expect covered(all) == [] and all.count(label => label.text == all[0].text) == 1
     expect all[0].at.y - height / 2.0 > shrimp.at.y + 0.58 * lens.size(0) + 2.0
     expect all[0].at.y + height / 2.0 < screen.porthole.center.y + screen.porthole.side / 2.0
+  }
+}
+
+// How far the tiles of a group reach, across or down.
+fn extent(tiles: [Patch], lens: Lens) -> F64 {
+  var widest = 0.0
+  for a in tiles {
+    for b in tiles {
+      apart = a.at.minus(b.at)
+      sides = lens.size(a.group.level) + lens.size(b.group.level)
+      widest = max(widest, max(apart.x, apart.y) + sides / 2.0)
+    }
+  }
+
+  widest
+}
+
+test "a last group under 12 pixels across has a marker on its place, which no label hides" (
+  digits: u32,
+  places: u8,
+  lit_places: u8,
+  time: u8,
+) {
+  set_time_limit(120s)
+  whole = capacity(2 + places % 13) * (1 + digits % 9)
+  count: Count = whole + F64(whole).pow(noise(digits, 0)).to_int_clamped(low: 1, high: whole)
+  for screen in screens + [sideways_phone] {
+    lens = Lens(camera.framing(count), screen, time: F64(time))
+    survey = Survey(count, whole / capacity(lit_places % 4), lens)
+    all = for_frame(survey, lens)
+    last = all.first_where(label => label.kind == :partial) else continue
+    first_of_last = count - reading.read_count(last.text) + 1
+    tiles = survey.in_view().filter(tile => tile.group.first >= first_of_last)
+    if last.marker() is some(Target { at, first }) {
+      expect first == first_of_last and extent(tiles, lens) < 2.0 * marker_radius + 4.0
+      expect tiles.any(tile => tile.at.distance_to(at) < 6.0)
+      expect all.all(label => label.distance_to(at) >= marker_radius)
+      expect picking.marked_shrimp_at(at, all) == first
+      expect picking.marked_shrimp_at(last.at, all) == first
+      expect picking.marked_shrimp_at(at.plus(Point { x: 100.0 }), all) is none
+    } else {
+      expect extent(tiles, lens) >= 12.0
+    }
   }
 }

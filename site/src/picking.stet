@@ -1,8 +1,23 @@
 // Finds the shrimp at a point of the screen, however small it's drawn.
 import ./counts { Count }
 import ./geometry { Point }
+import ./labels { Label, marker_radius }
 import ./lens { Lens, Patch }
 import ./survey { Survey }
+
+// How many pixels a finger may miss a marker or its label by.
+const slack = 6.0
+
+// The first shrimp of the group whose marker, or whose marker's label, is at this point.
+pub fn marked_shrimp_at(point: Point, shown: [Label]) -> Count? {
+  for label in shown {
+    marker = label.marker() else continue
+    miss = min(marker.at.distance_to(point) - marker_radius, label.distance_to(point))
+    if miss <= slack { return marker.first }
+  }
+
+  none
+}
 
 // It's none in open water.
 pub fn shrimp_at(point: Point, count: Count, lens: Lens) -> Count? {

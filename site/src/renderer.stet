@@ -4,8 +4,8 @@ import ./counts { Count }
 import ./crowd { Crowd }
 import ./groups
 import ./label_art
-import ./labels
-import ./lens { Lens, Patch, Screen }
+import ./labels { Label }
+import ./lens { Lens, Screen }
 import ./painter { Painter }
 import ./stamps { Stamps, make_stamps }
 import ./survey { Survey }
@@ -27,7 +27,8 @@ pub fn attach(canvas: HTMLCanvasElement) -> Renderer? {
   }
 }
 
-pub fn Renderer.draw(self, lens: Lens, crowd: Crowd, visited: Count?) {
+// Returns the labels that it drew.
+pub fn Renderer.draw(self, lens: Lens, crowd: Crowd, visited: Count?) -> List<Label> {
   // The swarm is painted once, with just the crowd's shrimp.
   claim Painter.draw.calls.size == 1
   claim before Painter.draw(_, painted) {
@@ -41,16 +42,29 @@ pub fn Renderer.draw(self, lens: Lens, crowd: Crowd, visited: Count?) {
   }
 
   // A swarm is labeled once it's all there, and not before. A lone shrimp needs a visitor for that.
-  claim (draw_labels called) == (crowd.is_at_rest and (crowd.count > 1 or visited == 1))
-  claim before draw_labels(survey: labeled) {
+  claim (labels.for_frame called) == (crowd.is_at_rest and (crowd.count > 1 or visited == 1))
+  claim before labels.for_frame(survey: labeled) {
     labeled.covered == crowd.goal.count and labeled.lit == crowd.goal.lit
   }
 
-  claim before draw_labels(visited: named) {
+  claim before labels.for_frame(visited: named) {
     if visited is some(number) and number <= crowd.count { named?.group.first == number }
   }
 
+  claim after labels.for_frame returned chosen { identical(result, chosen) }
+  claim every label in result { label_art.draw(_, label) called }
+  claim every label in result { label_art.draw_target(_, label) called }
+
   survey = Survey(crowd.count, crowd.lit, lens)
+  ringed = if visited is some(number) and number <= crowd.count {
+    lens.descend(lens.place_swarm(groups.swarm(crowd.count)), number, 0)
+  } else {
+    none
+  }
+
+  is_labeled = crowd.is_at_rest and (crowd.count > 1 or visited == 1)
+  shown = if is_labeled { labels.for_frame(survey, lens, ringed) } else { [] }
+
   fit(@backdrop, lens.screen, backdrop_density)
   water.draw(@backdrop, lens)
   Painter { pen: @backdrop, stamps: @stamps, lens, crowd }.draw_haze(survey)
@@ -58,24 +72,13 @@ pub fn Renderer.draw(self, lens: Lens, crowd: Crowd, visited: Count?) {
   fit(@pen, lens.screen, screen_density())
   @pen.draw_image(@backdrop.canvas, 0, 0, lens.screen.width, lens.screen.height)
   water.draw_specks(@pen, lens)
+
+  // Pointers and markers go behind the shrimp, so that they hide none.
+  for label in shown { label_art.draw_target(@pen, label) }
   Painter { pen: @pen, stamps: @stamps, lens, crowd }.draw(survey)
-
-  var ringed: Patch? = none
-  if visited is some(number) and number <= crowd.count {
-    shrimp = lens.descend(lens.place_swarm(groups.swarm(crowd.count)), number, 0)
-    label_art.draw_ring(@pen, shrimp, lens.size(0))
-    ringed = shrimp
-  }
-
-  if crowd.is_at_rest and (crowd.count > 1 or visited == 1) {
-    draw_labels(@pen, survey, lens, ringed)
-  }
-}
-
-fn draw_labels(pen: Pen, survey: Survey, lens: Lens, visited: Patch?) {
-  claim every label in labels.for_frame(survey, lens, visited) { label_art.draw(_, label) called }
-
-  for label in labels.for_frame(survey, lens, visited) { label_art.draw(pen, label) }
+  if ringed is some(shrimp) { label_art.draw_ring(@pen, shrimp, lens.size(0)) }
+  for label in shown { label_art.draw(@pen, label) }
+  shown
 }
 
 fn screen_density() -> F64 { min(window.device_pixel_ratio, 2.0) }

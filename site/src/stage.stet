@@ -6,6 +6,7 @@ import extra/zoomable/buttons { Buttons }
 import ./renderer
 import ./trip
 import ./geometry { Point, Square }
+import ./labels { Label }
 import ./lens { Lens, Screen }
 import ./picking
 
@@ -14,6 +15,7 @@ const longest_frame_seconds = 0.25
 
 // Gestures are read against the frame that was last drawn.
 var last_lens: Lens? = none
+var last_labels: List<Label> = []
 
 pub view Stage() {
   var pointers = gestures.Pointers.new()
@@ -64,7 +66,8 @@ fn zoom(scale: F64) {
 
 fn visit(point: Point) {
   lens = @last_lens else return
-  if picking.shrimp_at(point, trip.shrimp_in_sea, lens) is some(number) { trip.dive_to(number) }
+  marked = picking.marked_shrimp_at(point, @last_labels)
+  trip.dive_to(marked else picking.shrimp_at(point, trip.shrimp_in_sea, lens) else return)
 }
 
 fn animate(canvas: HTMLCanvasElement) {
@@ -81,7 +84,7 @@ fn animate(canvas: HTMLCanvasElement) {
     screen = if is_calm { measured } else { ease_toward(measured, seconds) }
     voyage = trip.journey.voyage
     lens = Lens(voyage.view, screen, time: if is_calm { 0.0 } else { now / 1000.0 })
-    sea.draw(lens, voyage.crowd, trip.visited)
+    @last_labels = sea.draw(lens, voyage.crowd, trip.visited)
     @last_lens = lens
   }
 }
