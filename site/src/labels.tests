@@ -176,3 +176,18 @@ test "a last group under 12 pixels across has a marker on its place, which no la
     }
   }
 }
+
+// Visits a shrimp under each label in turn, and looks for a label on its ring of 7 pixels.
+fn hides_a_ring(count: Count, lit: Int, lens: Lens) -> Bool {
+  survey = Survey(count, lit, lens)
+  for_frame(survey, lens).any(label => {
+    number = picking.shrimp_at(label.at, count, lens) else return false
+    shrimp = find(number, lens)
+    for_frame(survey, lens, shrimp).any(other => other.distance_to(shrimp.at) < 8.0)
+  })
+}
+
+test "no label hides the ring around a speck in a billion" {
+  billion = 1_000_000_000
+  expect not hides_a_ring(billion, 1_000_000, looking_at(camera.framing(billion)))
+}
