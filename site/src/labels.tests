@@ -191,3 +191,11 @@ test "no label hides the ring around a speck in a billion" {
   billion = 1_000_000_000
   expect not hides_a_ring(billion, 1_000_000, looking_at(camera.framing(billion)))
 }
+
+test "nor in any other large swarm" (digits: u32, places: u8, time: u8) {
+  set_time_limit(120s)
+  size = 10.0.pow(F64(3 + places % 12) + noise(digits, 0))
+  count = size.to_int_clamped(low: 1, high: counts.max_count)
+  lens = Lens(camera.framing(count), screens[1], time: F64(time))
+  expect not hides_a_ring(count, count / 500, lens)
+}
