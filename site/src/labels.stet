@@ -83,7 +83,9 @@ pub fn for_frame(survey: Survey, lens: Lens, visited: Patch? = none) -> List<Lab
   }
 
   chosen = choose(survey, lens, visited)
-  spread(chosen, chosen.filter_map(label => label.marker()?.at))
+  var marks = chosen.filter_map(label => label.marker()?.at)
+  if visited is some(shrimp) { marks.push(shrimp.at) }  // Its ring can be smaller than a label.
+  spread(chosen, marks)
 }
 
 // They're in the order in which they get their choice of place.
