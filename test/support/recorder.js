@@ -1,7 +1,7 @@
 // Runs before the page, and notes what reaches its canvases.
 //
 // recorded.frame.labels has each text in the latest frame, with the box around its ink, its
-// color and its pill.
+// color and its pill. With recorded.looksUnderPills, a pill says how many pixels of shell it hid.
 // recorded.frame.outlines has each path that's stroked, apart from those in a shrimp.
 // recorded.frame.pointers has the corners of each triangle that's filled.
 // recorded.frame.pictures has each thing that's painted or stamped, as the list of its fills' colors.
@@ -29,11 +29,23 @@ window.recorded = { canvases: [], frame: null };
     gradient.colors = (gradient.colors ?? "") + color;
   });
 
+  // Only a shrimp's shell is this red. Its whiskers and its glow are dimmer.
+  const shellPixels = (pen, { left, top, right, bottom }) => {
+    const [x, y, radius] = [Math.floor(left), Math.floor(top), (bottom - top) / 2];
+    const { data, width } = pen.getImageData(x, y, right - x + 1, bottom - y + 1);
+    return data.filter((red, i) => {
+      if (i % 4 != 0 || red <= 215) return false;
+      const [atX, atY] = [x + i / 4 % width + 0.5, y + Math.floor(i / 4 / width) + 0.5];
+      return Math.hypot(Math.max(left + radius - atX, 0, atX - right + radius), atY - top - radius) < radius;
+    }).length;
+  };
+
   watch(pens, "beginPath", () => path = { corners: [] });
   for (const step of ["moveTo", "lineTo"]) watch(pens, step, (_, x, y) => path.corners.push({ x, y }));
   watch(pens, "arc", (_, x, y, radius) => path.circle = { x, y, radius });
   watch(pens, "roundRect", (pen, left, top, width, height) => {
     path.pill = { left, top, right: left + width, bottom: top + height, color: pen.fillStyle };
+    if (recorded.looksUnderPills) path.pill.hidden = shellPixels(pen, path.pill);
   });
 
   watch(pens, "stroke", pen => {

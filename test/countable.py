@@ -1,0 +1,38 @@
+#!/usr/bin/env -S python3 -B
+"""A child may count a swarm of up to 500, so no label may hide a shrimp of it."""
+from support.sea import distance, open_sea, overlap
+
+BLUE = "#6ff5ea"
+
+
+def check_swarm(sea, count):
+    sea.run("recorded.looksUnderPills = true")
+    sea.go_to(count)
+    frame, width, covers = sea.frame(), sea.run("innerWidth"), sea.covers()
+    assert len(frame["shrimp"]) == count
+    total = 0
+    for label in frame["labels"]:
+        pill, text = label["pill"], label["text"]
+        assert pill["hidden"] == 0, (count, width, text, pill["hidden"])
+
+        # The smallest shrimp are too faint to be found by their color.
+        assert all(distance(pill, it["x"], it["y"]) > 0.3 * it["size"] for it in frame["shrimp"])
+        assert 0 <= pill["left"] and pill["right"] <= width and 0 <= pill["top"], (count, width, text)
+        others = [other for other in frame["labels"] if other is not label]
+        assert not any(overlap(pill, other) for other in others + covers), (count, width, text)
+        if pill["color"] != BLUE:
+            total += 1 if text.startswith("No. ") else int(text)
+    assert total == count, (count, width, total)
+
+
+def a_year_and_a_piano_can_be_counted(sea):
+    for window in [(1280, 800), (390, 800)]:
+        sea.resize(*window)
+        sea.show(10, 365)
+        check_swarm(sea, 365)
+        sea.show(10, 88, 365)
+        check_swarm(sea, 88)
+
+
+with open_sea() as sea:
+    a_year_and_a_piano_can_be_counted(sea)
