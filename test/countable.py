@@ -1,6 +1,6 @@
 #!/usr/bin/env -S python3 -B
 """A child may count a swarm of up to 500, so no label may hide a shrimp of it."""
-from support.sea import distance, open_sea, overlap
+from support.sea import WINDOWS, distance, open_sea, overlap
 
 BLUE = "#6ff5ea"
 
@@ -34,5 +34,15 @@ def a_year_and_a_piano_can_be_counted(sea):
         check_swarm(sea, 88)
 
 
+def so_can_other_swarms_in_any_window(sea):
+    counts = [2, 4, 10, 13, 37, 71, 100, 101, 188, 402, 500]
+    sea.show(*counts)
+    for window in WINDOWS:
+        sea.resize(*window)
+        for count in counts:
+            check_swarm(sea, count)
+
+
 with open_sea() as sea:
     a_year_and_a_piano_can_be_counted(sea)
+    so_can_other_swarms_in_any_window(sea)

@@ -1,4 +1,5 @@
 import ./camera
+import ./character
 import ./geometry { Square }
 import ./lens { Screen }
 import ./noise { noise }
@@ -198,4 +199,52 @@ test "nor in any other large swarm" (digits: u32, places: u8, time: u8) {
   count = size.to_int_clamped(low: 1, high: counts.max_count)
   lens = Lens(camera.framing(count), screens[1], time: F64(time))
   expect not hides_a_ring(count, count / 500, lens)
+}
+
+// Points on the outline of a shrimp's body, from shrimp_art.stet: the tip of its nose, the back of
+// its head, its back and the blades of its tail.
+const outline = [
+  (0.385, -0.27), (0.03, -0.27), (-0.15, -0.22), (-0.31, -0.03), (-0.32, 0.1), (-0.2, 0.29),
+  (-0.05, 0.41), (0.0, 0.37), (0.025, 0.3), (0.025, 0.24), (0.3, -0.13),
+]
+
+fn hides_body(label: Label, shrimp: Patch, lens: Lens) -> Bool {
+  if label.distance_to(shrimp.at) > lens.size(0) { return false }
+  look = character.look(shrimp.group.first)
+  (cos, sin) = (look.tilt.cos(), look.tilt.sin())
+  label.distance_to(shrimp.at) < 0.0 or outline.any(((x, y)) => {
+    turned = Point {
+      x: (x * cos + y * sin) * if look.faces_left { -1.0 } else { 1.0 },
+      y: y * cos - x * sin,
+    }
+
+    label.distance_to(shrimp.at.plus(turned.times(1.15 * lens.size(0)))) < 0.0
+  })
+}
+
+const laptop = screen_of(1280.0, 800.0, Point { x: 808.0, y: 308.0 }, 616.0)
+const tall_phone = screen_of(390.0, 560.0, Point { x: 195.0, y: 278.0 }, 390.0)
+
+test "in every framed swarm of up to 500, however it sways, labels add up and hide no shrimp" {
+  set_time_limit(300s)
+  count: Count = each(2..=500)
+  for i, screen in screens + [sideways_phone, laptop, tall_phone] {
+    lens = Lens(camera.framing(count), screen, time: 100.0 * noise(count, i))
+    lit = min([1, 10, 88][(count + i) % 3], count - 1)
+    all = for_frame(Survey(count, lit, lens), lens)
+    for number in 1..=count {
+      shrimp = find(number, lens)
+      expect not all.any(label => hides_body(label, shrimp, lens))
+    }
+
+    var total = 0
+    for label in all {
+      expect label.width() / 2.0 <= label.at.x <= screen.width - label.width() / 2.0
+      expect (label.at.y - screen.porthole.center.y).abs() < screen.porthole.side / 2.0
+      if label.kind == :lit { continue }
+      total += if label.kind == :shrimp { 1 } else { reading.read_count(label.text) }
+    }
+
+    expect total == count and covered(all) == []
+  }
 }
