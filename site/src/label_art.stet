@@ -40,11 +40,14 @@ pub fn draw_target(pen: CanvasRenderingContext2D, label: Label) {
   root = label.nearest_to(aim)
   step = aim.minus(root).times(1.0 / aim.distance_to(root))
   (base, tip) = (root.plus(step.times(7.0)), aim.minus(step.times(gap)))
+
+  // A long pointer passes behind shrimp, so it's thinner.
+  half = (60.0 / tip.distance_to(base)).clamp(1.5, 5.0)
   pen.fill_style = colors(label.kind, is_marked).0
   pen.begin_path()
-  pen.move_to(base.x + 5.0 * step.y, base.y - 5.0 * step.x)
+  pen.move_to(base.x + half * step.y, base.y - half * step.x)
   pen.line_to(tip.x, tip.y)
-  pen.line_to(base.x - 5.0 * step.y, base.y + 5.0 * step.x)
+  pen.line_to(base.x - half * step.y, base.y + half * step.x)
   pen.fill()
 }
 

@@ -1,4 +1,5 @@
 // Chooses the words that go on the picture.
+import ./clearings
 import ./counts { Count, Level, capacity, top_level }
 import ./geometry { Point }
 import ./groups
@@ -38,9 +39,12 @@ pub fn Label.marker(self) -> Target? {
   if @kind == :partial { @target } else { none }
 }
 
-// The nearest point of the line between the centers of the pill's round ends.
+// A pill's spine runs between the centers of its round ends.
+pub fn Label.half_spine(self) -> F64 { max(@width() - height, 0.0) / 2.0 }
+
+// The nearest point of its spine.
 pub fn Label.nearest_to(self, point: Point) -> Point {
-  half = max(@width() - height, 0.0) / 2.0
+  half = @half_spine()
   Point { x: point.x.clamp(@at.x - half, @at.x + half), y: @at.y }
 }
 
@@ -84,7 +88,9 @@ pub fn for_frame(survey: Survey, lens: Lens, visited: Patch? = none) -> List<Lab
 
   chosen = choose(survey, lens, visited)
   var marks = chosen.filter_map(label => label.marker()?.at)
-  if visited is some(shrimp) { marks.push(shrimp.at) }  // Its ring can be smaller than a label.
+
+  // A ring can be smaller than a label. In a swarm that can be counted, no label is on a shrimp.
+  if visited is some(shrimp) and not clearings.is_countable(survey, lens) { marks.push(shrimp.at) }
   spread(chosen, marks)
 }
 
@@ -94,7 +100,7 @@ fn choose(survey: Survey, lens: Lens, visited: Patch?) -> List<Label> {
     return for_close_up(shrimp, survey, lens)
   }
 
-  for_swarm(survey, lens)
+  clearings.for_countable_swarm(survey, lens) else for_swarm(survey, lens)
 }
 
 fn is_close_up(shrimp: Patch, lens: Lens) -> Bool {
@@ -152,7 +158,7 @@ fn moved_clear(take label: Label, placed: [Label], marks: [Point], direction: F6
 }
 
 // The smallest level whose groups are wider than their labels. `last` is the last shrimp in view.
-fn level_with_room(last: Count, lens: Lens) -> Level {
+pub fn level_with_room(last: Count, lens: Lens) -> Level {
   room = max(70.0, least_share * lens.screen.porthole.side)
   for level in 0..top_level {
     // Neighbors huddle and sway to within about three quarters of their side.
@@ -174,11 +180,11 @@ pub fn for_groups(survey: Survey, lens: Lens) -> List<Label> {
   level = level_with_room(last, lens)
   (survey.divided + tiles)
     .filter(patch => patch.group.level == level)
-    .map(patch => if patch.group.is_full() {
-      on_edge(patch, lens)
-    } else {
-      below(patch, tiles, lens)
-    })
+    .map(patch => for_group(patch, tiles, lens))
+}
+
+pub fn for_group(patch: Patch, tiles: [Patch], lens: Lens) -> Label {
+  if patch.group.is_full() { on_edge(patch, lens) } else { below(patch, tiles, lens) }
 }
 
 // A full group has its label on its lower edge, where it hides the fewest shrimp.

@@ -96,9 +96,11 @@ test "a framed swarm's labels are whole and apart, however it sways" (
     all = for_frame(survey, lens)
     expect covered(all) == []
 
-    // A labeled group is at least 70 pixels across, so this keeps each label by its own.
+    // A labeled group is at least 70 pixels across, so this keeps each label by its own. In a
+    // smaller swarm, labels go where there's room, and a test below looks at each of those.
     for label in for_groups(survey, lens) {
-      expect all.any(it => it.text == label.text and it.at.distance_to(label.at) < 50.0)
+      expect count <= 500
+        or all.any(it => it.text == label.text and it.at.distance_to(label.at) < 50.0)
     }
 
     for label in all {
@@ -247,4 +249,46 @@ test "in every framed swarm of up to 500, however it sways, labels add up and hi
 
     expect total == count and covered(all) == []
   }
+}
+
+test "each of those labels is beside its own group, and keeps its place as the swarm sways" {
+  set_time_limit(300s)
+  count: Count = each(2..=500)
+  for i, screen in [sideways_phone, laptop, tall_phone, screens[3]] {
+    lens = Lens(camera.framing(count), screen, time: 100.0 * noise(count, i))
+    all = for_frame(Survey(count, 0, lens), lens)
+
+    // They're listed from the last group to the first.
+    var last: Int = count
+    for label in all {
+      size = if label.kind == :shrimp { 1 } else { reading.read_count(label.text) }
+      own = List.filled_by(size, back => find(last - back, lens))
+      expect own.any(shrimp => label.distance_to(shrimp.at) < 1.8 * lens.size(0) + 20.0)
+      if label.kind == :shrimp {
+        expect label.text == "No. {last}" and label.at.y > own[0].at.y
+      }
+
+      last -= size
+    }
+
+    later = Lens(camera.framing(count), screen, time: lens.time + 1.0)
+    drift =
+      later.place_swarm(groups.swarm(count)).at.minus(lens.place_swarm(groups.swarm(count)).at)
+    for at, label in for_frame(Survey(count, 0, later), later) {
+      expect label.text == all[at].text and label.at.distance_to(all[at].at.plus(drift)) < 0.001
+    }
+  }
+}
+
+fn framed_texts(count: Count, lit: Int, screen: Screen) -> List<Text> {
+  lens = Lens(camera.framing(count), screen)
+  for_frame(Survey(count, lit, lens), lens).map(label => label.text)
+}
+
+test "fewer groups are labeled only where there's no room" {
+  expect framed_texts(10, 1, laptop).size == 10
+  expect framed_texts(47, 10, tall_phone) == ["7", "10", "10", "10", "10"]
+  expect framed_texts(88, 10, tall_phone) == ["88"]
+  expect framed_texts(365, 10, laptop) == ["65", "100", "100", "100"]
+  expect framed_texts(365, 10, tall_phone) == ["65", "100", "100", "100", "10"]
 }

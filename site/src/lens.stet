@@ -74,15 +74,23 @@ pub fn Lens.descend(self, from: Patch, number: Int, level: Level) -> Patch {
 
 pub fn Lens.place_part(self, whole: Patch, part: Group) -> Patch {
   offset = geometry.center(part).minus(geometry.center(whole.group))
-  Tier { side, liveliness, .. } = @tiers[part.level]
+  liveliness = @tiers[part.level].liveliness
   chance = noise(part.rank, part.level)
   phase = @time * (0.5 + 0.4 * chance) + 37.0 * tau * chance
-  sway = Point { x: phase.cos(), y: (1.3 * phase).sin() }.times(0.03 * side * liveliness)
+  sway = Point { x: phase.cos(), y: (1.3 * phase).sin() }.times(@sway(part.level))
   Patch {
     group: part,
     at: whole.at.plus(offset.times(@tiers[whole.group.level].scale)).plus(sway),
     tint: whole.tint + (chance - 0.5) * liveliness,
   }
+}
+
+// How many pixels a group of this level may sway from its seat, both across and down.
+pub fn Lens.sway(self, level: Level) -> F64 { 0.03 * @tiers[level].side * @tiers[level].liveliness }
+
+// The same view, with every group in its seat.
+pub fn Lens.without_sway(self) -> Lens {
+  Lens { ..self, tiers: @tiers.map(tier => Tier { ..tier, liveliness: 0.0 }) }
 }
 
 // The side of a full group of this level as it's drawn, in pixels.

@@ -1,0 +1,157 @@
+// Puts the labels of a swarm that a child might count in open water, where they hide no shrimp.
+//
+// The places are chosen with nothing swaying, and with room for any sway. So a label doesn't hop
+// about or come and go while the camera is still.
+import math
+import ./counts { Count, Level, top_level }
+import ./geometry { Point, Square }
+import ./groups { Group }
+import ./labels { Label, Target, height }
+import ./lens { Lens, Patch }
+import ./survey { Survey }
+
+const largest_countable = 500
+
+// However a shrimp is turned, its body is in this circle. These are shares of its size.
+const body_radius = 0.52
+const body_rise = 0.04
+
+// The ways in which a label can be beside something. The first is below it.
+const sides: List<Point> = List.filled_by(8, i => {
+  angle = F64(i) * math.tau / 8.0
+  Point { x: if i % 4 == 0 { 0.0 } else { angle.sin() }, y: angle.cos() }
+})
+
+data Disc { at: Point, radius: F64 }
+
+// Labels keep off the discs, which begin with the shrimp's bodies, and stay within the bounds.
+data Water {
+  still: Lens,
+  shrimp: List<Patch>,
+  sway: F64,  // How far a shrimp can stray from where it is in `still`, apart from its whole swarm.
+  discs: List<Disc>,
+  bounds: Square,
+  placed: List<Label> = [],
+}
+
+// Whether the swarm is small enough, and all in the porthole.
+pub fn is_countable(survey: Survey, lens: Lens) -> Bool {
+  if not (1 <= survey.covered <= largest_countable) { return false }
+  Square { center, side } = lens.screen.porthole
+  groups_of(survey.covered, 0, lens.without_sway()).all(shrimp => {
+    max((shrimp.at.x - center.x).abs(), (shrimp.at.y - center.y).abs()) < side / 2.0
+  })
+}
+
+// Labels the smallest groups that all have room, and then the lit swarm if that has.
+pub fn for_countable_swarm(survey: Survey, lens: Lens) -> List<Label>? {
+  if not is_countable(survey, lens) { return none }
+  swarm = groups.swarm(survey.covered)
+  for level in min(labels.level_with_room(swarm.last, lens), swarm.level)..=swarm.level {
+    var water = around(swarm, lens)
+    if water.label_groups(groups_of(swarm.last, level, water.still)) {
+      water.label_lit_swarm(Survey(swarm.last, survey.lit, water.still))
+      return water.placed.map(label => water.as_it_sways(label, lens.place_swarm(swarm), lens))
+    }
+  }
+
+  none
+}
+
+fn around(swarm: Group, lens: Lens) -> Water {
+  // Labels go along with the whole swarm, so only the sway within it can bring a shrimp nearer.
+  var sway = 0.0, porthole = copy lens.screen.porthole
+  for level in 0..=top_level {
+    if level < swarm.level {
+      sway += 2.0.sqrt() * lens.sway(level)
+    } else {
+      porthole.side -= 2.0 * lens.sway(level)
+    }
+  }
+
+  still = lens.without_sway()
+  shrimp = groups_of(swarm.last, 0, still)
+  discs = shrimp.map(it => Disc {
+    at: it.at.minus(Point { y: body_rise * lens.size(0) }),
+    radius: body_radius * lens.size(0) + sway,
+  })
+
+  Water { still, shrimp, sway, discs, bounds: porthole }
+}
+
+fn groups_of(count: Count, level: Level, lens: Lens) -> List<Patch> {
+  var all: List<Patch> = [lens.place_swarm(groups.swarm(count))]
+  while all[0].group.level > level {
+    all = all.flat_map(whole => whole.group.parts().map(part => lens.place_part(whole, part)))
+  }
+
+  all
+}
+
+// Returns false if one of them has no room.
+fn Water.label_groups(edit self, all: [Patch]) -> Bool {
+  // The last group goes first, since it may have a marker that the others have to keep off.
+  for patch in reverse all {
+    label = labels.for_group(patch, @shrimp, @still)
+    var own = copy @discs[patch.group.first - 1..patch.group.last]
+    if label.marker() is some(marker) {
+      radius = labels.marker_radius + max(labels.pointer_length, @sway)
+      own = [Disc { at: marker.at, radius }]
+      @discs.extend(own)
+    }
+
+    if not @place(label, own) { return false }
+  }
+
+  true
+}
+
+// The lit swarm is in the thick of the others, so its label points in from the nearest open water.
+fn Water.label_lit_swarm(edit self, survey: Survey) {
+  usual = labels.for_lit_swarm(survey, @still) else return
+  at = @shrimp[0].at
+  _ = @place(Label { ..usual, at, target: Target { at, first: 1 } }, copy @discs[..@shrimp.size])
+}
+
+// Moves a label to the nearest clear place beside one of these discs, or else returns false.
+fn Water.place(edit self, label: Label, beside: [Disc]) -> Bool {
+  half = label.half_spine()
+
+  // A shrimp's number would be taken for its neighbor's if it weren't right below it.
+  ways = if label.kind == :shrimp { sides[..1] } else { sides[..] }
+  var places = beside.flat_map(disc => ways.map(way => {
+    end = disc.at.plus(way.times(disc.radius + height / 2.0 + 0.01))
+    end.plus(Point { x: half * way.x.sign() })
+  }))
+
+  places.sort_by(at => at.distance_to(label.at).ordered_bits())
+  at = places.first_where(it => @is_clear(it, half)) else return false
+  @placed.push(Label { ..label, at })
+  true
+}
+
+// `half` is half of the length of the pill's spine.
+fn Water.is_clear(self, at: Point, half: F64) -> Bool {
+  out = at.minus(@bounds.center)
+  max(out.x.abs() + half, out.y.abs()) + height / 2.0 <= @bounds.side / 2.0
+    and @discs.all(disc => {
+      (x, y) = (max((disc.at.x - at.x).abs() - half, 0.0), disc.at.y - at.y)
+      reach = disc.radius + height / 2.0
+      x * x + y * y >= reach * reach
+    })
+    and @placed.all(other => {
+      apart = other.at.minus(at)
+      apart.y.abs() > height + 1.0 or apart.x.abs() > half + other.half_spine() + height + 1.0
+    })
+}
+
+// A label moves with the whole swarm, and what it points at moves with the shrimp that's there.
+fn Water.as_it_sways(self, label: Label, swarm: Patch, lens: Lens) -> Label {
+  at = label.at.plus(swarm.at.minus(@still.place_swarm(swarm.group).at))
+  target = label.target.map(it => {
+    drift = lens.descend(swarm, it.first, 0).at.minus(@shrimp[it.first - 1].at)
+    Target { ..it, at: it.at.plus(drift) }
+  })
+
+  Label { ..label, at, target }
+}
