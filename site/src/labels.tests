@@ -159,7 +159,8 @@ test "a last group under 12 pixels across has a marker on its place, which no la
 ) {
   set_time_limit(120s)
   whole = capacity(2 + places % 13) * (1 + digits % 9)
-  count: Count = whole + F64(whole).pow(noise(digits, 0)).to_int_clamped(low: 1, high: whole)
+  rest = F64(whole).pow(noise(digits, 0)).to_int_clamped(low: 1, high: counts.max_count - whole)
+  count: Count = whole + rest
   for screen in screens + [sideways_phone] {
     lens = Lens(camera.framing(count), screen, time: F64(time))
     survey = Survey(count, whole / capacity(lit_places % 4), lens)
