@@ -79,6 +79,13 @@ pub fn for_frame(survey: Survey, lens: Lens, visited: Patch? = none) -> List<Lab
   claim every label in choose(survey, lens, visited) { result.any(it => is_like(it, label)) }
   claim are_apart(result)
 
+  // Apart from close-ups and swarms that can be counted, the groups and the lit swarm are chosen.
+  spec is_near = visited is some(shrimp) and is_close_up(shrimp, lens)
+  claim if not is_near and not clearings.is_countable(survey, lens) {
+    every label in for_groups(survey, lens) { result.any(it => is_like(it, label)) }
+      and if for_lit_swarm(survey, lens) is some(label) { result.any(it => is_like(it, label)) }
+  }
+
   // A close-up has the visited shrimp's number, and no count that could be taken for it.
   claim if visited is some(shrimp) and is_close_up(shrimp, lens) {
     result[0].kind == :visited
@@ -116,9 +123,6 @@ fn for_close_up(shrimp: Patch, survey: Survey, lens: Lens) -> List<Label> {
 
 // The lit swarm's label points at it, and a partial group is easily hidden, so those come first.
 fn for_swarm(survey: Survey, lens: Lens) -> List<Label> {
-  claim every label in for_groups(survey, lens) { result.any(it => identical(it, label)) }
-  claim if for_lit_swarm(survey, lens) is some(label) { result.any(it => identical(it, label)) }
-
   var wanted = for_groups(survey, lens).sorted_by(label => label.kind != :partial)
   if for_lit_swarm(survey, lens) is some(label) { wanted.insert(0, label) }
   wanted
