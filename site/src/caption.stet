@@ -8,7 +8,8 @@ import ./trip
 import ./wording { briefly }
 
 pub view Caption() {
-  // A button that goes away or is disabled would drop the focus, so this hands it on.
+  // A button that goes away or is disabled would drop the focus, so this hands it on. It starts
+  // before the buttons are redrawn, while the old one still has the focus.
   task keep_the_focus {
     restart on trip.visited, trip.position, trip.stops
 
