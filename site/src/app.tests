@@ -1,5 +1,5 @@
 import test_tabs { becomes_true, css, wait }
-import ./driving { arrive, go_to, headline, open_sea }
+import ./driving { arrive, comparison, go_to, headline, open_sea }
 
 with test_tabs
 
@@ -26,10 +26,24 @@ test "a stop's caption spells it, compares it and lists its groups" {
   expect headline(tab) == "86,400 shrimp"
   expect tab.texts(css(".story p")) == [
     "Eighty-six thousand, four hundred seconds in a day",
-    "That's about 237 times as many as the 365 glowing blue. Counting one a second would take 24 hours.",
+    "That's about 237 times as many as the 365 glowing blue (days in a year). Counting one a second would take 24 hours.",
   ]
   expect tab.texts(css(".terms li")) == ["8 × 10,000", "6 × 1,000", "4 × 100"]
   expect tab.texts(css("[aria-current] b")) == ["86,400"]
+}
+
+test "the blue quantity is named as its row is, and has no brackets if it has no name" {
+  tab = open_sea()
+  go_to(tab, "1 billion")
+  expect comparison(tab) == "That's 1,000 times as many as the 1 million glowing blue."
+  go_to(tab, "10")
+  expect comparison(tab) == "That's 10 times as many as the 1 glowing blue."
+  tab.store(
+    :local,
+    "quantities",
+    `[{"count":5,"what":"toes"},{"count":5,"what":"senses"},{"count":10,"what":""}]`,
+  )
+  expect comparison(tab) == "That's 2 times as many as the 5 glowing blue (toes · senses)."
 }
 
 test "the tour plays every stop in order, ends, and can be played again" {

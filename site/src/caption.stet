@@ -25,7 +25,7 @@ pub view Caption() {
       <ShrimpStory number={number}/>
       <ShrimpButtons number={number}/>
     } else {
-      <SwarmStory stop={trip.stop}/>
+      <SwarmStory stop={trip.stop} blue={trip.blue}/>
       <TourButtons/>
     }
   </section>
@@ -33,7 +33,7 @@ pub view Caption() {
 
 fn has_focus(selector: Str) -> Bool { Window.find(selector, "").any(found => found.1) }
 
-view SwarmStory(stop: Stop) {
+view SwarmStory(stop: Stop, blue: Stop?) {
   <div class="story">
     <h2><span class="figure">{trip.shrimp_in_sea.with_commas()}</span> " shrimp"</h2>
     <div aria-live="polite" class.waiting={trip.shrimp_in_sea != stop.count}>
@@ -41,10 +41,11 @@ view SwarmStory(stop: Stop) {
         {wording.in_words(stop.count)}
         if not stop.what.is_empty() { <b>" {stop.what}"</b> }
       </p>
-      if stop.previous is some(previous) {
+      if blue is some(lit) {
         <p class="facts">
-          "That's {wording.comparison(stop.count, previous)} the "
-          <span class="lit">"{briefly(previous)} glowing blue"</span>
+          "That's {wording.comparison(stop.count, lit.count)} the "
+          <span class="lit">"{briefly(lit.count)} glowing blue"</span>
+          if not lit.what.is_empty() { " ({lit.what})" }
           ". Counting one a second would take {wording.counting_time(stop.count)}."
         </p>
         <Terms count={stop.count}/>

@@ -23,4 +23,9 @@ pub fn go_to(tab: BrowserTab, count: Str) {
 
 pub fn headline(tab: BrowserTab) -> Text { tab.texts(css(".story h2")).join("") }
 
+// The caption's sentence about the blue shrimp.
+pub fn comparison(tab: BrowserTab) -> Text {
+  tab.texts(css(".facts")).join("").cut_text(" Counting one").0
+}
+
 pub fn stop_counts(tab: BrowserTab) -> List<Text> { tab.texts(css(".stop b")) }

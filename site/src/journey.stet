@@ -42,6 +42,17 @@ pub fn Journey.new(chosen: [Quantity]) -> Journey {
 
 pub fn Journey.stop(self) -> Stop { @stops[@position] }
 
+// The stop whose shrimp glow blue in this one's swarm, and that the caption compares it with.
+pub fn Journey.blue(self) -> Stop? {
+  claim (result is none) == (@position == 0)
+  claim if result is some(blue) { @stops.has(blue) and blue.count < @stop().count }
+  claim if @voyage.crowd.is_at_rest {
+    @voyage.crowd.count == @stop().count and @voyage.crowd.lit == (result?.count else 0)
+  }
+
+  @stops.first_where(stop => stop.count == @voyage.crowd.goal.lit)
+}
+
 pub fn Journey.is_at_end(self) -> Bool { @position == @stops.size - 1 }
 
 pub fn Journey.go_to(edit self, count: Count) {

@@ -21,6 +21,7 @@ pub live ideas = quantities.ideas(@saved.value)
 pub live stops = @journey.stops
 pub live position = @journey.position
 pub live stop = @journey.stop()
+pub live blue = @journey.blue()
 pub live visited = @journey.visited
 pub live is_playing = @journey.is_playing
 pub live is_at_end = @journey.is_at_end()
