@@ -14,6 +14,8 @@ pub type Journey {
   pub readonly position: Int = 0,
   pub readonly visited: Count? = none,
   pub readonly furthest_dive: Count? = none,
+  // The count of the stop that the larger ones are measured by.
+  pub readonly yardstick: Count? = none,
   pub readonly voyage: Voyage,
   pub readonly is_playing: Bool = false,
   seconds_waited: F64 = 0.0,
@@ -24,18 +26,30 @@ pub type Journey {
   }
   claim @stops[0].count == 1 and @stops[0].previous is none
   claim every i in 1..@stops.size { @stops[i].previous == @stops[i - 1].count }
-  // The sea has this stop's swarm, or is gathering it, with the previous stop's lit inside.
-  claim @voyage.crowd.goal == swarm_at(@stops[@position])
+  claim if @yardstick is some(count) { @stops.any(stop => stop.count == count) }
+  // The sea has this stop's swarm, or is gathering it. The yardstick's is lit inside it if that's
+  // smaller, and otherwise the previous stop's.
+  claim @voyage.crowd.goal == swarm_at(@stops[@position], @yardstick)
   // A shrimp that's being visited is in that swarm.
   claim if @visited is some(number) { number <= @stops[@position].count }
   // A playing tour's wait at a stop doesn't begin until it's there.
   claim if @is_playing and not @voyage.has_arrived() { @seconds_waited == 0.0 }
 
-spec fn swarm_at(stop: Stop) -> Swarm { Swarm { count: stop.count, lit: stop.previous else 0 } }
+spec fn swarm_at(stop: Stop, yardstick: Count?) -> Swarm {
+  match yardstick {
+    some(lit) if stop.count > lit => Swarm { count: stop.count, lit }
+    else => Swarm { count: stop.count, lit: stop.previous else 0 }
+  }
+}
+
+// The yardstick, for as long as its stop is among these.
+spec fn kept(yardstick: Count?, stops: [Stop]) -> Count? {
+  if any stop in stops { stop.count == yardstick } { yardstick } else { none }
+}
 
 pub fn Journey.new(chosen: [Quantity]) -> Journey {
   claim result.stops == quantities.stops(chosen, none)
-  claim result.stop().count == 1 and result.visited is none
+  claim result.stop().count == 1 and result.visited is none and result.yardstick is none
 
   Journey { stops: quantities.stops(chosen, none), voyage: Voyage() }
 }
@@ -57,14 +71,39 @@ pub fn Journey.is_at_end(self) -> Bool { @position == @stops.size - 1 }
 
 pub fn Journey.go_to(edit self, count: Count) {
   claim @stops == old @stops and @position == position_of(@stops, count)
-  claim @visited is none and not @is_playing
+  claim @visited is none and not @is_playing and @yardstick == old @yardstick
 
   @is_playing = false
-  @fly_to(position_of(@stops, count))
+  @fly_to(position_of(@stops, count), @yardstick)
+}
+
+// Of this stop and the one with that count, the smaller becomes the yardstick for the larger. If
+// that one is the yardstick already, the comparison ends.
+pub fn Journey.compare_with(edit self, count: Count) {
+  claim @stops == old @stops and @furthest_dive == old @furthest_dive
+  claim @visited is none and not @is_playing
+
+  spec here = old @stop().count
+  spec there = old @stops[position_of(@stops, count)].count
+  claim if there == old @yardstick {
+    @yardstick is none and @stop().count == here
+  } else if there <= here {
+    @yardstick == there and @stop().count == here
+  } else {
+    @yardstick == here and @stop().count == there
+  }
+
+  @is_playing = false
+  other = position_of(@stops, count)
+  if @stops[other].count == @yardstick {
+    @fly_to(@position, none)
+  } else {
+    @fly_to(max(@position, other), @stops[min(@position, other)].count)
+  }
 }
 
 pub fn Journey.dive_to(edit self, number: Count, chosen: [Quantity]) {
-  claim @visited == number and not @is_playing
+  claim @visited == number and not @is_playing and @yardstick == kept(old @yardstick, @stops)
 
   // It stays in this swarm if that has the shrimp, and otherwise grows it to the first that does.
   claim if number <= old @stop().count {
@@ -87,7 +126,8 @@ pub fn Journey.dive_to(edit self, number: Count, chosen: [Quantity]) {
     @furthest_dive = number
     @plan(chosen, number, seconds)
   } else {
-    @gather(if number <= @stop().count { @position } else { position_of(@stops, number) }, seconds)
+    position = if number <= @stop().count { @position } else { position_of(@stops, number) }
+    @gather(position, @yardstick, seconds)
   }
 
   @visited = number
@@ -101,6 +141,7 @@ pub fn Journey.forget_dive(edit self, count: Count) {
 // Takes in a changed list. If our own stop has gone, it leaves for the next and returns false.
 pub fn Journey.follow(edit self, chosen: [Quantity]) -> Bool {
   claim @stops == quantities.stops(chosen, old @furthest_dive)
+  claim @yardstick == kept(old @yardstick, @stops)
   claim result == @stops.any(stop => stop.count == old @stop().count)
   claim if result {
     @stop().count == old @stop().count and @visited == old @visited
@@ -115,10 +156,10 @@ pub fn Journey.follow(edit self, chosen: [Quantity]) -> Bool {
 
 pub fn Journey.play_or_pause(edit self) {
   // It goes on from this stop, or starts again if this is the last.
-  claim @is_playing != old @is_playing and @stops == old @stops
+  claim @is_playing != old @is_playing and @stops == old @stops and @yardstick == old @yardstick
   claim @position == if @is_playing and old @is_at_end() { 0 } else { old @position }
 
-  if not @is_playing and @is_at_end() { @fly_to(0) }
+  if not @is_playing and @is_at_end() { @fly_to(0, @yardstick) }
 
   // Someone who's already at a stop has had their look at it.
   @seconds_waited = if @voyage.has_arrived() { seconds_at_a_stop } else { 0.0 }
@@ -126,11 +167,15 @@ pub fn Journey.play_or_pause(edit self) {
 }
 
 pub fn Journey.steer(edit self, pivot: Point, shift: Point, scale: F64) {
+  claim @yardstick == old @yardstick
+
   @take_the_helm(scale)
   @voyage.steer(pivot, shift, scale)
 }
 
 pub fn Journey.zoom(edit self, scale: F64) {
+  claim @yardstick == old @yardstick
+
   @take_the_helm(scale)
   @voyage.glide(scale)
 }
@@ -140,12 +185,14 @@ fn Journey.take_the_helm(edit self, scale: F64) {
   claim not @is_playing and @visited == old @visited
 
   @is_playing = false
-  if scale < 1.0 and @voyage.is_zoomed_out() and not @is_at_end() { @gather(@position + 1, 1.5) }
+  if scale < 1.0 and @voyage.is_zoomed_out() and not @is_at_end() {
+    @gather(@position + 1, @yardstick, 1.5)
+  }
 }
 
 pub fn Journey.advance(edit self, seconds: F64, is_calm: Bool) {
   // A playing tour skips no stop, and leaves none until its whole swarm has gathered.
-  claim @stops == old @stops
+  claim @stops == old @stops and @yardstick == old @yardstick
   claim if @position != old @position {
     old @is_playing and @position == old @position + 1 and @voyage.crowd.count == old @stop().count
   }
@@ -159,24 +206,25 @@ pub fn Journey.advance(edit self, seconds: F64, is_calm: Bool) {
   if @is_at_end() {
     @is_playing = false
   } else if @seconds_waited >= seconds_at_a_stop {
-    @fly_to(@position + 1)
+    @fly_to(@position + 1, @yardstick)
   }
 }
 
-fn Journey.fly_to(edit self, position: Int) {
+fn Journey.fly_to(edit self, position: Int, yardstick: Count?) {
   @seconds_waited = 0.0
   @visited = none
   seconds = @voyage.fly_to(camera.framing(@stops[position].count))
-  @gather(position, seconds)
+  @gather(position, yardstick, seconds)
 }
 
-fn Journey.gather(edit self, position: Int, seconds: F64) {
+fn Journey.gather(edit self, position: Int, yardstick: Count?, seconds: F64) {
   proved require 0 <= position < @stops.size
   proved require if @visited is some(number) { number <= @stops[position].count }
 
   @seconds_waited = 0.0
   @position = position
-  gather_at(edit @voyage, @stops[position], seconds)
+  @yardstick = yardstick
+  gather_at(edit @voyage, @stops[position], yardstick, seconds)
 }
 
 // Plans the tour afresh, and moves to the first stop that has this many shrimp.
@@ -185,9 +233,11 @@ fn Journey.plan(edit self, chosen: [Quantity], count: Count, seconds: F64) {
   @visited = none
   @stops = quantities.stops(chosen, @furthest_dive)
   @position = position_of(@stops, count)
-  gather_at(edit @voyage, @stops[@position], seconds)
+  if not @stops.any(stop => stop.count == @yardstick) { @yardstick = none }
+  gather_at(edit @voyage, @stops[@position], @yardstick, seconds)
 }
 
-fn gather_at(edit voyage: Voyage, stop: Stop, seconds: F64) {
-  voyage.gather(stop.count, stop.previous else 0, seconds)
+fn gather_at(edit voyage: Voyage, stop: Stop, yardstick: Count?, seconds: F64) {
+  lit = if yardstick is some(count) and count < stop.count { count } else { stop.previous else 0 }
+  voyage.gather(stop.count, lit, seconds)
 }

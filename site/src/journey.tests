@@ -15,6 +15,7 @@ type Step =
   | replace_list(List<Number>)  // As another tab can.
   | go_to(Number)
   | dive_to(Number)
+  | compare_with(row: u8)
   | back_out
   | wait_a_second
 
@@ -24,6 +25,7 @@ data Model {
   furthest_dive: Count? = none,
   swarm: Count = 1,
   visited: Count? = none,
+  yardstick: Count? = none,
   is_steered: Bool = false,
 }
 
@@ -37,6 +39,24 @@ fn Model.go_to(edit self, count: Count) {
   @swarm = @first_with(count) else @counts().max() else panic("a tour has a stop")
   @visited = none
   @is_steered = false
+}
+
+fn Model.compare_with(edit self, count: Count) {
+  if @yardstick == count {
+    @yardstick = none
+  } else if count <= @swarm {
+    @yardstick = count
+  } else {
+    @yardstick = @swarm
+    @swarm = count
+  }
+
+  @go_to(@swarm)
+}
+
+fn Model.blue(self) -> Count? {
+  smaller = @counts().filter(it => it < @swarm)
+  if smaller.any(it => it == @yardstick) { @yardstick } else { smaller.last() }
 }
 
 fn unnamed(number: Number) -> Quantity { Quantity { count: number.count, what: "" } }
@@ -66,6 +86,11 @@ fn take_step(edit journey: Journey, edit model: Model, step: Step) {
       model.go_to(max(model.swarm, number.count))
       model.visited = number.count
     }
+    :compare_with(row) => {
+      count = model.counts()[row % model.counts().size]
+      journey.compare_with(count)
+      model.compare_with(count)
+    }
     :back_out => {
       // From close up, it takes one pull to reach the edge of this swarm, and another to leave it.
       journey.steer(Point {}, Point {}, 1e12)
@@ -75,9 +100,11 @@ fn take_step(edit journey: Journey, edit model: Model, step: Step) {
     }
     :wait_a_second => journey.advance(1.0, false)
   }
+
+  if not model.counts().any(it => it == model.yardstick) { model.yardstick = none }
 }
 
-test "whatever is added, removed or steered, a journey ends up where a plain model does" (
+test "whatever is added, removed, compared or steered, a journey ends up where a plain model does" (
   steps: List<Step>,
 ) {
   set_time_limit(120s)
@@ -86,11 +113,12 @@ test "whatever is added, removed or steered, a journey ends up where a plain mod
     take_step(edit journey, edit model, step)
     expect journey.stops.map(stop => stop.count) == model.counts()
     expect (journey.stop().count, journey.visited) == (model.swarm, model.visited)
+    expect (journey.yardstick, journey.blue()?.count) == (model.yardstick, model.blue())
   }
 
   journey.advance(13.0, false)
-  previous: Int = model.counts().last_where(it => it < model.swarm) else 0
-  expect (journey.voyage.crowd.count, journey.voyage.crowd.lit) == (model.swarm, previous)
+  blue: Int = model.blue() else 0
+  expect (journey.voyage.crowd.count, journey.voyage.crowd.lit) == (model.swarm, blue)
 
   if model.is_steered { return }
   expect journey.voyage.view == match model.visited {
@@ -130,4 +158,22 @@ test "whenever Play is pressed on the way to a stop, the tour rests there for fo
 
   // It leaves in the sixteenth.
   expect quarters_at_rest == 15
+}
+
+test "a dive's own stop is a yardstick until a further dive replaces it" {
+  var journey = Journey([])
+  journey.dive_to(500, [])
+  journey.compare_with(500)
+  journey.dive_to(400, [])
+  expect journey.yardstick == 500
+  journey.dive_to(600, [])
+  expect journey.yardstick is none and journey.blue()?.count == 1
+}
+
+test "a removed thousand that stays as a stop on the way stays the yardstick" {
+  var journey = Journey([unnamed(:thousand), unnamed(:billions)])
+  journey.go_to(8_200_000_000)
+  journey.compare_with(1_000)
+  _ = journey.follow([unnamed(:billions)])
+  expect journey.yardstick == 1_000 and journey.blue()?.reason == :inserted
 }
