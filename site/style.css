@@ -106,7 +106,23 @@ form input, form button { align-self: end; min-width: 2.4rem; height: 2.4rem }
 .stop[aria-current] b { color: var(--coral) }
 .stop[aria-current]::before { border: 0; background: var(--coral); box-shadow: 0 0 12px var(--coral) }
 
-.stops .icon { margin-right: 0.25rem; color: var(--mist) }
+.stops .icon { flex: none; width: 1.75rem; margin-inline: 0.15rem; color: var(--mist) }
+
+.compare {
+  flex: none;
+  margin-left: 0.25rem;
+  padding-inline: 0.4rem;
+  border: 1px solid var(--line);
+  background: #0c172b;
+  color: var(--mist);
+  font-size: 0.75rem;
+}
+
+.compare:last-child { margin-right: 2.05rem }
+.compare:hover { color: white }
+.compare[aria-pressed="true"] { border-color: var(--glow); background: var(--glow); color: #032b2b }
+.yardstick .stop::before { outline: 2px solid var(--glow); outline-offset: 2px }
+.yardstick small { display: block; color: var(--glow) }
 
 /* The offer stays in view, however long the list is. */
 .undo:has(button) {

@@ -69,7 +69,9 @@ view Ideas() {
 }
 
 view StopRow(stop: Stop) {
-  <li class.inserted={stop.reason == :inserted}>
+  live is_yardstick = stop.count == trip.yardstick
+
+  <li class.inserted={stop.reason == :inserted} class.yardstick={@is_yardstick}>
     <button
       id="stop-{stop.count}"
       class="plain stop"
@@ -79,6 +81,18 @@ view StopRow(stop: Stop) {
       <b>{briefly(stop.count)}</b>
       " "
       <span>{note(stop)}</span>
+      if @is_yardstick {
+        " "
+        <small>"Your yardstick"</small>
+      }
+    </button>
+    <button
+      class="compare small"
+      aria-label="Compare with {briefly(stop.count)}"
+      aria-pressed={@is_yardstick}
+      on.click={trip.compare_with(stop.count)}
+    >
+      "Compare"
     </button>
     if stop.reason is :chosen | :dive {
       <button

@@ -22,6 +22,7 @@ pub live stops = @journey.stops
 pub live position = @journey.position
 pub live stop = @journey.stop()
 pub live blue = @journey.blue()
+pub live yardstick = @journey.yardstick
 pub live visited = @journey.visited
 pub live is_playing = @journey.is_playing
 pub live is_at_end = @journey.is_at_end()
@@ -42,6 +43,11 @@ pub fn go_to(count: Count) {
 }
 
 pub fn show_whole_swarm() { go_to(@stop.count) }
+
+pub fn compare_with(count: Count) {
+  @journey.compare_with(count)
+  show_the_sea()
+}
 
 pub fn dive_to(number: Count) {
   @journey.dive_to(number, @saved.value)

@@ -1,0 +1,124 @@
+// The page's tests of comparing with a yardstick.
+import test_tabs { BrowserTab, becomes_true, css, wait }
+import ./driving { arrive, comparison, go_to, headline, open_sea, stop_counts }
+
+with test_tabs
+
+fn press(tab: BrowserTab, button: Str) {
+  tab.click(button)
+  arrive(tab)
+}
+
+// The rows that are marked as the yardstick's. Each says so, and has its button pressed.
+fn marked(tab: BrowserTab) -> List<Text> {
+  rows = tab.texts(css("li:has(.compare[aria-pressed=true]) .stop b"))
+  expect tab.count(css(".stop"), showing: "Your yardstick") == rows.size
+  expect tab.texts(css(".stop:has(small) b")) == rows
+  rows
+}
+
+test "comparing with a smaller stop stays here, and changes neither the list nor what's saved" {
+  tab = open_sea()
+  tab.click("88 keys on a piano")
+  go_to(tab, "1 billion")
+  (stops, saved) = (stop_counts(tab), tab.stored(:local, "quantities"))
+  expect marked(tab) == [] and saved is not none
+  for count in stops[..7] {
+    press(tab, "Compare with {count}")
+    expect marked(tab) == [count] and headline(tab) == "1,000,000,000 shrimp"
+    expect stop_counts(tab) == stops and tab.stored(:local, "quantities") == saved
+  }
+
+  expect comparison(tab) == "That's 1,000 times as many as the 1 million glowing blue."
+}
+
+test "comparing with a larger stop flies there, and the yardstick's own button ends it" {
+  tab = open_sea()
+  go_to(tab, "8.2 billion")
+  press(tab, "Compare with 3 trillion")
+  expect headline(tab) == "3,000,000,000,000 shrimp" and marked(tab) == ["8.2 billion"]
+  expect comparison(tab)
+    == "That's about 366 times as many as the 8.2 billion glowing blue (people on Earth, roughly)."
+
+  press(tab, "Compare with 8.2 billion")
+  expect headline(tab) == "3,000,000,000,000 shrimp" and marked(tab) == []
+}
+
+test "a press pauses the tour, ends a visit and its link, and keeps the focus" {
+  tab = open_sea(address: "/?shrimp=300")
+  tab.press_in("Compare with 10", "enter")
+  arrive(tab)
+  expect headline(tab) == "365 shrimp" and tab.address() == "/"
+  expect tab.is_focused("Compare with 10")
+
+  press(tab, "Play the tour")
+  press(tab, "Compare with 10")
+  wait(5s)
+  expect headline(tab) == "86,400 shrimp" and tab.is_visible("Play the tour")
+}
+
+test "a playing tour visits every stop, and only the larger ones go by the yardstick" {
+  set_time_limit(120s)
+  tab = open_sea()
+  tab.resize(400, 500)
+  go_to(tab, "365")
+  press(tab, "Compare with 365")
+  go_to(tab, "1")
+  expect tab.count(css(".lit")) == 0
+  tab.click("Play the tour")
+  for (figure, blue) in [
+    ("10", "1"),
+    ("365", "10"),
+    ("86,400", "365"),
+    ("1,000,000", "365"),
+    ("1,000,000,000", "365"),
+    ("8,200,000,000", "365"),
+    ("3,000,000,000,000", "365"),
+  ] {
+    expect becomes_true(5s, () => headline(tab) == "{figure} shrimp")
+    expect tab.texts(css(".lit")) == ["{blue} glowing blue"]
+  }
+}
+
+test "the yardstick ends when its stop leaves the list, and Undo doesn't bring it back" {
+  tab = open_sea()
+  go_to(tab, "1 billion")
+  press(tab, "Compare with 1 million")
+  tab.type("How many?", "2 million")
+  press(tab, "Add to the tour")
+  expect marked(tab) == [] and tab.is_visible("86,400 glowing blue")
+
+  press(tab, "Compare with 365")
+  press(tab, "Remove 10")
+  expect marked(tab) == ["365"] and tab.is_visible("365 glowing blue")
+  press(tab, "Remove 365")
+  expect tab.is_visible("86,400 glowing blue")
+  press(tab, "Undo")
+  expect headline(tab) == "365 shrimp" and marked(tab) == []
+}
+
+test "another tab doesn't share the yardstick, but ends it by removing its stop" {
+  tab = open_sea()
+  go_to(tab, "1 billion")
+  press(tab, "Compare with 365")
+  other = open_sea()
+  expect marked(other) == [] and marked(tab) == ["365"]
+  other.click("Remove 365")
+  arrive(tab)
+  expect marked(tab) == [] and tab.is_visible("1 million glowing blue")
+  other.click("Undo")
+  arrive(tab)
+  expect stop_counts(tab).has("365") and marked(tab) == []
+}
+
+test "the yardstick lasts through a dive, and a reload ends it" {
+  tab = open_sea()
+  go_to(tab, "1 billion")
+  press(tab, "Compare with 365")
+  tab.type("Visit shrimp number", "365")
+  for button in ["Dive", "Next shrimp", "See its swarm"] { press(tab, button) }
+  expect marked(tab) == ["365"] and tab.is_visible("365 glowing blue")
+  tab.reload()
+  go_to(tab, "1 billion")
+  expect marked(tab) == [] and tab.is_visible("1 million glowing blue")
+}
