@@ -181,6 +181,10 @@ form input, form button { align-self: end; min-width: 2.4rem; height: 2.4rem }
 .terms li { margin: 0; color: var(--mist); font-size: 0.8rem }
 .terms li + li::before { content: "+"; margin: 0 0.6em; color: var(--coral) }
 
+.story .measure { margin-top: 0.3rem; color: var(--mist); font-size: 0.8rem }
+.measure span { white-space: nowrap }
+.measure b { margin: 0 0.3em; color: var(--coral); font-weight: inherit }
+
 .tour-buttons { display: flex; flex: none; gap: 0.5rem; align-self: center }
 .tour-buttons button { min-width: 2.75rem; height: 2.75rem; border-radius: 2rem }
 .tour-buttons .primary { min-width: 9.5rem }

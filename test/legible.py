@@ -27,6 +27,15 @@ def the_longest_numbers_are_whole_at_any_width(sea):
             assert sea.run(BROKEN_NUMBERS) == [], (width, sea.run(BROKEN_NUMBERS))
 
 
+def so_are_those_of_a_comparison(sea):
+    sea.show(365, 500_000_000_000_001, 999_999_999_999_999)
+    for yardstick in ["365", "500,000,000,000,001"]:
+        sea.press(f"Compare with {yardstick}")
+        for window in WINDOWS:
+            sea.resize(*window)
+            assert sea.run(BROKEN_NUMBERS) == [], (window, sea.run(BROKEN_NUMBERS))
+
+
 def spoiled_labels(sea):
     labels, covers, width = sea.frame()["labels"], sea.covers(), sea.run("innerWidth")
     assert labels
@@ -64,6 +73,7 @@ def nothing_hides_a_label_in_any_window(sea):
 
 with open_sea() as sea:
     the_longest_numbers_are_whole_at_any_width(sea)
+    so_are_those_of_a_comparison(sea)
     labels_are_whole_on_a_phone(sea)
     the_last_group_of_a_day_is_clear_of_the_buttons(sea)
     nothing_hides_a_label_in_any_window(sea)

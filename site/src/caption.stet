@@ -2,7 +2,7 @@
 import icons { Icon }
 import ./counts { Count }
 import ./dive { ShrimpButtons, ShrimpStory }
-import ./groups
+import ./groups { Measure }
 import ./quantities { Stop }
 import ./trip
 import ./wording { briefly }
@@ -48,7 +48,11 @@ view SwarmStory(stop: Stop, blue: Stop?) {
           if not lit.what.is_empty() { " ({lit.what})" }
           ". Counting one a second would take {wording.counting_time(stop.count)}."
         </p>
-        <Terms count={stop.count}/>
+        if lit.count == trip.yardstick {
+          <Yardsticks count={stop.count} yardstick={lit.count}/>
+        } else {
+          <Terms count={stop.count}/>
+        }
       } else {
         <p class="facts">
           "One shrimp rises through dark water. "
@@ -70,6 +74,18 @@ view Terms(count: Count) {
   <ul class="terms" aria-label="Its groups">
     for term in terms key term.size { <li>"{term.groups} × {briefly(term.size)}"</li> }
   </ul>
+}
+
+view Yardsticks(count: Count, yardstick: Count) {
+  Measure { yardsticks, left_over } = groups.measure(count, yardstick)
+
+  <p class="measure">
+    <span>"{briefly(yardsticks)} × {briefly(yardstick)}"</span>
+    if left_over > 0 {
+      " "
+      <span><b>"+"</b> " {briefly(left_over)} left over"</span>
+    }
+  </p>
 }
 
 view TourButtons() {

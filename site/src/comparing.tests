@@ -9,6 +9,13 @@ fn press(tab: BrowserTab, button: Str) {
   arrive(tab)
 }
 
+fn add(tab: BrowserTab, count: Str) {
+  tab.type("How many?", count)
+  press(tab, "Add to the tour")
+}
+
+fn sum(tab: BrowserTab) -> Text { tab.texts(css(".terms li, .measure")).join(" + ") }
+
 // The rows that are marked as the yardstick's. Each says so, and has its button pressed.
 fn marked(tab: BrowserTab) -> List<Text> {
   rows = tab.texts(css("li:has(.compare[aria-pressed=true]) .stop b"))
@@ -29,7 +36,32 @@ test "comparing with a smaller stop stays here, and changes neither the list nor
     expect stop_counts(tab) == stops and tab.stored(:local, "quantities") == saved
   }
 
+  // The last of those was this stop itself, which keeps its usual blue and has no sum.
   expect comparison(tab) == "That's 1,000 times as many as the 1 million glowing blue."
+  expect sum(tab) == ""
+}
+
+test "a billion days are 2,739,726 years, with 10 days left over" {
+  tab = open_sea()
+  go_to(tab, "1 billion")
+  press(tab, "Compare with 365")
+  expect comparison(tab)
+    == "That's about 2,739,726 times as many as the 365 glowing blue (days in a year)."
+  expect sum(tab) == "2,739,726 × 365 + 10 left over" and stop_counts(tab).size == 8
+}
+
+test "the largest counts are measured exactly" {
+  tab = open_sea()
+  tab.resize(320, 568)
+  add(tab, "999,999,999,999,999")
+  press(tab, "Compare with 365")
+  expect sum(tab) == "2,739,726,027,397 × 365 + 94 left over"
+  add(tab, "1 quadrillion")
+  press(tab, "Compare with 1")
+  expect comparison(tab) == "That's 1 quadrillion times as many as the 1 glowing blue."
+  expect sum(tab) == "1 quadrillion × 1"
+  press(tab, "Compare with 999,999,999,999,999")
+  expect sum(tab) == "1 × 999,999,999,999,999 + 1 left over"
 }
 
 test "comparing with a larger stop flies there, and the yardstick's own button ends it" {
@@ -39,9 +71,11 @@ test "comparing with a larger stop flies there, and the yardstick's own button e
   expect headline(tab) == "3,000,000,000,000 shrimp" and marked(tab) == ["8.2 billion"]
   expect comparison(tab)
     == "That's about 366 times as many as the 8.2 billion glowing blue (people on Earth, roughly)."
+  expect sum(tab) == "365 × 8.2 billion + 7 billion left over"
 
   press(tab, "Compare with 8.2 billion")
   expect headline(tab) == "3,000,000,000,000 shrimp" and marked(tab) == []
+  expect sum(tab) == "3 × 1 trillion"
 }
 
 test "a press pauses the tour, ends a visit and its link, and keeps the focus" {
@@ -66,17 +100,17 @@ test "a playing tour visits every stop, and only the larger ones go by the yards
   go_to(tab, "1")
   expect tab.count(css(".lit")) == 0
   tab.click("Play the tour")
-  for (figure, blue) in [
-    ("10", "1"),
-    ("365", "10"),
-    ("86,400", "365"),
-    ("1,000,000", "365"),
-    ("1,000,000,000", "365"),
-    ("8,200,000,000", "365"),
-    ("3,000,000,000,000", "365"),
+  for (figure, blue, terms) in [
+    ("10", "1", ""),
+    ("365", "10", "3 × 100 + 6 × 10 + 5 × 1"),
+    ("86,400", "365", "236 × 365 + 260 left over"),
+    ("1,000,000", "365", "2,739 × 365 + 265 left over"),
+    ("1,000,000,000", "365", "2,739,726 × 365 + 10 left over"),
+    ("8,200,000,000", "365", "22,465,753 × 365 + 155 left over"),
+    ("3,000,000,000,000", "365", "8,219,178,082 × 365 + 70 left over"),
   ] {
     expect becomes_true(5s, () => headline(tab) == "{figure} shrimp")
-    expect tab.texts(css(".lit")) == ["{blue} glowing blue"]
+    expect tab.texts(css(".lit")) == ["{blue} glowing blue"] and sum(tab) == terms
   }
 }
 
@@ -84,11 +118,12 @@ test "the yardstick ends when its stop leaves the list, and Undo doesn't bring i
   tab = open_sea()
   go_to(tab, "1 billion")
   press(tab, "Compare with 1 million")
-  tab.type("How many?", "2 million")
-  press(tab, "Add to the tour")
+  expect sum(tab) == "1,000 × 1 million"
+  add(tab, "2 million")
   expect marked(tab) == [] and tab.is_visible("86,400 glowing blue")
 
   press(tab, "Compare with 365")
+  expect sum(tab) == "5,479 × 365 + 165 left over"
   press(tab, "Remove 10")
   expect marked(tab) == ["365"] and tab.is_visible("365 glowing blue")
   press(tab, "Remove 365")
@@ -118,6 +153,7 @@ test "the yardstick lasts through a dive, and a reload ends it" {
   tab.type("Visit shrimp number", "365")
   for button in ["Dive", "Next shrimp", "See its swarm"] { press(tab, button) }
   expect marked(tab) == ["365"] and tab.is_visible("365 glowing blue")
+  expect sum(tab) == "2,739,726 × 365 + 10 left over"
   tab.reload()
   go_to(tab, "1 billion")
   expect marked(tab) == [] and tab.is_visible("1 million glowing blue")

@@ -85,6 +85,16 @@ pub fn terms(count: Count) -> List<Term> {
   found
 }
 
+pub data Measure { yardsticks: Int, left_over: Int }
+
+// A count as whole yardsticks: 86,400 is 236 of 365, with 260 left over.
+pub fn measure(count: Count, yardstick: Count) -> Measure {
+  claim result.yardsticks * yardstick + result.left_over == count
+  claim 0 <= result.left_over < yardstick
+
+  Measure { yardsticks: count / yardstick, left_over: count % yardstick }
+}
+
 // The shrimp that has this number, as a group of one.
 pub fn individual(number: Count) -> Group {
   claim result.level == 0 and result.first == number

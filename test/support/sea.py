@@ -93,6 +93,12 @@ class Sea:
         self.run(f"document.getElementById('stop-{count}').click()")
         self.wait_for_swarm(count)
 
+    def press(self, name):
+        self.run(f"""[...document.querySelectorAll("button")]
+          .find(button => (button.ariaLabel ?? button.textContent) == {name!r}).click()""")
+        self.run("new Promise(requestAnimationFrame)")
+        self.settle()
+
     def tap(self, x, y):
         for step in ["mousePressed", "mouseReleased"]:
             self.call("Input.dispatchMouseEvent", type=step, x=x, y=y, button="left", clickCount=1)
