@@ -175,7 +175,20 @@ form input, form button { align-self: end; min-width: 2.4rem; height: 2.4rem }
 .spoken::first-letter { text-transform: uppercase }
 .spoken b { color: var(--coral); font-weight: inherit }
 .facts { color: var(--mist) }
-.lit { color: var(--glow) }
+.unbroken { white-space: nowrap }
+
+.lit {
+  display: inline-block;
+  margin-block: -1px;
+  padding: 0.1rem 0.5rem;
+  border: 1px solid var(--glow);
+  border-radius: 1rem;
+  background: rgb(111 245 234 / 0.12);
+  color: var(--glow);
+}
+
+.lit:hover { background: rgb(111 245 234 / 0.28) }
+.lit svg { display: inline; margin-right: 0.3em; vertical-align: -0.15em }
 
 .terms { display: flex; flex-wrap: wrap; margin: 0.3rem 0 0; padding: 0; list-style: none }
 .terms li { margin: 0; color: var(--mist); font-size: 0.8rem }

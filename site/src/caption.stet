@@ -44,9 +44,8 @@ view SwarmStory(stop: Stop, blue: Stop?) {
       if blue is some(lit) {
         <p class="facts">
           "That's {wording.comparison(stop.count, lit.count)} the "
-          <span class="lit">"{briefly(lit.count)} glowing blue"</span>
-          if not lit.what.is_empty() { " ({lit.what})" }
-          ". Counting one a second would take {wording.counting_time(stop.count)}."
+          <BlueShrimp stop={lit}/>
+          " Counting one a second would take {wording.counting_time(stop.count)}."
         </p>
         if lit.count == trip.yardstick {
           <Yardsticks count={stop.count} yardstick={lit.count}/>
@@ -65,6 +64,18 @@ view SwarmStory(stop: Stop, blue: Stop?) {
       }
     </div>
   </div>
+}
+
+// This ends a sentence. A line can break after any button, so the period is tied to it.
+view BlueShrimp(stop: Stop) {
+  <span class="unbroken">
+    <button class="lit plain" on.click={trip.fly_to_blue()}>
+      <Icon name={icons.zoom_in}/>
+      "{briefly(stop.count)} glowing blue"
+    </button>
+    if stop.what.is_empty() { "." }
+  </span>
+  if not stop.what.is_empty() { " ({stop.what})." }
 }
 
 view Terms(count: Count) {

@@ -70,6 +70,18 @@ test "the sea gets the focus from See its swarm, if there's no tour to play" {
   expect tab.is_focused(css("#sea"))
 }
 
+test "the blue button keeps the focus from stop to stop, and hands it on when it goes" {
+  tab = open_sea()
+  go_to(tab, "10")
+  tab.click("Play the tour")
+  arrive(tab)
+  tab.focus("10 glowing blue")
+  wait(4s)
+  expect tab.is_focused("365 glowing blue")
+  tab.store(:local, "quantities", "[]")
+  expect tab.is_focused(css("#sea"))
+}
+
 test "the caption takes no focus that it didn't have" {
   tab = open_sea()
   go_to(tab, "8.2 billion")

@@ -4,6 +4,8 @@ import ./driving { arrive, comparison, go_to, headline, open_sea, stop_counts }
 
 with test_tabs
 
+const hint = "Scroll or pinch to zoom. Tap any shrimp to meet it."
+
 fn press(tab: BrowserTab, button: Str) {
   tab.click(button)
   arrive(tab)
@@ -146,15 +148,42 @@ test "another tab doesn't share the yardstick, but ends it by removing its stop"
   expect stop_counts(tab).has("365") and marked(tab) == []
 }
 
-test "the yardstick lasts through a dive, and a reload ends it" {
+test "the yardstick lasts through a dive, which has no hint, and a reload ends it" {
   tab = open_sea()
   go_to(tab, "1 billion")
   press(tab, "Compare with 365")
   tab.type("Visit shrimp number", "365")
-  for button in ["Dive", "Next shrimp", "See its swarm"] { press(tab, button) }
+  for button in ["Dive", "Next shrimp"] {
+    press(tab, button)
+    expect not tab.is_visible(hint)
+  }
+
+  press(tab, "See its swarm")
+  expect tab.is_visible(hint)
   expect marked(tab) == ["365"] and tab.is_visible("365 glowing blue")
   expect sum(tab) == "2,739,726 × 365 + 10 left over"
   tab.reload()
   go_to(tab, "1 billion")
   expect marked(tab) == [] and tab.is_visible("1 million glowing blue")
+}
+
+test "flying in to the blue pauses the tour, and hides the hint until the swarm is back in view" {
+  tab = open_sea()
+  go_to(tab, "365")
+  press(tab, "Play the tour")
+  press(tab, "365 glowing blue")
+  wait(5s)
+  expect headline(tab) == "86,400 shrimp" and tab.is_visible("Play the tour")
+  expect not tab.is_visible(hint) and tab.is_focused("365 glowing blue")
+  press(tab, "Show all")
+  expect tab.is_visible(hint)
+
+  // The swarm is some 15 times as wide as the blue, and each press is fourfold.
+  for button in ["365 glowing blue", "Zoom in", "Zoom out", "Zoom out"] {
+    press(tab, button)
+    expect not tab.is_visible(hint)
+  }
+
+  press(tab, "Zoom out")
+  expect tab.is_visible(hint)
 }

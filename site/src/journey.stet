@@ -18,6 +18,8 @@ pub type Journey {
   pub readonly yardstick: Count? = none,
   pub readonly voyage: Voyage,
   pub readonly is_playing: Bool = false,
+  // From when the camera leaves for the blue shrimp, until it goes elsewhere or has backed out.
+  pub readonly is_at_blue: Bool = false,
   seconds_waited: F64 = 0.0,
 }
   claim 0 <= @position < @stops.size
@@ -102,6 +104,19 @@ pub fn Journey.compare_with(edit self, count: Count) {
   }
 }
 
+// Frames the blue shrimp as their own stop does, and leaves the larger swarm around them.
+pub fn Journey.fly_to_blue(edit self) {
+  claim @stops == old @stops and @position == old @position and @yardstick == old @yardstick
+  claim identical(@voyage.crowd, old @voyage.crowd)
+  claim if @position > 0 { @is_at_blue and @visited is none and not @is_playing }
+
+  blue = @blue() else return
+  @is_playing = false
+  @visited = none
+  @is_at_blue = true
+  _ = @voyage.fly_to(camera.framing(blue.count))
+}
+
 pub fn Journey.dive_to(edit self, number: Count, chosen: [Quantity]) {
   claim @visited == number and not @is_playing and @yardstick == kept(old @yardstick, @stops)
 
@@ -119,6 +134,7 @@ pub fn Journey.dive_to(edit self, number: Count, chosen: [Quantity]) {
   }
 
   @is_playing = false
+  @is_at_blue = false
 
   // The swarm has to be there by the time that the camera turns to go down into it.
   seconds = 0.5 * @voyage.fly_to(camera.close_up(number))
@@ -171,6 +187,7 @@ pub fn Journey.steer(edit self, pivot: Point, shift: Point, scale: F64) {
 
   @take_the_helm(scale)
   @voyage.steer(pivot, shift, scale)
+  @notice_backing_out(scale)
 }
 
 pub fn Journey.zoom(edit self, scale: F64) {
@@ -178,6 +195,11 @@ pub fn Journey.zoom(edit self, scale: F64) {
 
   @take_the_helm(scale)
   @voyage.glide(scale)
+  @notice_backing_out(scale)
+}
+
+fn Journey.notice_backing_out(edit self, scale: F64) {
+  if scale < 1.0 and @voyage.is_as_wide_as_the_swarm() { @is_at_blue = false }
 }
 
 // Steering by hand stops the tour, and backing out of one swarm gathers the next.
@@ -213,6 +235,7 @@ pub fn Journey.advance(edit self, seconds: F64, is_calm: Bool) {
 fn Journey.fly_to(edit self, position: Int, yardstick: Count?) {
   @seconds_waited = 0.0
   @visited = none
+  @is_at_blue = false
   seconds = @voyage.fly_to(camera.framing(@stops[position].count))
   @gather(position, yardstick, seconds)
 }

@@ -16,6 +16,7 @@ type Step =
   | go_to(Number)
   | dive_to(Number)
   | compare_with(row: u8)
+  | fly_to_blue
   | back_out
   | wait_a_second
 
@@ -26,6 +27,7 @@ data Model {
   swarm: Count = 1,
   visited: Count? = none,
   yardstick: Count? = none,
+  blue_flown_to: Count? = none,
   is_steered: Bool = false,
 }
 
@@ -38,6 +40,7 @@ fn Model.first_with(self, number: Int) -> Count? { @counts().first_where(it => i
 fn Model.go_to(edit self, count: Count) {
   @swarm = @first_with(count) else @counts().max() else panic("a tour has a stop")
   @visited = none
+  @blue_flown_to = none
   @is_steered = false
 }
 
@@ -91,11 +94,19 @@ fn take_step(edit journey: Journey, edit model: Model, step: Step) {
       journey.compare_with(count)
       model.compare_with(count)
     }
+    :fly_to_blue => {
+      journey.fly_to_blue()
+      if model.blue() is some(blue) {
+        model.go_to(model.swarm)
+        model.blue_flown_to = blue
+      }
+    }
     :back_out => {
       // From close up, it takes one pull to reach the edge of this swarm, and another to leave it.
       journey.steer(Point {}, Point {}, 1e12)
       for _ in 0..2 { journey.steer(Point {}, Point {}, 0.0) }
       model.swarm = model.first_with(model.swarm + 1) else model.swarm
+      model.blue_flown_to = none
       model.is_steered = true
     }
     :wait_a_second => journey.advance(1.0, false)
@@ -114,6 +125,7 @@ test "whatever is added, removed, compared or steered, a journey ends up where a
     expect journey.stops.map(stop => stop.count) == model.counts()
     expect (journey.stop().count, journey.visited) == (model.swarm, model.visited)
     expect (journey.yardstick, journey.blue()?.count) == (model.yardstick, model.blue())
+    expect journey.is_at_blue == (model.blue_flown_to is not none)
   }
 
   journey.advance(13.0, false)
@@ -123,7 +135,7 @@ test "whatever is added, removed, compared or steered, a journey ends up where a
   if model.is_steered { return }
   expect journey.voyage.view == match model.visited {
     some(number) => camera.close_up(number)
-    none => camera.framing(model.swarm)
+    none => camera.framing(model.blue_flown_to else model.swarm)
   }
 }
 

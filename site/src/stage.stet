@@ -35,7 +35,10 @@ pub view Stage() {
   ></canvas>
   <div id="porthole">
     <div class="helm">
-      <p class="hint">"Scroll or pinch to zoom. Tap any shrimp to meet it."</p>
+      // Close in, there's no open water for it.
+      if trip.visited is none and not trip.is_at_blue {
+        <p class="hint">"Scroll or pinch to zoom. Tap any shrimp to meet it."</p>
+      }
       <Buttons
         can_zoom_in={trip.can_zoom_in}
         can_zoom_out={trip.can_zoom_out}

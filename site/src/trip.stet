@@ -25,6 +25,7 @@ pub live blue = @journey.blue()
 pub live yardstick = @journey.yardstick
 pub live visited = @journey.visited
 pub live is_playing = @journey.is_playing
+pub live is_at_blue = @journey.is_at_blue
 pub live is_at_end = @journey.is_at_end()
 pub live shrimp_in_sea = @journey.voyage.crowd.count
 pub live has_arrived = @journey.voyage.has_arrived()
@@ -46,6 +47,11 @@ pub fn show_whole_swarm() { go_to(@stop.count) }
 
 pub fn compare_with(count: Count) {
   @journey.compare_with(count)
+  show_the_sea()
+}
+
+pub fn fly_to_blue() {
+  @journey.fly_to_blue()
   show_the_sea()
 }
 

@@ -47,6 +47,8 @@ pub fn Voyage.has_arrived(self) -> Bool { @flight is none and @crowd.is_at_rest 
 
 pub fn Voyage.is_zoomed_out(self) -> Bool { @destination().side >= furthest_zoom * @frame.side }
 
+pub fn Voyage.is_as_wide_as_the_swarm(self) -> Bool { @destination().side >= @frame.side }
+
 pub fn Voyage.is_zoomed_in(self) -> Bool { @destination().side <= closest_side }
 
 fn Voyage.destination(self) -> Square { @flight?.to else @view }
