@@ -9,8 +9,12 @@ import ./groups { Group }
 import ./labels { Label, Target, height }
 import ./lens { Lens, Patch }
 import ./survey { Survey }
+import ./wording { briefly }
 
 const largest_countable = 500
+
+// The side of a framed swarm's area is at least this share of the porthole's.
+const least_framed_share = 0.4
 
 // However a shrimp is turned, its body is in this circle. These are shares of its size.
 const body_radius = 0.52
@@ -35,10 +39,12 @@ data Water {
 }
 
 // Whether the swarm is small enough, and all in the porthole.
-pub fn is_countable(survey: Survey, lens: Lens) -> Bool {
-  if not (1 <= survey.covered <= largest_countable) { return false }
+pub fn is_countable(survey: Survey, lens: Lens) -> Bool { can_count_to(survey.covered, lens) }
+
+fn can_count_to(count: Int, lens: Lens) -> Bool {
+  if not (1 <= count <= largest_countable) { return false }
   Square { center, side } = lens.screen.porthole
-  groups_of(survey.covered, 0, lens.without_sway()).all(shrimp => {
+  groups_of(count, 0, lens.without_sway()).all(shrimp => {
     max((shrimp.at.x - center.x).abs(), (shrimp.at.y - center.y).abs()) < side / 2.0
   })
 }
@@ -56,6 +62,27 @@ pub fn for_countable_swarm(survey: Survey, lens: Lens) -> List<Label>? {
   }
 
   none
+}
+
+// The only label for a lit swarm that's framed and can be counted. Those of the groups that it's
+// part of would hide some of it, and be taken for its count.
+pub fn for_countable_blue(survey: Survey, lens: Lens) -> Label? {
+  size = lens.tiers[0].side * F64(survey.lit).sqrt()
+  if size < least_framed_share * lens.screen.porthole.side { return none }
+  if not can_count_to(survey.lit, lens) { return none }
+
+  // Unless the larger swarm can be counted too, there may be no open water but what it's in.
+  swarm = groups.swarm(if is_countable(survey, lens) { survey.covered } else { survey.lit })
+  var water = around(swarm, lens)
+  top = water.bounds.center.minus(Point { y: water.bounds.side / 2.0 })
+  wanted = Label { text: briefly(survey.lit), at: top, kind: :lit }
+  if not water.place(wanted, copy water.discs) { return none }
+
+  at = water.placed[0].at
+  nearest = try water.shrimp[..survey.lit].min_by(it => it.at.distance_to(at).ordered_bits())
+  aim = nearest.at.toward(at, 0.4 * lens.size(0) / nearest.at.distance_to(at))
+  label = Label { ..wanted, at, target: Target { at: aim, first: nearest.group.first } }
+  water.as_it_sways(label, lens.place_swarm(swarm), lens)
 }
 
 fn around(swarm: Group, lens: Lens) -> Water {

@@ -73,17 +73,29 @@ spec fn is_like(a: Label, b: Label) -> Bool {
     and identical(a.target, b.target)
 }
 
-// All of a frame's labels. `visited` is the shrimp that has the ring.
-pub fn for_frame(survey: Survey, lens: Lens, visited: Patch? = none) -> List<Label> {
+// All of a frame's labels. `visited` is the shrimp that has the ring, and `is_at_blue` says that
+// the camera was sent to the lit swarm.
+pub fn for_frame(
+  survey: Survey,
+  lens: Lens,
+  visited: Patch? = none,
+  is_at_blue: Bool = false,
+) -> List<Label> {
   // None that was chosen is left out, and none covers another.
-  claim every label in choose(survey, lens, visited) { result.any(it => is_like(it, label)) }
+  claim every label in choose(survey, lens, visited, is_at_blue) {
+    result.any(it => is_like(it, label))
+  }
+
   claim are_apart(result)
 
   // Apart from close-ups and swarms that can be counted, the groups and the lit swarm are chosen.
   spec is_near = visited is some(shrimp) and is_close_up(shrimp, lens)
-  claim if not is_near and not clearings.is_countable(survey, lens) {
+  spec is_counting_blue = is_at_blue and clearings.for_countable_blue(survey, lens) is not none
+  claim if not is_near and not is_counting_blue and not clearings.is_countable(survey, lens) {
     every label in for_groups(survey, lens) { result.any(it => is_like(it, label)) }
-      and if for_lit_swarm(survey, lens) is some(label) { result.any(it => is_like(it, label)) }
+      and if for_lit_swarm(survey, lens, is_at_blue) is some(label) {
+        result.any(it => is_like(it, label))
+      }
   }
 
   // A close-up has the visited shrimp's number, and no count that could be taken for it.
@@ -93,21 +105,27 @@ pub fn for_frame(survey: Survey, lens: Lens, visited: Patch? = none) -> List<Lab
       and every i in 1..result.size { result[i].kind == :shrimp }
   }
 
-  chosen = choose(survey, lens, visited)
+  chosen = choose(survey, lens, visited, is_at_blue)
   var marks = chosen.filter_map(label => label.marker()?.at)
 
   // A ring can be smaller than a label. In a swarm that can be counted, no label is on a shrimp.
   if visited is some(shrimp) and not clearings.is_countable(survey, lens) { marks.push(shrimp.at) }
-  spread(chosen, marks)
+  spread(chosen, marks, ceiling(lens))
+}
+
+// A label that's any higher is out of the porthole.
+fn ceiling(lens: Lens) -> F64 {
+  lens.screen.porthole.center.y - lens.screen.porthole.side / 2.0 + height / 2.0
 }
 
 // They're in the order in which they get their choice of place.
-fn choose(survey: Survey, lens: Lens, visited: Patch?) -> List<Label> {
+fn choose(survey: Survey, lens: Lens, visited: Patch?, is_at_blue: Bool) -> List<Label> {
   if visited is some(shrimp) and is_close_up(shrimp, lens) {
     return for_close_up(shrimp, survey, lens)
   }
 
-  clearings.for_countable_swarm(survey, lens) else for_swarm(survey, lens)
+  if is_at_blue and clearings.for_countable_blue(survey, lens) is some(label) { return [label] }
+  clearings.for_countable_swarm(survey, lens) else for_swarm(survey, lens, is_at_blue)
 }
 
 fn is_close_up(shrimp: Patch, lens: Lens) -> Bool {
@@ -122,15 +140,15 @@ fn for_close_up(shrimp: Patch, survey: Survey, lens: Lens) -> List<Label> {
 }
 
 // The lit swarm's label points at it, and a partial group is easily hidden, so those come first.
-fn for_swarm(survey: Survey, lens: Lens) -> List<Label> {
+fn for_swarm(survey: Survey, lens: Lens, is_at_blue: Bool) -> List<Label> {
   var wanted = for_groups(survey, lens).sorted_by(label => label.kind != :partial)
-  if for_lit_swarm(survey, lens) is some(label) { wanted.insert(0, label) }
+  if for_lit_swarm(survey, lens, is_at_blue) is some(label) { wanted.insert(0, label) }
   wanted
 }
 
 // Moves each label up or down, whichever is nearer, until it's clear of the marks and of the labels
 // before it.
-fn spread(wanted: [Label], marks: [Point]) -> List<Label> {
+fn spread(wanted: [Label], marks: [Point], highest: F64) -> List<Label> {
   claim result.size == wanted.size
   claim every i, label in result { is_like(label, wanted[i]) }
   claim are_apart(result)
@@ -140,8 +158,13 @@ fn spread(wanted: [Label], marks: [Point]) -> List<Label> {
     raised = moved_clear(label, placed, marks, -1.0)
     lowered = moved_clear(label, placed, marks, 1.0)
 
-    // The lit swarm is just below its label.
-    is_raised = label.kind == :lit or label.at.y - raised.at.y <= lowered.at.y - label.at.y
+    // The lit swarm is just below its label, unless that would put the label out of sight.
+    is_raised = if label.kind == :lit {
+      raised.at.y >= highest
+    } else {
+      label.at.y - raised.at.y <= lowered.at.y - label.at.y
+    }
+
     placed.push(if is_raised { raised } else { lowered })
   }
 
@@ -221,9 +244,13 @@ fn below(patch: Patch, tiles: [Patch], lens: Lens) -> Label {
 
   // It may be much wider than its group, so it's held on the screen for as long as that is.
   text = briefly(patch.group.count())
-  half = text_width(text) / 2.0 + padding
-  at.x = min(max(at.x, half), lens.screen.width - half).clamp(at.x - half, at.x + half)
+  at.x = held_on_screen(at.x, text, lens)
   Label { text, at, kind: :partial, target }
+}
+
+fn held_on_screen(x: F64, text: Str, lens: Lens) -> F64 {
+  half = text_width(text) / 2.0 + padding
+  min(max(x, half), lens.screen.width - half).clamp(x - half, x + half)
 }
 
 // Marks the middle of a partial group, if it's tiny.
@@ -244,13 +271,22 @@ fn marker_for(patch: Patch, lens: Lens) -> Target? {
   Target { at: sum.times(1.0 / F64(count)), first }
 }
 
-// Points out the lit swarm, if it's small enough to miss.
-pub fn for_lit_swarm(survey: Survey, lens: Lens) -> Label? {
+// Points out the lit swarm, if it's small enough to miss or the camera was sent to it.
+pub fn for_lit_swarm(survey: Survey, lens: Lens, is_at_blue: Bool = false) -> Label? {
   size = lens.tiers[0].side * F64(survey.lit).sqrt()
-  if size > 60.0 { return none }
+  if size > 60.0 and not is_at_blue { return none }
   lit = survey.in_view().filter(patch => patch.group.last <= survey.lit)
-  top = try lit.min_by(patch => patch.at.y.ordered_bits())
+
+  // This goes by their seats, or the label would hop from one to another as they sway.
+  top = try lit.min_by(patch => geometry.center(patch.group).y.ordered_bits())
   edge = top.at.minus(Point { y: 0.5 * lens.size(top.group.level) + 2.0 })
-  at = edge.minus(Point { y: pointer_length + height / 2.0 })
-  Label { text: briefly(survey.lit), at, kind: :lit, target: Target { at: edge, first: 1 } }
+  text = briefly(survey.lit)
+  var at = edge.minus(Point { y: pointer_length + height / 2.0 })
+  if is_at_blue {
+    // The lit swarm fills the porthole, which may leave too little room above it.
+    at.x = held_on_screen(at.x, text, lens)
+    at.y = ceiling(lens).clamp(at.y, at.y + height + pointer_length)
+  }
+
+  Label { text, at, kind: :lit, target: Target { at: edge, first: 1 } }
 }

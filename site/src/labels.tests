@@ -293,3 +293,96 @@ test "fewer groups are labeled only where there's no room" {
   expect framed_texts(365, 10, laptop) == ["65", "100", "100", "100"]
   expect framed_texts(365, 10, tall_phone) == ["65", "100", "100", "100", "10"]
 }
+
+const all_screens: List<Screen> = screens + [sideways_phone, laptop, tall_phone]
+
+fn blue_label(all: [Label]) -> Label {
+  expect all.count(label => label.kind == :lit) == 1
+  all.first_where(label => label.kind == :lit) else panic("there's one")
+}
+
+fn flown_to_blue(count: Count, lit: Count, lens: Lens) -> List<Label> {
+  for_frame(Survey(count, lit, lens), lens, is_at_blue: true)
+}
+
+fn is_in_sight(label: Label, screen: Screen) -> Bool {
+  Square { center, side } = screen.porthole
+  label.width() / 2.0 <= label.at.x <= screen.width - label.width() / 2.0
+    and (label.at.y - center.y).abs() + height / 2.0 <= side / 2.0 + 0.001
+}
+
+test "flown in to a blue of up to 500, its count is the only label, and hides none of it" {
+  set_time_limit(300s)
+  lit: Count = each(1..=500)
+  for i, screen in all_screens {
+    lens = Lens(camera.framing(lit), screen, time: 100.0 * noise(lit, i))
+    count: Count = lit + [1, 12, 1000][(lit + i) % 3]
+    all = flown_to_blue(count, lit, lens)
+    label = blue_label(all)
+    expect all.size == 1 and label.text == "{lit}" and is_in_sight(label, screen)
+
+    last = if clearings.is_countable(Survey(count, lit, lens), lens) { count } else { lit }
+    for number in 1..=last { expect not hides_body(label, find(number, lens), lens) }
+    expect label.target is some(Target { at, first })
+      and first <= lit
+      and find(first, lens).at.distance_to(at) < lens.size(0) / 2.0
+  }
+}
+
+test "flown in to any blue, its count is in sight, and keeps to one place as it sways" (
+  digits: u32,
+  places: u8,
+  leap: u16,
+  time: u8,
+) {
+  set_time_limit(300s)
+  size = 10.0.pow(F64(places % 15) + noise(digits, 0))
+  lit = size.to_int_clamped(low: 1, high: counts.max_count - 1)
+  more = 1e15.pow(noise(leap, 1)).to_int_clamped(low: 1, high: counts.max_count - lit)
+  for screen in all_screens {
+    lens = Lens(camera.framing(lit), screen, time: F64(time))
+    all = flown_to_blue(lit + more, lit, lens)
+    label = blue_label(all)
+    expect reading.read_count(label.text) == lit and is_in_sight(label, screen)
+    expect covered(all) == []
+
+    // A marker has the first claim on its place, and the label steps aside when they meet.
+    if all.any(it => it.marker() is not none) { continue }
+    later = Lens(camera.framing(lit), screen, time: lens.time + 2.0)
+    moved = blue_label(flown_to_blue(lit + more, lit, later)).at.distance_to(label.at)
+    expect moved < 0.06 * screen.porthole.side
+  }
+}
+
+test "a marker at the top doesn't push the blue label out of sight" {
+  all = flown_to_blue(2017, 2016, Lens(camera.framing(2016), sideways_phone))
+  expect is_in_sight(blue_label(all), sideways_phone) and all[1].marker() is not none
+}
+
+test "a blue that's too small to see has a label that points at its place" (
+  digits: u32,
+  places: u8,
+  leap: u16,
+  time: u8,
+) {
+  set_time_limit(120s)
+  size = 10.0.pow(F64(4 + places % 11) + noise(digits, 0))
+  count = size.to_int_clamped(low: 1, high: counts.max_count)
+  lit = (size / 1e4).pow(noise(leap, 1)).to_int_clamped(low: 1, high: count)
+  for screen in screens[..3] + [sideways_phone, laptop, tall_phone] {
+    lens = Lens(camera.framing(count), screen, time: F64(time))
+    label = blue_label(for_frame(Survey(count, lit, lens), lens))
+    expect reading.read_count(label.text) == lit and is_in_sight(label, screen)
+    expect label.target is some(aim) and aim.at.distance_to(find(1, lens).at) < 10.0
+  }
+}
+
+test "so has one blue shrimp in a swarm of up to 500, unless it's over 20 pixels long" {
+  set_time_limit(300s)
+  count: Count = each(2..=500)
+  for screen in all_screens {
+    lens = Lens(camera.framing(count), screen)
+    if lens.size(0) > 20.0 { continue }
+    expect blue_label(for_frame(Survey(count, 1, lens), lens)).target?.at == find(1, lens).at
+  }
+}

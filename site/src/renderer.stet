@@ -28,7 +28,7 @@ pub fn attach(canvas: HTMLCanvasElement) -> Renderer? {
 }
 
 // Returns the labels that it drew.
-pub fn Renderer.draw(self, lens: Lens, crowd: Crowd, visited: Count?) -> List<Label> {
+pub fn Renderer.draw(self, lens: Lens, crowd: Crowd, visited: Count?, is_at_blue: Bool) -> List<Label> {
   // The swarm is painted once, with just the crowd's shrimp.
   claim Painter.draw.calls.size == 1
   claim before Painter.draw(_, painted) {
@@ -63,7 +63,7 @@ pub fn Renderer.draw(self, lens: Lens, crowd: Crowd, visited: Count?) -> List<La
   }
 
   is_labeled = crowd.is_at_rest and (crowd.count > 1 or visited == 1)
-  shown = if is_labeled { labels.for_frame(survey, lens, ringed) } else { [] }
+  shown = if is_labeled { labels.for_frame(survey, lens, ringed, is_at_blue) } else { [] }
 
   fit(@backdrop, lens.screen, backdrop_density)
   water.draw(@backdrop, lens)

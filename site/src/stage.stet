@@ -87,7 +87,7 @@ fn animate(canvas: HTMLCanvasElement) {
     screen = if is_calm { measured } else { ease_toward(measured, seconds) }
     voyage = trip.journey.voyage
     lens = Lens(voyage.view, screen, time: if is_calm { 0.0 } else { now / 1000.0 })
-    @last_labels = sea.draw(lens, voyage.crowd, trip.visited)
+    @last_labels = sea.draw(lens, voyage.crowd, trip.visited, trip.is_at_blue)
     @last_lens = lens
   }
 }
