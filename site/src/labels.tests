@@ -174,6 +174,7 @@ test "a last group under 12 pixels across has a marker on its place, which no la
       expect all.all(label => label.distance_to(at) >= marker_radius)
       expect picking.marked_shrimp_at(at, all) == first
       expect picking.marked_shrimp_at(last.at, all) == first
+      expect not picking.is_on_blue_label(at, all) and not picking.is_on_blue_label(last.at, all)
       expect picking.marked_shrimp_at(at.plus(Point { x: 100.0 }), all) is none
     } else {
       expect extent(tiles, lens) >= 12.0
@@ -359,7 +360,7 @@ test "a marker at the top doesn't push the blue label out of sight" {
   expect is_in_sight(blue_label(all), sideways_phone) and all[1].marker() is not none
 }
 
-test "a blue that's too small to see has a label that points at its place" (
+test "a blue that's too small to see has a label that points at its place, and can be tapped" (
   digits: u32,
   places: u8,
   leap: u16,
@@ -371,8 +372,11 @@ test "a blue that's too small to see has a label that points at its place" (
   lit = (size / 1e4).pow(noise(leap, 1)).to_int_clamped(low: 1, high: count)
   for screen in screens[..3] + [sideways_phone, laptop, tall_phone] {
     lens = Lens(camera.framing(count), screen, time: F64(time))
-    label = blue_label(for_frame(Survey(count, lit, lens), lens))
+    all = for_frame(Survey(count, lit, lens), lens)
+    label = blue_label(all)
     expect reading.read_count(label.text) == lit and is_in_sight(label, screen)
+    expect picking.is_on_blue_label(label.at, all)
+    expect not picking.is_on_blue_label(label.at.minus(Point { y: height }), all)
     expect label.target is some(aim) and aim.at.distance_to(find(1, lens).at) < 10.0
   }
 }

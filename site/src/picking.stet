@@ -5,18 +5,29 @@ import ./labels { Label, marker_radius }
 import ./lens { Lens, Patch }
 import ./survey { Survey }
 
-// How many pixels a finger may miss a marker or its label by.
+// How many pixels a finger may miss a marker or a label by.
 const slack = 6.0
 
 // The first shrimp of the group whose marker, or whose marker's label, is at this point.
 pub fn marked_shrimp_at(point: Point, shown: [Label]) -> Count? {
   for label in shown {
     marker = label.marker() else continue
-    miss = min(marker.at.distance_to(point) - marker_radius, label.distance_to(point))
-    if miss <= slack { return marker.first }
+    if miss(point, label) <= slack { return marker.first }
   }
 
   none
+}
+
+// Whether the blue label is at this point, and no other label or marker is nearer.
+pub fn is_on_blue_label(point: Point, shown: [Label]) -> Bool {
+  label = shown.min_by(it => miss(point, it).ordered_bits()) else return false
+  label.kind == :lit and miss(point, label) <= slack
+}
+
+// How far a point is from a label, or from its marker if that's nearer.
+fn miss(point: Point, label: Label) -> F64 {
+  marker = label.marker() else return label.distance_to(point)
+  min(marker.at.distance_to(point) - marker_radius, label.distance_to(point))
 }
 
 // It's none in open water.

@@ -27,7 +27,7 @@ pub view Stage() {
     tabindex="0"
     on.pointerdown={if event.button == 0 { @pointers.press(event) }}
     on.pointermove={if @pointers.move(event) is some(motion) { steer(motion) }}
-    on.pointerup={if @pointers.lift(event) { visit(Point { x: event.x, y: event.y }) }}
+    on.pointerup={if @pointers.lift(event) { follow_tap(Point { x: event.x, y: event.y }) }}
     on.pointercancel={@pointers.cancel(event)}
     on.wheel.prevent={steer(gestures.wheel(event, always_zooms: true))}
     on.keydown={steer_by_key(event)}
@@ -67,7 +67,8 @@ fn zoom(scale: F64) {
   if scale == 0.0 { trip.show_whole_swarm() } else { trip.zoom(scale * scale) }
 }
 
-fn visit(point: Point) {
+fn follow_tap(point: Point) {
+  if picking.is_on_blue_label(point, @last_labels) { return trip.fly_to_blue() }
   lens = @last_lens else return
   marked = picking.marked_shrimp_at(point, @last_labels)
   trip.dive_to(marked else picking.shrimp_at(point, trip.shrimp_in_sea, lens) else return)

@@ -7,11 +7,12 @@
 // recorded.frame.pictures has each thing that's painted or stamped, as the list of its fills' colors.
 // recorded.frame.stamped is how many of those were stamped.
 // recorded.frame.shrimp has the center and the size of each shrimp, however it was drawn.
+// recorded.frame.blue has the center and the side of each stamp that glows blue.
 window.recorded = { canvases: [], frame: null };
 
 {
   const pens = CanvasRenderingContext2D.prototype;
-  const EYE = "#151029";
+  const EYE = "#151029", BLUE = "hsl(178 ";
   const stampFills = [];  // Positions are shares of the sheet, so they serve for its smaller copies.
   let lastOrigin = null, path = null;
 
@@ -84,12 +85,13 @@ window.recorded = { canvases: [], frame: null };
     if (pen.canvas.id != "sea") return;
     lastOrigin = null;
     if (box.length == 4) {  // A frame starts with the whole of the water.
-      recorded.frame = { labels: [], outlines: [], pointers: [], pictures: [], shrimp: [], stamped: 0 };
+      recorded.frame = { labels: [], outlines: [], pointers: [], pictures: [], shrimp: [], blue: [], stamped: 0 };
     } else {
       recorded.frame.stamped += 1;
       const fills = stamps[box.slice(0, 4)] ??= fillsWithin(sheet, ...box);
       recorded.frame.pictures.push(fills.map(fill => fill.color));
       const [left, top, side] = box.slice(4);
+      if (fills[0].color.startsWith(BLUE)) recorded.frame.blue.push({ x: left + side / 2, y: top + side / 2, side });
       for (const eye of fills.filter(fill => fill.color == EYE)) {
         const { x, y } = pen.getTransform().transformPoint({ x: left + eye.x * side, y: top + eye.y * side });
         recorded.frame.shrimp.push({ x, y, size: eye.size * side });
