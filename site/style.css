@@ -27,6 +27,8 @@ main { display: grid; grid-template: 100dvh / 21rem minmax(0, 1fr) }
 #porthole { position: relative; flex: 1; min-height: 10rem; pointer-events: none }
 #porthole button { pointer-events: auto }
 .helm { position: absolute; inset: 0 }
+.zoom-buttons { position: absolute; right: 0.5rem; bottom: 0.5rem; display: flex; gap: 0.25rem }
+.zoom-buttons button { width: 2rem; min-width: 0; height: 2rem; min-height: 0 }
 
 .hint {
   width: 11.5rem;
@@ -44,7 +46,7 @@ h1, .story h2 { font-family: "Iowan Old Style", "Palatino Linotype", Palatino, "
 h1 { margin: 0; font-size: 1.65rem; font-weight: 500 }
 h1 em { color: var(--coral) }
 
-button.icon:not(.ghost), .dive button, #porthole button, input { border-color: var(--line); background: #0c172b }
+button.icon:not(.ghost), .dive button, input { border-color: var(--line); background: #0c172b }
 button.primary { background: var(--coral); color: #2b0e08 }
 
 /* Each form is a row of fields, with a message below. */

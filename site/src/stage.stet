@@ -1,8 +1,8 @@
 // The canvas, the gestures on it, and the loop that draws it.
 import browser
+import icons { Icon }
 import page
 import extra/gestures { Motion }
-import extra/zoomable/buttons { Buttons }
 import ./renderer
 import ./trip
 import ./geometry { Point, Square }
@@ -39,13 +39,25 @@ pub view Stage() {
       if trip.visited is none and not trip.is_at_blue {
         <p class="hint">"Scroll or pinch to zoom. Tap any shrimp to meet it."</p>
       }
-      <Buttons
-        can_zoom_in={trip.can_zoom_in}
-        can_zoom_out={trip.can_zoom_out}
-        on.zoom={zoom(value)}
-      />
+      <div class="zoom-buttons">
+        <ZoomButton label="Zoom in" icon={icons.plus} scale={2.0} is_enabled={trip.can_zoom_in}/>
+        <ZoomButton label="Zoom out" icon={icons.minus} scale={0.5} is_enabled={trip.can_zoom_out}/>
+        <ZoomButton label="Show all" icon={icons.maximize} scale={0.0}/>
+      </div>
     </div>
   </div>
+}
+
+// With aria-disabled, it keeps the focus when a press takes the zoom to its limit.
+view ZoomButton(label: Str, icon: icons.Drawing, scale: F64, is_enabled: Bool = true) {
+  <button
+    class="icon"
+    aria-label={label}
+    aria-disabled={not is_enabled}
+    on.click={if is_enabled { zoom(scale) }}
+  >
+    <Icon name={icon}/>
+  </button>
 }
 
 fn steer(motion: Motion) {

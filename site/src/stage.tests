@@ -83,3 +83,31 @@ test "spreading two fingers zooms in, and visits nobody" {
   tap(tab, seat_of_tenth, middle_row)
   expect headline(tab) == "No. 2"
 }
+
+test "Show all frames the last swarm again, after zooming out as far as it goes" {
+  tab = open_sea()
+  tab.store(:local, "quantities", `[{"count":10,"what":""}]`)
+  go_to(tab, "10")
+  for _ in 0..2 { tab.press_in("Zoom out", "enter") }
+  arrive(tab)
+  expect tab.is_disabled("Zoom out") and tab.is_focused("Zoom out")
+  tap(tab, seat_of_tenth, middle_row)
+  expect headline(tab) == "10 shrimp"
+
+  expect not tab.is_disabled("Show all")
+  tab.click("Show all")
+  arrive(tab)
+  expect not tab.is_disabled("Zoom out")
+  tap(tab, seat_of_tenth, middle_row)
+  expect headline(tab) == "No. 10"
+}
+
+test "and it works at 3 trillion, as it does zoomed in as far as that goes" {
+  tab = open_sea()
+  (button, count) = each(("Zoom out", "3 trillion"), ("Zoom in", "1"))
+  go_to(tab, count)
+  tab.click(button)
+  expect tab.is_disabled(button) and not tab.is_disabled("Show all")
+  tab.click("Show all")
+  expect not tab.is_disabled(button)
+}
