@@ -222,14 +222,17 @@ form input, form button { align-self: end; min-width: 2.4rem; height: 2.4rem }
 
   .sidebar header {
     z-index: 1;
-    order: -3;
+    order: -4;
     padding-block: 0.75rem;
     background: linear-gradient(rgb(4 9 22 / 0.8) 70%, transparent);
   }
 
-  .scene { order: -2 }
-  .dive { order: -1 }
-  .planner { overflow-y: visible }
+  .scene { order: -3 }
+  .planner { display: contents }
+  .planner > * { position: relative; padding-inline: 1.25rem }
+  .planner > form { order: -2; padding-top: 0.5rem; border-top: 1px solid var(--wash) }
+  .dive { order: -1; padding-block: 0.25rem; border-top: 0 }
+  .ideas { padding-block: 0.25rem 1.25rem }
 
   #sea {
     height: calc(50svh + 7rem + var(--helm-height));
@@ -241,7 +244,7 @@ form input, form button { align-self: end; min-width: 2.4rem; height: 2.4rem }
   .caption {
     flex-direction: column-reverse;
     justify-content: start;
-    min-height: 15rem;
+    min-height: 0;
     padding: 0.5rem 1.25rem;
   }
 }

@@ -1,4 +1,4 @@
-import test_tabs { becomes_true, css, wait }
+import test_tabs { becomes_true, css, open_blank_tab, wait }
 import ./driving { arrive, comparison, go_to, headline, open_sea }
 
 with test_tabs
@@ -122,6 +122,16 @@ test "on a phone, choosing a stop scrolls up to the sea, but the tour leaves som
   tab.click("How many?")
   wait(5s)
   expect headline(tab) == "86,400 shrimp" and tab.bounding_box(css("#sea")).y < 0.0
+}
+
+test "on a phone, How many? is all on the opening screen, before the dive's field" {
+  tab = open_blank_tab()
+  if each(false, true) { tab.add_touch_screen() }
+  tab.resize(390, 800)
+  tab.visit("/")
+  field = tab.bounding_box("How many?")
+  expect field.y > tab.bounding_box(css(".caption")).y and field.y + field.height <= 800.0
+  expect field.y + field.height < tab.bounding_box("Visit shrimp number").y
 }
 
 test "pressing things at random breaks nothing" {
