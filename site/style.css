@@ -205,9 +205,12 @@ form input, form button { align-self: end; min-width: 2.4rem; height: 2.4rem }
 .tour-buttons .primary { min-width: 9.5rem }
 
 /* Unless the window is wide, a swarm reaches the porthole's corners, so the helm goes below it. The
-   sidebar takes a third of the narrowest windows that have one, so those have to be wider still. */
+   sidebar takes a third of the narrowest windows that have one, so those have to be wider still. On a
+   phone that's held sideways, the caption takes half. */
 
-@media (aspect-ratio < 3 / 2), (60rem <= width < 66rem) and (aspect-ratio < 2) {
+@media (aspect-ratio < 3 / 2),
+  (60rem <= width < 66rem) and (aspect-ratio < 2),
+  (40rem <= width < 60rem) and (height < 30rem) {
   :root { --helm-height: 3rem }
   #porthole { margin-bottom: var(--helm-height) }
   .helm { top: 100%; height: var(--helm-height) }
@@ -247,4 +250,20 @@ form input, form button { align-self: end; min-width: 2.4rem; height: 2.4rem }
     min-height: 0;
     padding: 0.5rem 1.25rem;
   }
+}
+
+/* Held sideways, a phone has no room under the sea, so the title and the caption go beside it. */
+
+@media (40rem <= width < 60rem) and (height < 30rem) {
+  main { display: grid; grid-template: auto 1fr / minmax(0, 1fr) clamp(20rem, 100svh - 2rem, 45%) }
+  .scene { display: contents }
+  .planner > *, .dive { grid-column: 1 / -1 }
+
+  .sidebar header, .caption { grid-column: 1; background: rgb(4 9 22 / 0.96) }
+  .sidebar header { grid-row: 1; padding-block: 0.5rem 0 }
+  .sidebar header p { margin: 0 }
+  .caption { grid-row: 2; flex-direction: column; justify-content: space-between; gap: 0.5rem }
+
+  #sea { height: 100svh }
+  #porthole { grid-area: 1 / 2 / 3; height: calc(100svh - var(--helm-height)) }
 }
