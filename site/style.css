@@ -64,7 +64,8 @@ form input, form button { align-self: end; min-width: 2.4rem; height: 2.4rem }
 
 .planner { flex: 1; display: grid; gap: 0.25rem; align-content: start; overflow-y: auto }
 
-.stops { margin: 0 -0.5rem; padding: 0; list-style: none; outline: none }
+.stops { --remove-width: 1.75rem; margin: 0 -0.5rem; padding: 0; list-style: none; outline: none }
+@media (pointer: coarse) { .stops { --remove-width: 2.25rem } }
 
 .stops li {
   display: flex;
@@ -101,6 +102,7 @@ form input, form button { align-self: end; min-width: 2.4rem; height: 2.4rem }
   background: var(--mist);
 }
 
+.stop b { white-space: nowrap }
 .stop span { color: var(--mist) }
 .inserted b { color: var(--mist); font-weight: 400 }
 .inserted span { font-style: italic }
@@ -108,7 +110,7 @@ form input, form button { align-self: end; min-width: 2.4rem; height: 2.4rem }
 .stop[aria-current] b { color: var(--coral) }
 .stop[aria-current]::before { border: 0; background: var(--coral); box-shadow: 0 0 12px var(--coral) }
 
-.stops .icon { flex: none; width: 1.75rem; margin-inline: 0.15rem; color: var(--mist) }
+.stops .icon { flex: none; width: var(--remove-width); margin-inline: 0.15rem; color: var(--mist) }
 
 .compare {
   flex: none;
@@ -120,7 +122,7 @@ form input, form button { align-self: end; min-width: 2.4rem; height: 2.4rem }
   font-size: 0.75rem;
 }
 
-.compare:last-child { margin-right: 2.05rem }
+.compare:last-child { margin-right: calc(var(--remove-width) + 0.3rem) }
 .compare:hover { color: white }
 .compare[aria-pressed="true"] { border-color: var(--glow); background: var(--glow); color: #032b2b }
 .yardstick .stop::before { outline: 2px solid var(--glow); outline-offset: 2px }

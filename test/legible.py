@@ -29,11 +29,14 @@ def the_longest_numbers_are_whole_at_any_width(sea):
 
 def so_are_those_of_a_comparison(sea):
     sea.show(365, 500_000_000_000_001, 999_999_999_999_999)
-    for yardstick in ["365", "500,000,000,000,001"]:
+    for yardstick, has_touch in [("365", False), ("500,000,000,000,001", True), ("365", True)]:
+        sea.call("Emulation.setTouchEmulationEnabled", enabled=has_touch)  # Its text is larger.
         sea.press(f"Compare with {yardstick}")
         for window in WINDOWS:
             sea.resize(*window)
             assert sea.run(BROKEN_NUMBERS) == [], (window, sea.run(BROKEN_NUMBERS))
+            assert sea.run("document.documentElement.scrollWidth") <= window[0], window
+    sea.call("Emulation.setTouchEmulationEnabled", enabled=False)
 
 
 def spoiled_labels(sea):
