@@ -62,6 +62,12 @@ pub fn Journey.stop(self) -> Stop { @stops[@position] }
 pub fn Journey.blue(self) -> Stop? {
   claim (result is none) == (@position == 0)
   claim if result is some(blue) { @stops.has(blue) and blue.count < @stop().count }
+  claim result?.count == match @yardstick {
+    some(count) if count < @stop().count => @yardstick
+    else => @stop().previous
+  }
+
+  // Once the swarm has gathered, just that many glow.
   claim if @voyage.crowd.is_at_rest {
     @voyage.crowd.count == @stop().count and @voyage.crowd.lit == (result?.count else 0)
   }
@@ -233,6 +239,8 @@ pub fn Journey.advance(edit self, seconds: F64, is_calm: Bool) {
 }
 
 fn Journey.fly_to(edit self, position: Int, yardstick: Count?) {
+  proved require yardstick == kept(yardstick, @stops)
+
   @seconds_waited = 0.0
   @visited = none
   @is_at_blue = false
@@ -243,6 +251,7 @@ fn Journey.fly_to(edit self, position: Int, yardstick: Count?) {
 fn Journey.gather(edit self, position: Int, yardstick: Count?, seconds: F64) {
   proved require 0 <= position < @stops.size
   proved require if @visited is some(number) { number <= @stops[position].count }
+  proved require yardstick == kept(yardstick, @stops)
 
   @seconds_waited = 0.0
   @position = position

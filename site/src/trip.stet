@@ -46,6 +46,8 @@ pub fn go_to(count: Count) {
 pub fn show_whole_swarm() { go_to(@stop.count) }
 
 pub fn compare_with(count: Count) {
+  claim never uses Storage.set
+
   @journey.compare_with(count)
   show_the_sea()
 }
