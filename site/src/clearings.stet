@@ -67,6 +67,8 @@ pub fn for_countable_swarm(survey: Survey, lens: Lens) -> List<Label>? {
 // The only label for a lit swarm that's framed and can be counted. Those of the groups that it's
 // part of would hide some of it, and be taken for its count.
 pub fn for_countable_blue(survey: Survey, lens: Lens) -> Label? {
+  claim if result is some(label) { label.kind == :lit and label.text == briefly(survey.lit) }
+
   size = lens.tiers[0].side * F64(survey.lit).sqrt()
   if size < least_framed_share * lens.screen.porthole.side { return none }
   if not can_count_to(survey.lit, lens) { return none }

@@ -273,6 +273,8 @@ fn marker_for(patch: Patch, lens: Lens) -> Target? {
 
 // Points out the lit swarm, if it's small enough to miss or the camera was sent to it.
 pub fn for_lit_swarm(survey: Survey, lens: Lens, is_at_blue: Bool = false) -> Label? {
+  claim if result is some(label) { label.kind == :lit and label.text == briefly(survey.lit) }
+
   size = lens.tiers[0].side * F64(survey.lit).sqrt()
   if size > 60.0 and not is_at_blue { return none }
   lit = survey.in_view().filter(patch => patch.group.last <= survey.lit)
