@@ -28,7 +28,13 @@ pub fn attach(canvas: HTMLCanvasElement) -> Renderer? {
 }
 
 // Returns the labels that it drew.
-pub fn Renderer.draw(self, lens: Lens, crowd: Crowd, visited: Count?, is_at_blue: Bool) -> List<Label> {
+pub fn Renderer.draw(
+  self,
+  lens: Lens,
+  crowd: Crowd,
+  visited: Count?,
+  is_at_blue: Bool,
+) -> List<Label> {
   // The swarm is painted once, with just the crowd's shrimp.
   claim Painter.draw.calls.size == 1
   claim before Painter.draw(_, painted) {
