@@ -1,6 +1,7 @@
-// Reads a count as people type it: "1,250", "8.2 billion", "40k" or "a thousand million".
+// Reads a count as people type it: "1,250", "8.2 billion", "40k" or "half of a million".
 import unicode
 import ./counts { Count, max_count }
+import ./fractions { Portion }
 import ./wording { Scale, small_words, tens_words }
 
 pub table Misreading | advice: Str {
@@ -54,6 +55,20 @@ fn can_follow(previous: Word, next: Word) -> Bool {
 }
 
 pub fn read_count(text: Str) -> Count fails Misreading {
+  read_without_fraction(text) catch misreading {
+    plain = unicode.trim(text).lower_ascii()
+    if not fractions.is_mentioned_in(plain) { fail misreading }
+    portion = fractions.read_portion(plain) else fail Misreading.not_a_number
+    portion_to_count(portion)
+  }
+}
+
+// The count that a part of a text makes by itself, such as what follows "half of".
+pub fn plain_count(text: Str) -> Count? {
+  read_without_fraction(text) catch _ { return none }
+}
+
+fn read_without_fraction(text: Str) -> Count fails Misreading {
   plain = unicode.trim(text).lower_ascii()
   if plain.is_empty() { fail Misreading.blank }
   if plain.starts_with("-") { fail Misreading.too_small }
@@ -118,6 +133,11 @@ fn to_count(amount: i128) -> Count fails Misreading {
   if amount > most { fail Misreading.too_large }
   if amount % one != 0 { fail Misreading.not_whole }
   Count.of(Int(amount / one)) else fail Misreading.too_small
+}
+
+fn portion_to_count(portion: Portion) -> Count fails Misreading {
+  // A third that's cut short at the last decimal place still isn't whole.
+  to_count(one * portion.base * portion.fraction.numerator / portion.fraction.denominator)
 }
 
 fn words_of(text: Str) -> List<Text> {
