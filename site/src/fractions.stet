@@ -1,6 +1,7 @@
 // Reads the everyday ways to say a number with a fraction. The text is trimmed and in lower case.
 import ./counts { Count }
-import ./reading { plain_count }
+import ./reading { plain_count, read_size }
+import ./wording { small_words, tens_words }
 
 pub table Fraction | numerator: Int | denominator: Int {
   half             | 1              | 2
@@ -10,8 +11,12 @@ pub table Fraction | numerator: Int | denominator: Int {
   three_quarters   | 3              | 4
 }
 
-// "Half of a million" is half of a base of a million.
-pub data Portion { fraction: Fraction, base: Count }
+const max_wholes = 99
+
+type Wholes = Int where 0 <= it <= max_wholes
+
+// "Two and a half billion" is two wholes and a half, of a base of a billion.
+pub data Portion { wholes: Wholes = 0, fraction: Fraction, base: Count }
 
 pub fn is_mentioned_in(text: Str) -> Bool {
   ["half", "third", "quarter"].any(name => text.contains(name))
@@ -21,9 +26,39 @@ pub fn read_portion(text: Str) -> Portion? {
   words = text.words().list()
 
   // "Two thirds of 86,400". The number keeps its own spacing, which matters in "1 000 000".
-  at = try words.find("of")
-  fraction = try read_fraction(words[..at])
-  Portion { fraction, base: try plain_count(try text.cut_text("of").1) }
+  if words.find("of") is some(at) {
+    fraction = try read_fraction(words[..at])
+    return Portion { fraction, base: try plain_count(try text.cut_text("of").1) }
+  }
+
+  // "A million and a half"
+  if words is ["a" | "one", size, "and", ..] {
+    if words[3..].join("-") is not ("a-half" | "one-half") { return none }
+    return Portion { wholes: 1, fraction: :half, base: try read_size(size) }
+  }
+
+  base = try read_size(try words.last())
+  var before = words[..words.size - 1]
+
+  // "Two and a half billion"
+  if before.find("and") is some(at) {
+    wholes = try read_wholes(before[..at])
+    return Portion { wholes, fraction: try read_fraction(before[at + 1..]), base }
+  }
+
+  // "Half a million" or "a quarter million"
+  if before is [.., "a" | "one"] { before = before[..before.size - 1] }
+  Portion { fraction: try read_fraction(before), base }
+}
+
+fn read_wholes(words: [Str]) -> Wholes? {
+  text = words.join(" ")
+
+  // Nothing fancier will do, since "a dozen and a half million" might be 12.5 or 18 million.
+  is_spelled =
+    text.replace("-", " ").words().list().all(word => small_words.has(word) or tens_words.has(word))
+  if not (is_spelled or text.bytes.all(byte => byte.is_digit())) { return none }
+  Wholes.of(try plain_count(text))
 }
 
 fn read_fraction(words: [Str]) -> Fraction? {

@@ -41,9 +41,48 @@ test "a fraction of any count, however it's written, is exact or else refused" (
   }
 }
 
+test "a fraction can come before a size" {
+  expect read_count("half a million") == 500_000
+  expect read_count("a quarter million") == 250_000
+  expect read_count("Half a dozen") == 6
+  expect read_count("half one hundred") == 50
+  expect read_count("a half a thousand") == 500
+  expect read_count("two-thirds dozen") == 8
+  expect read_count("Half a quadrillion") == 500_000_000_000_000
+}
+
+test "so can a number from 1 to 99 and a fraction" {
+  expect read_count("Two and a half billion") == 2_500_000_000
+  expect read_count("1 and three quarters million") == 1_750_000
+  expect read_count("twenty-one and a half thousand") == 21_500
+  expect read_count("twenty one and one-half thousand") == 21_500
+  expect read_count("one and a third dozen") == 16
+  expect read_count("99 and half trillion") == 99_500_000_000_000
+}
+
+test "a size and a half is half as many again" {
+  expect read_count("a million and a half") == 1_500_000
+  expect read_count("a dozen and a half") == 18
+  expect read_count("One Hundred and One-Half") == 150
+  expect read_count("A million and one") == 1_000_001
+}
+
 test "a fraction is never rounded" {
-  text = each("half of 1", "a third of a million", "two thirds of {max_count}", "half of 365")
+  text = each(
+    "half of 1",
+    "half of 365",
+    "a third of a million",
+    "two thirds of {max_count}",
+    "a third million",
+    "two and two thirds hundred",
+  )
   expect read_count(text) fails Misreading.not_whole
+}
+
+test "the sea holds no more for a fraction" {
+  text =
+    each("One and a half quadrillion", "a quadrillion and a half", "99 and two thirds quadrillion")
+  expect read_count(text) fails Misreading.too_large
 }
 
 test "a fraction can only be of a number that the field takes by itself" {
@@ -81,6 +120,25 @@ test "any other text with a fraction in it doesn't look like a number" {
     "-half of 8",
     "one and a half of 8",
     "a googol and a half",
+    "half a million and two",
+    "half a hundred thousand",
+    "half 2 million",
+    "half a k",
+    "half-a-million",
+    "a quarter-million",
+    "quarter million",
+    "two and a half",
+    "two and a half a million",
+    "zero and a half million",
+    "100 and a half million",
+    "1.5 and a half million",
+    "0.05k and a half million",
+    "five twenty and a half million",
+    "a dozen and a half million",
+    "a million and half",
+    "a million and a quarter",
+    "two million and a half",
+    "1 million and a half",
   )
   expect read_count(text) fails Misreading.not_a_number
 }

@@ -1,4 +1,4 @@
-// Reads a count as people type it: "1,250", "8.2 billion", "40k" or "half of a million".
+// Reads a count as people type it: "1,250", "8.2 billion", "40k" or "half a million".
 import unicode
 import ./counts { Count, max_count }
 import ./fractions { Portion }
@@ -136,8 +136,11 @@ fn to_count(amount: i128) -> Count fails Misreading {
 }
 
 fn portion_to_count(portion: Portion) -> Count fails Misreading {
+  Portion { wholes, fraction, base } = portion
+  amount = one * base
+
   // A third that's cut short at the last decimal place still isn't whole.
-  to_count(one * portion.base * portion.fraction.numerator / portion.fraction.denominator)
+  to_count(amount * wholes + amount * fraction.numerator / fraction.denominator)
 }
 
 fn words_of(text: Str) -> List<Text> {
@@ -159,17 +162,24 @@ fn words_of(text: Str) -> List<Text> {
   spaced.words().list().map(word => Text(word))
 }
 
+// The size that a word such as "dozen" or "million" names. An abbreviation isn't one.
+pub fn read_size(word: Str) -> Count? {
+  match word {
+    "dozen" => dozen
+    "hundred" => 100
+    else => (try Scale.from_name(word)).size
+  }
+}
+
 fn read_word(word: Str) -> Word fails Misreading {
   if small_words.find(word) is some(number) { return :spelled(number) }
   if tens_words.find(word) is some(tens) { return :spelled(tens * 10) }
-  if Scale.from_name(word) is some(scale) { return :multiplier(scale.size) }
+  if read_size(word) is some(size) { return :multiplier(size) }
   match word {
     "a" => :article
     "and" => :conjunction
     "," => :comma
     "-" => :hyphen
-    "dozen" => :multiplier(dozen)
-    "hundred" => :multiplier(100)
     "k" => :abbreviation(Scale.thousand.size)
     "m" => :abbreviation(Scale.million.size)
     "b" | "bn" => :abbreviation(Scale.billion.size)
