@@ -52,6 +52,13 @@ test "a billion days are 2,739,726 years, with 10 days left over" {
   expect sum(tab) == "2,739,726 × 365 + 10 left over" and stop_counts(tab).size == 8
 }
 
+test "half a billion goes into a billion twice" {
+  tab = open_sea()
+  add(tab, "half a billion")
+  press(tab, "Compare with 1 billion")
+  expect marked(tab) == ["500 million"] and sum(tab) == "2 × 500 million"
+}
+
 test "the largest counts are measured exactly" {
   tab = open_sea()
   tab.resize(320, 568)

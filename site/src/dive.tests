@@ -50,6 +50,16 @@ test "a number leads to the same shrimp from any swarm, and from its link" {
   expect headline(tab) == "No. 366" and portrait(tab) != first_seen
 }
 
+test "half a billion leads to the same shrimp as 500,000,000" {
+  tab = open_sea()
+  dive(tab, "half a billion")
+  expect headline(tab) == "No. 500,000,000" and tab.address() == "/?shrimp=500000000"
+  (story, first_seen) = (tab.texts(css(".story p")), portrait(tab))
+  go_to(tab, "1")
+  dive(tab, "500,000,000")
+  expect tab.texts(css(".story p")) == story and portrait(tab) == first_seen
+}
+
 test "a shrimp beyond the tour gets a swarm, which can be removed" {
   tab = open_sea()
   dive(tab, "1 quadrillion")

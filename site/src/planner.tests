@@ -1,5 +1,5 @@
 import test_tabs { BrowserTab, css, role }
-import ./driving { arrive, go_to, headline, open_sea, stop_counts }
+import ./driving { arrive, comparison, go_to, headline, open_sea, stop_counts }
 
 with test_tabs
 
@@ -189,4 +189,49 @@ test "in a short window the offer is in view, and Undo goes to the sea as adding
   tab.press_in("Undo", "enter")
   arrive(tab)
   expect tab.is_focused("10 fingers on two hands") and tab.bounding_box(css("#sea")).y == 0.0
+}
+
+test "half a million is said back in words, and listed like any other number" {
+  tab = open_sea()
+  tab.type("How many?", "half a million")
+  expect tab.is_visible("five hundred thousand")
+  tab.type("Of what?", "bees")
+  tab.click("Add to the tour")
+  arrive(tab)
+  expect tab.texts(css(".stop"))[3..6]
+    == ["86,400 seconds in a day", "500,000 bees", "1 million a stop on the way"]
+  expect headline(tab) == "500,000 shrimp"
+  expect comparison(tab)
+    == "That's about 5.8 times as many as the 86,400 glowing blue (seconds in a day)."
+}
+
+test "a number has one stop, whether it's typed with a fraction or in figures" {
+  tab = open_sea()
+  before = stop_counts(tab)
+  for text in ["a quarter million", "a quarter of a million", "One-Quarter of 1,000,000", "250k"] {
+    tab.type("How many?", text)
+    tab.click("Add to the tour")
+    arrive(tab)
+    expect stop_counts(tab) == before[..4] + ["250,000"] + before[4..]
+    expect headline(tab) == "250,000 shrimp" and tab.value("How many?") == ""
+  }
+}
+
+test "a refused fraction stays in the field, and leaves the list alone" {
+  not_a_number = "That doesn't look like a number. Try 1,250 or 2.5 million."
+  tab = open_sea()
+  before = stop_counts(tab)
+  for (text, advice) in [
+    ("One and a half quadrillion", "The sea holds up to 1 quadrillion, which is 1,000 trillion."),
+    ("a third of a million", "Shrimp only come whole, so use a whole number."),
+    ("Half of", not_a_number),
+    ("half of half a million", not_a_number),
+    ("half a million and two", not_a_number),
+    ("1/2 million", not_a_number),
+  ] {
+    tab.type("How many?", text)
+    tab.click("Add to the tour")
+    expect tab.texts(role(:alert)) == [advice] and tab.value("How many?") == text
+    expect stop_counts(tab) == before
+  }
 }
