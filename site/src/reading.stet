@@ -55,6 +55,9 @@ fn can_follow(previous: Word, next: Word) -> Bool {
 }
 
 pub fn read_count(text: Str) -> Count fails Misreading {
+  // Fractions never change the meaning of a text that's a number without them.
+  claim if read_without_fraction(text) returns count { succeeds and result == count }
+
   read_without_fraction(text) catch misreading {
     plain = unicode.trim(text).lower_ascii()
     if not fractions.is_mentioned_in(plain) { fail misreading }
@@ -136,6 +139,17 @@ fn to_count(amount: i128) -> Count fails Misreading {
 }
 
 fn portion_to_count(portion: Portion) -> Count fails Misreading {
+  // Every portion that's whole and fits the sea is taken, and none is rounded.
+  spec below = portion.fraction.denominator
+  spec above = (portion.wholes * below + portion.fraction.numerator) * portion.base
+  claim succeeds == (above % below == 0 and above <= max_count * below)
+  claim if succeeds { result * below == above }
+
+  // Whatever the fraction, "two and a bit million" is more than two million and less than three.
+  claim if succeeds {
+    portion.wholes * portion.base < result < (portion.wholes + 1) * portion.base
+  }
+
   Portion { wholes, fraction, base } = portion
   amount = one * base
 
