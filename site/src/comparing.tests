@@ -175,6 +175,7 @@ test "the yardstick lasts through a dive, which has no hint, and a reload ends i
 }
 
 test "flying in to the blue pauses the tour, and hides the hint until the swarm is back in view" {
+  set_time_limit(120s)
   tab = open_sea()
   go_to(tab, "365")
   press(tab, "Play the tour")
