@@ -24,3 +24,28 @@ All of it was on the built page, in Chromium.
 2. **Should the page say when it has reset the list?** With one bad saved entry, it shows the starting list and gives no notice. The old text is kept, as README.md says, but a parent can't get at it. The page itself was never seen to save a bad entry.
 3. **Where should the camera go when the blue that it flew in to is removed?** Go to 1 billion, press "Compare with 365" and "365 glowing blue", and remove 365. The camera stays, every shrimp in view glows, and the blue label "1 million" is above the top of the window. README.md's "Changing the list leaves the camera there, unless its own stop goes" can be read either way. It also leaves out that adding a quantity flies to that quantity.
 4. **Should more everyday fractions be read?** `half-a-million`, `quarter million` and `two million and a half` are refused, as the ticket says. A parent may well type them.
+
+## 2027-01-08, of 145dbaf
+
+This second review looked where the one above didn't. One small bug was found, in the labels. No count, tap or saved list came out wrong. The code hasn't changed, so the bug and the questions above still stand.
+
+### What was tried
+
+All of it was on the built page, in Chromium.
+- Touches on every shrimp of five swarms of up to 365, on a phone, one of them with the page scrolled. Each went to its own shrimp, and so did clicks on the number labels in close-ups up to 1 quadrillion.
+- 28 swarms of up to 999,999,999,999,999, in each of 20 windows from 280 to 1,920 pixels wide. The labels always added up, and none was off the screen or under a button. Also dense screens, very short windows and large text.
+- Two live tabs that added, removed, undid and dived at the same stop. Storage that was cleared, denied, or full and then freed.
+- Names with a NUL, half an emoji, markup or right-to-left text, before and after a reload. Held keys, and 260 quick presses of "Next shrimp", which the address kept up with.
+- Nudging a framed swarm, and scrolling in the middle of a flight.
+
+### Bug: after a small move sideways, labels hide shrimp in a swarm that's all in view
+
+- **Input:** in a 1280x800 window, with the starting list, go to 365. Drag the sea 80 pixels to the right, or give it the focus and press the left arrow once.
+- **Right answer:** no label is on a shrimp. All 365 are still in plain view, at least 70 pixels from the window's edge, and README.md says that a swarm of up to 500 "has its labels in open water while all of it is in view".
+- **What happened:** each of the three "100" labels jumps onto its group's bottom row, and covers one or two shrimp, so a child can't count a hundred there. A drag of 40 pixels is fine, and "Show all" puts it right.
+- **The blue does it too:** go to 86,400, press "365 glowing blue", and make the same move. All of the blue is still in view at the same size, so README.md says that "365" is the only label, and that none of the blue is hidden. Instead the groups' labels come back, and four that say "100" lie on blue shrimp. One of those is under the last 65, so the blue seems to be four hundreds.
+
+### For the owner to decide
+
+1. **Should steering in flight be able to leave the sea empty?** Go to 3 trillion, choose the stop for 1, and a second later scroll in one notch. The camera stops at the scale of trillions while the swarm goes on shrinking. It ends with "One shrimp rises through dark water" under a sea with no shrimp, label or marker to be seen. Stopping the camera is deliberate, and "Show all" flies on, but nothing says so. Even a scroll of one pixel stops a flight, which may be why "Show all" once seemed to fail in the review above.
+2. **Should a phone with large text be supported?** At 360x740, with the browser's text at 24 pixels, the zoom buttons cover part of the hint, and "Previous stop" and "Next stop" hang off the sides. Both arrows can still be seen.
