@@ -1,0 +1,81 @@
+// Steering by hand while the camera is in flight.
+import test_tabs { BrowserTab, TestColor, css, wait }
+import ./driving { arrive, go_to, headline, open_sea }
+
+with test_tabs
+
+fn choose(tab: BrowserTab, count: Str) { tab.click(css(".stop b", text: count)) }
+
+fn drag_30_pixels(tab: BrowserTab) {
+  tab.point_at(css("#sea"), 800.0, 300.0)
+  tab.pointer_down()
+  for x in [810.0, 820.0, 830.0] { tab.point_at(css("#sea"), x, 300.0) }
+  tab.pointer_up()
+}
+
+// Samples the porthole once the camera is at rest, with the swaying stopped.
+fn picture(tab: BrowserTab) -> List<TestColor> {
+  arrive(tab)
+  tab.set_reduced_motion(true)
+  arrive(tab)
+  List.filled_by(49, i => {
+    tab.color_at(css("#sea"), 598.0 + 70.0 * F64(i % 7), 98.0 + 70.0 * F64(i / 7))
+  })
+}
+
+fn ends_as_after_show_all(tab: BrowserTab) -> Bool {
+  at_rest = picture(tab)
+  tab.click("Show all")
+  at_rest == picture(tab)
+}
+
+test "a scroll or a drag on the way from 3 trillion to 1 ends with the shrimp in view" {
+  set_time_limit(180s)
+  (is_touring, is_scrolled) = each((false, true), (false, false), (true, true))
+  tab = open_sea()
+  go_to(tab, "3 trillion")
+  tab.set_reduced_motion(false)
+  if is_touring { tab.click("Play again") } else { choose(tab, "1") }
+  wait(1s)
+  if is_scrolled { tab.scroll_by(css("#sea"), 0.0, -100.0) } else { drag_30_pixels(tab) }
+  expect tab.is_visible("Play the tour")
+  expect ends_as_after_show_all(tab) and headline(tab) == "1 shrimp"
+}
+
+test "an arrow key on the way from a billion to 365 ends with all 365 in view" {
+  set_time_limit(120s)
+  tab = open_sea()
+  go_to(tab, "1 billion")
+  tab.set_reduced_motion(false)
+  choose(tab, "365")
+  wait(1s)
+  tab.press_in(css("#sea"), "left")
+  expect ends_as_after_show_all(tab) and headline(tab) == "365 shrimp"
+}
+
+test "so does a drag on the way up from a distant dive" {
+  set_time_limit(120s)
+  tab = open_sea(address: "/?shrimp=3000000000000")
+  tab.set_reduced_motion(false)
+  choose(tab, "365")
+  wait(333ms)
+  drag_30_pixels(tab)
+  expect ends_as_after_show_all(tab) and headline(tab) == "365 shrimp"
+}
+
+test "a drag on the way from 365 to a billion stops the camera inside the swarm" {
+  set_time_limit(120s)
+  tab = open_sea()
+  go_to(tab, "1 billion")
+  framed = picture(tab)
+  go_to(tab, "365")
+  tab.set_reduced_motion(false)
+  choose(tab, "1 billion")
+  wait(1s)
+  drag_30_pixels(tab)
+  stopped = picture(tab)
+  expect headline(tab) == "1,000,000,000 shrimp"
+  expect stopped != framed and stopped.any(color => color.r > 120 or color.g > 120)
+  tab.click("Show all")
+  expect picture(tab) == framed
+}
