@@ -1,3 +1,5 @@
+import ./geometry { Square }
+
 // With so few numbers, random steps often name the same one. Some are a thousandfold apart.
 table Number | count: Count {
   one        | 1
@@ -188,4 +190,75 @@ test "a removed thousand that stays as a stop on the way stays the yardstick" {
   journey.compare_with(1_000)
   _ = journey.follow([unnamed(:billions)])
   expect journey.yardstick == 1_000 and journey.blue()?.reason == :inserted
+}
+
+type Gesture = drag(x: i8, y: i8) | scroll(x: i8, y: i8, is_inward: Bool) | press(is_inward: Bool)
+
+// Something is chosen, and a moment later there's a gesture.
+data Interruption { step: Step, plays: Bool, tenths: u8, gestures: List<Gesture> }
+
+fn make(edit journey: Journey, gesture: Gesture) {
+  match gesture {
+    :drag(x, y) => journey.steer(Point {}, Point { x: F64(x), y: F64(y) }.times(0.002), 1.0)
+    :scroll(x, y, is_inward) => {
+      pivot = Point { x: F64(x), y: F64(y) }.times(0.005)
+      journey.steer(pivot, Point {}, if is_inward { 1.25 } else { 0.8 })
+    }
+    :press(is_inward) => journey.zoom(if is_inward { 4.0 } else { 0.25 })
+  }
+}
+
+// Whether the views differ by less than this share of their side.
+fn are_within(share: F64, a: Square, b: Square) -> Bool {
+  a.center.distance_to(b.center) < share * a.side and (b.side - a.side).abs() < share * a.side
+}
+
+// Leaves the camera alone until it's at rest, and watches it all the way.
+fn resting_place(take voyage: Voyage) -> Square {
+  for _ in 0..13 * 30 {
+    before = voyage.view
+    voyage.advance(1.0 / 30.0)
+    expect are_within(0.25, before, voyage.view)
+  }
+
+  expect voyage.has_arrived()
+  voyage.view
+}
+
+// Presses "Show all", and then tries to pinch and drag the camera to this view.
+fn can_steer_to(view: Square, take journey: Journey) -> Bool {
+  journey.go_to(journey.stop().count)
+  journey.advance(0.0, true)
+  var voyage = copy journey.voyage
+  shift = voyage.view.center.minus(view.center).times(1.0 / voyage.view.side)
+  voyage.steer(Point {}, shift, voyage.view.side / view.side)
+  are_within(1e-6, view, voyage.view)
+}
+
+test "however a flight is interrupted, the camera glides to rest where it could be steered to" (
+  interruptions: List<Interruption>,
+) {
+  set_time_limit(120s)
+  var model = Model { chosen: Number.all.map(unnamed) }
+  var journey = Journey(model.chosen)
+  for Interruption { step, plays, tenths, gestures } in interruptions {
+    take_step(edit journey, edit model, step)
+    if plays { journey.play_or_pause() }
+    for gesture in gestures {
+      journey.advance(F64(tenths % 50) / 10.0, false)
+      (grabbed, count) = (journey.voyage.view, journey.stop().count)
+      was_flying = resting_place(journey.voyage) != grabbed
+      make(edit journey, gesture)
+      expect not journey.is_playing and are_within(0.4, grabbed, journey.voyage.view)
+
+      rest = resting_place(journey.voyage)
+      if was_flying { expect can_steer_to(rest, journey) }
+
+      // A drag or a scroll stops the camera, or else it ends up showing the whole swarm.
+      if gesture is :press(_) or rest == journey.voyage.view { continue }
+      frame = camera.framing(journey.stop().count)
+      expect rest.center == frame.center and rest.side >= frame.side and not journey.is_at_blue
+      expect journey.stop().count != count or not can_steer_to(grabbed, journey)
+    }
+  }
 }
