@@ -9,6 +9,9 @@ const closest_side = 1.0
 // How many times as wide as the swarm's own frame the view can be made.
 const furthest_zoom = 1.6
 
+// How far the view can be dragged from the middle of that frame, as a share of its side.
+const furthest_drag = 0.7
+
 pub type Voyage {
   pub readonly view: Square,
   pub readonly crowd: Crowd,
@@ -55,20 +58,47 @@ fn Voyage.destination(self) -> Square { @flight?.to else @view }
 
 // Zooms by a flight. It goes on from where any other was headed, so that quick presses add up.
 pub fn Voyage.glide(edit self, scale: F64) {
-  _ = @fly_to(@steered(@destination(), Point {}, Point {}, scale))
+  view = @steered(@destination(), Point {}, Point {}, scale)
+  if @would_strand(view) { @fly_on(scale) } else { _ = @fly_to(view) }
 }
 
-// Takes over from any flight. The sea moves by `shift`, and then grows by `scale` about `pivot`.
-// Both are in shares of the view's side, and `pivot` is from its center.
-pub fn Voyage.steer(edit self, pivot: Point, shift: Point, scale: F64) {
+// The sea moves by `shift`, and then grows by `scale` about `pivot`. Both are in shares of the
+// view's side, and `pivot` is from its center. This takes over from any flight, unless that would
+// strand the camera. Then it flies on to the whole swarm, and this returns false.
+pub fn Voyage.steer(edit self, pivot: Point, shift: Point, scale: F64) -> ignorable Bool {
+  view = @steered(@view, pivot, shift, scale)
+  if @would_strand(view) {
+    @fly_on(scale)
+    return false
+  }
+
   @flight = none
-  @view = @steered(@view, pivot, shift, scale)
+  @view = view
+  true
+}
+
+// Whether ending a flight at this view would leave the camera where it can't be steered to.
+fn Voyage.would_strand(self, view: Square) -> Bool {
+  // A view that's right at a limit may have been rounded a hair past it.
+  side = (1.0 + 1e-9) * @frame.side
+  is_too_wide = view.side > furthest_zoom * side
+  is_too_far = view.center.distance_to(@frame.center) > furthest_drag * side
+  @flight is not none and (is_too_wide or is_too_far)
+}
+
+// Heads for the whole swarm. Backing out widens that view, so it still leads to the next swarm.
+fn Voyage.fly_on(edit self, scale: F64) {
+  side = (@destination().side / scale).clamp(@frame.side, furthest_zoom * @frame.side)
+  whole = Square { ..@frame, side }
+
+  // A flight starts slowly, so a long drag would stall one that began afresh at each move.
+  if @destination() != whole { _ = @fly_to(whole) }
 }
 
 fn Voyage.steered(self, view: Square, pivot: Point, shift: Point, scale: F64) -> Square {
   // A flight may have left the view beyond the limits. It then can't go further, but doesn't jump.
   side = (view.side / scale).clamp(closest_side, max(furthest_zoom * @frame.side, view.side))
-  leash = max(0.7 * @frame.side, view.center.distance_to(@frame.center))
+  leash = max(furthest_drag * @frame.side, view.center.distance_to(@frame.center))
 
   wanted = view.center.plus(pivot.minus(shift).times(view.side)).minus(pivot.times(side))
   overshoot = max(wanted.distance_to(@frame.center) / leash, 1.0)

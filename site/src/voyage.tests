@@ -29,16 +29,34 @@ test "the swarm can't be lost by zooming or dragging" {
   expect voyage.view.center.distance_to(camera.framing(1000).center) < voyage.view.side / 2.0
 }
 
-test "grabbing a flight stops the camera where it is, and the crowd carries on" {
-  var voyage = at_swarm(1_000_000_000)
-  seconds = voyage.fly_to(camera.framing(10))
-  voyage.gather(10, 1, seconds)
+fn leaving(from: Count, to: Count) -> Voyage {
+  var voyage = at_swarm(from)
+  seconds = voyage.fly_to(camera.framing(to))
+  voyage.gather(to, 1, seconds)
+  voyage
+}
+
+test "grabbing a flight in reach of its swarm stops the camera there, and the crowd carries on" {
+  var voyage = leaving(10, 1_000_000_000)
   voyage.advance(1.0)
   grabbed = voyage.view
   voyage.steer(Point {}, Point {}, 1.0)
   voyage.advance(20.0)
   expect voyage.view.side == grabbed.side and voyage.view.center.distance_to(grabbed.center) < 0.001
-  expect voyage.crowd.count == 10
+  expect voyage.crowd.count == 1_000_000_000
+}
+
+test "further out, a flight goes on as if untouched, however long the drag is" {
+  var voyage = leaving(1_000_000_000, 10), untouched = leaving(1_000_000_000, 10)
+  for _ in 0..180 {
+    voyage.steer(Point {}, Point { x: 0.01 }, 1.0)
+    voyage.advance(1.0 / 60.0)
+    untouched.advance(1.0 / 60.0)
+    expect voyage.view == untouched.view
+  }
+
+  voyage.advance(20.0)
+  expect voyage.view == camera.framing(10) and voyage.crowd.count == 10
 }
 
 type Move =
