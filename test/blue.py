@@ -2,7 +2,7 @@
 """The blue shrimp have to be the caption's number, at their true size, and easy to fly in to."""
 import math
 
-from support.sea import WINDOWS, open_sea, overlap
+from support.sea import WINDOWS, distance, open_sea, overlap
 
 
 def drawn(sea):
@@ -31,6 +31,20 @@ def tap_blue_label(sea, text):
 
 def is_at(a, b):
     return math.hypot(a["x"] - b["x"], a["y"] - b["y"]) < 0.01
+
+
+def a_nudged_blue_keeps_its_one_label_until_it_leaves_the_view(sea):
+    sea.go_to(86_400)
+    sea.press("365 glowing blue")
+    sea.drag(80)
+    frame, pill = drawn(sea), blue_pill(sea, "365")
+    assert len(frame["labels"]) == 1 and len(frame["blue"]) == 365, frame["labels"]
+    assert all(distance(pill, it["x"], it["y"]) > 0.45 * frame["shrimp"][0]["size"] for it in frame["blue"])
+
+    sea.drag(400)
+    frame = drawn(sea)
+    assert 120 < sum(it["x"] < 1280 for it in frame["blue"]) < 240
+    assert "100" in [label["text"] for label in frame["labels"]]
 
 
 def a_year_in_a_billion_is_a_speck_until_it_is_flown_to(sea):
@@ -115,6 +129,7 @@ def nothing_hides_the_blue_label_in_any_window(sea):
 
 
 with open_sea() as sea:
+    a_nudged_blue_keeps_its_one_label_until_it_leaves_the_view(sea)
     a_year_in_a_billion_is_a_speck_until_it_is_flown_to(sea)
     the_yardstick_glows_at_every_larger_stop(sea)
     the_last_shrimp_of_the_yardstick_glows_and_the_next_does_not(sea)

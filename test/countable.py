@@ -5,9 +5,10 @@ from support.sea import WINDOWS, distance, open_sea, overlap
 BLUE = "#6ff5ea"
 
 
-def check_swarm(sea, count):
+def check_swarm(sea, count, move=lambda: None):
     sea.run("recorded.looksUnderPills = true")
     sea.go_to(count)
+    move()
     frame, width, covers = sea.frame(), sea.run("innerWidth"), sea.covers()
     assert len(frame["shrimp"]) == count
     total = 0
@@ -34,6 +35,17 @@ def a_year_and_a_piano_can_be_counted(sea):
         check_swarm(sea, 88)
 
 
+def so_can_they_after_a_nudge(sea):
+    sea.resize(1280, 800)
+    sea.show(10, 365)
+    for move in [lambda: sea.drag(80), lambda: sea.drag(-120), sea.press_left_arrow]:
+        check_swarm(sea, 365, move)
+        assert sorted(label["text"] for label in sea.frame()["labels"]) == ["100", "100", "100", "65"]
+    sea.show(10, 88, 365)
+    for across in [120, -120]:
+        check_swarm(sea, 88, lambda: sea.drag(across))
+
+
 def so_can_other_swarms_in_any_window(sea):
     counts = [2, 4, 10, 13, 37, 71, 100, 101, 188, 402, 500]
     sea.show(*counts)
@@ -45,4 +57,5 @@ def so_can_other_swarms_in_any_window(sea):
 
 with open_sea() as sea:
     a_year_and_a_piano_can_be_counted(sea)
+    so_can_they_after_a_nudge(sea)
     so_can_other_swarms_in_any_window(sea)

@@ -104,6 +104,21 @@ class Sea:
             self.call("Input.dispatchMouseEvent", type=step, x=x, y=y, button="left", clickCount=1)
         self.settle()
 
+    def drag(self, across, down=0):
+        """Drags the sea by this many pixels, from the middle of the porthole."""
+        box = self.run("document.getElementById('porthole').getBoundingClientRect().toJSON()")
+        x, y = box["x"] + box["width"] / 2, box["y"] + box["height"] / 2
+        for step, share in [("mousePressed", 0), ("mouseMoved", 0.5), ("mouseMoved", 1), ("mouseReleased", 1)]:
+            self.call("Input.dispatchMouseEvent", type=step, x=x + share * across, y=y + share * down,
+                      button="left", clickCount=1)
+        self.settle()
+
+    def press_left_arrow(self):
+        self.run("document.getElementById('sea').focus()")
+        for step in ["keyDown", "keyUp"]:
+            self.call("Input.dispatchKeyEvent", type=step, key="ArrowLeft", code="ArrowLeft")
+        self.settle()
+
     def frame(self):
         """What the latest frame drew, as recorder.js describes it."""
         return self.run("recorded.frame")
