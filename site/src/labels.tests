@@ -212,18 +212,22 @@ const outline = [
   (-0.05, 0.41), (0.0, 0.37), (0.025, 0.3), (0.025, 0.24), (0.3, -0.13),
 ]
 
-fn hides_body(label: Label, shrimp: Patch, lens: Lens) -> Bool {
-  if label.distance_to(shrimp.at) > lens.size(0) { return false }
+fn body(shrimp: Patch, lens: Lens) -> List<Point> {
   look = character.look(shrimp.group.first)
   (cos, sin) = (look.tilt.cos(), look.tilt.sin())
-  label.distance_to(shrimp.at) < 0.0 or outline.any(((x, y)) => {
+  [shrimp.at] + outline.map(((x, y)) => {
     turned = Point {
       x: (x * cos + y * sin) * if look.faces_left { -1.0 } else { 1.0 },
       y: y * cos - x * sin,
     }
 
-    label.distance_to(shrimp.at.plus(turned.times(1.15 * lens.size(0)))) < 0.0
+    shrimp.at.plus(turned.times(1.15 * lens.size(0)))
   })
+}
+
+fn hides_body(label: Label, shrimp: Patch, lens: Lens) -> Bool {
+  label.distance_to(shrimp.at) <= lens.size(0)
+    and body(shrimp, lens).any(point => label.distance_to(point) < 0.0)
 }
 
 const laptop = screen_of(1280.0, 800.0, Point { x: 808.0, y: 308.0 }, 616.0)
@@ -388,5 +392,140 @@ test "so has one blue shrimp in a swarm of up to 500, unless it's over 20 pixels
     lens = Lens(camera.framing(count), screen)
     if lens.size(0) > 20.0 { continue }
     expect blue_label(for_frame(Survey(count, 1, lens), lens)).target?.at == find(1, lens).at
+  }
+}
+
+data Edges { left: F64, top: F64, right: F64, bottom: F64 }
+
+fn edges(left: F64, top: F64, right: F64, bottom: F64) -> Edges {
+  Edges { left, top, right, bottom }
+}
+
+// The page in four windows, with the list or the title, the caption, the hint and the buttons.
+const layouts: List<(Screen, List<Edges>)> = [
+  (
+    laptop,
+    [
+      edges(0, 0, 336, 800), edges(336, 616, 1280, 800), edges(348, 12, 532, 61),
+      edges(1168, 576, 1272, 608),
+    ],
+  ),
+  (
+    tall_phone,
+    [
+      edges(0, 0, 390, 78), edges(0, 526, 390, 749), edges(12, 482, 196, 521),
+      edges(278, 486, 382, 518),
+    ],
+  ),
+  (
+    sideways_phone,
+    [
+      edges(0, 0, 568, 78), edges(0, 238, 568, 441), edges(12, 90, 196, 139),
+      edges(456, 198, 560, 230),
+    ],
+  ),
+  (
+    screen_of(844.0, 390.0, Point { x: 665.0, y: 171.0 }, 342.0),
+    [
+      edges(0, 0, 486, 58), edges(0, 58, 486, 390), edges(498, 346, 682, 386),
+      edges(732, 350, 836, 382),
+    ],
+  ),
+]
+
+fn shows(at: Point, screen: Screen, covers: [Edges]) -> Bool {
+  0.0 <= at.x <= screen.width
+    and 0.0 <= at.y <= screen.height
+    and not covers.any(it => it.left < at.x < it.right and it.top < at.y < it.bottom)
+}
+
+fn shows_whole(label: Label, screen: Screen, covers: [Edges]) -> Bool {
+  (across, down) = (label.width() / 2.0, height / 2.0)
+  [(across, 0.0), (-across, 0.0), (0.0, down), (0.0, -down)].all(((x, y)) => {
+    shows(label.at.plus(Point { x, y }), screen, covers)
+  })
+}
+
+// Zooms a framed swarm, and drags it one way for as long as all its shrimp are whole and in view.
+// Returns the lenses at the start, the middle and the end of that.
+fn dragged(count: Count, zoom: F64, seed: u32, screen: Screen, covers: [Edges]) -> List<Lens> {
+  frame = camera.framing(count)
+  angle = 6.3 * noise(seed, 2)
+  step = Point { x: angle.cos(), y: angle.sin() }.times(0.02 * frame.side)
+  var all = List<Lens>()
+  for steps in 0..=35 {
+    view = Square { center: frame.center.plus(step.times(F64(steps))), side: frame.side / zoom }
+    lens = Lens(view, screen, time: 100.0 * noise(seed, 3))
+    is_in_view = shrimp_up_to(count, lens).all(shrimp => {
+      body(shrimp, lens).all(point => shows(point, screen, covers))
+    })
+
+    if is_in_view { all.push(lens) } else if not all.is_empty() { break }
+  }
+
+  if all.size <= 3 { all } else { [all[0], all[all.size / 2], all[all.size - 1]] }
+}
+
+fn shrimp_up_to(count: Count, lens: Lens) -> List<Patch> {
+  var all: List<Patch> = [lens.place_swarm(groups.swarm(count))]
+  while all[0].group.level > 0 {
+    all = all.flat_map(whole => whole.group.parts().map(part => lens.place_part(whole, part)))
+  }
+
+  all
+}
+
+// Small swarms are drawn as often as large ones.
+fn up_to_500(seed: u32) -> Count { 501.0.pow(noise(seed, 0)).to_int_clamped(low: 1, high: 500) }
+
+test "wherever a swarm of up to 500 is all in view, its labels are too, add up and hide no shrimp" (
+  seed: u32,
+) {
+  set_time_limit(300s)
+  count = up_to_500(seed)
+  (screen, covers) = layouts[seed % 4]
+  for lens in dragged(count, 0.625 + 0.8 * noise(seed, 1), seed, screen, covers) {
+    shrimp = shrimp_up_to(count, lens)
+    all = for_frame(Survey(count, min(10, count - 1), lens), lens)
+    var total = 0
+    for label in all {
+      expect not shrimp.any(it => hides_body(label, it, lens))
+      expect shows_whole(label, screen, covers)
+      if label.kind == :lit { continue }
+      total += if label.kind == :shrimp { 1 } else { reading.read_count(label.text) }
+    }
+
+    expect total == count
+  }
+}
+
+test "nor do they hide one during a visit, when a close-up still has the visited shrimp's number" (
+  seed: u32,
+) {
+  set_time_limit(300s)
+  count = up_to_500(seed)
+  (screen, covers) = layouts[seed % 4]
+  for lens in dragged(count, 0.625 + 0.8 * noise(seed, 1), seed, screen, covers) {
+    shrimp = shrimp_up_to(count, lens)
+    visited = shrimp[seed / 4 % count]
+    all = for_frame(Survey(count, 0, lens), lens, visited)
+    for label in all { expect not shrimp.any(it => hides_body(label, it, lens)) }
+    if not is_close_up(visited, lens) { continue }
+    expect all[0].text == "No. {visited.group.first}" and shows_whole(all[0], screen, covers)
+    expect all.all(label => label.distance_to(visited.at) > 0.58 * lens.size(0) + 1.0)
+  }
+}
+
+test "wherever a blue of up to 500 is all in view, its count is the only label, and hides none" (
+  seed: u32,
+) {
+  set_time_limit(300s)
+  lit = up_to_500(seed)
+  (screen, covers) = layouts[seed % 4]
+  for lens in dragged(lit, 1.0 + 0.4 * noise(seed, 1).powi(3), seed, screen, covers) {
+    all = flown_to_blue(lit + [1, 12, 1000][seed / 4 % 3], lit, lens)
+    label = blue_label(all)
+    expect all.size == 1 and label.text == "{lit}" and shows_whole(label, screen, covers)
+    expect not shrimp_up_to(lit, lens).any(shrimp => hides_body(label, shrimp, lens))
   }
 }
