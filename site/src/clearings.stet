@@ -4,7 +4,7 @@
 // about or come and go while the camera is still.
 import math
 import ./counts { Count, Level, top_level }
-import ./geometry { Point, Square }
+import ./geometry { Point, Square, rectangle_at }
 import ./groups { Group }
 import ./labels { Label, Target, height }
 import ./lens { Lens, Patch }
@@ -20,6 +20,9 @@ const least_framed_share = 0.4
 const body_radius = 0.52
 const body_rise = 0.04
 
+// And it sticks out of every side of a square this wide, so it isn't all in view unless that is.
+const body_core = 0.3
+
 // The ways in which a label can be beside something. The first is below it.
 const sides: List<Point> = List.filled_by(8, i => {
   angle = F64(i) * math.tau / 8.0
@@ -28,40 +31,54 @@ const sides: List<Point> = List.filled_by(8, i => {
 
 data Disc { at: Point, radius: F64 }
 
-// Labels keep off the discs, which begin with the shrimp's bodies, and stay within the bounds.
+// Where labels may go: in the porthole, or anywhere that they can be seen.
+type Range = porthole | screen
+
+// Labels keep off the discs, which begin with the shrimp's bodies, and stay in sight and in range.
 data Water {
   still: Lens,
   shrimp: List<Patch>,
   sway: F64,  // How far a shrimp can stray from where it is in `still`, apart from its whole swarm.
+  drift: F64,  // How far the whole swarm can stray, both across and down.
   discs: List<Disc>,
-  bounds: Square,
+  range: Range,
   placed: List<Label> = [],
 }
 
-// Whether the swarm is small enough, and all in the porthole.
-pub fn is_countable(survey: Survey, lens: Lens) -> Bool { can_count_to(survey.covered, lens) }
+// Whether the swarm is small enough, and all in view.
+pub fn is_countable(survey: Survey, lens: Lens) -> Bool {
+  not ranges_for(survey.covered, lens).is_empty()
+}
 
-fn can_count_to(count: Int, lens: Lens) -> Bool {
-  if not (1 <= count <= largest_countable) { return false }
+// Where to look for room for a swarm's labels, best first. There are none if it can't be counted.
+fn ranges_for(count: Int, lens: Lens) -> List<Range> {
+  if not (1 <= count <= largest_countable) { return [] }
+  seats = groups_of(count, 0, lens.without_sway()).map(shrimp => shrimp.at)
   Square { center, side } = lens.screen.porthole
-  groups_of(count, 0, lens.without_sway()).all(shrimp => {
-    max((shrimp.at.x - center.x).abs(), (shrimp.at.y - center.y).abs()) < side / 2.0
-  })
+  if seats.all(at => max((at.x - center.x).abs(), (at.y - center.y).abs()) < side / 2.0) {
+    return [:porthole, :screen]
+  }
+
+  // A shrimp that could sway into view counts as in view, which may make this side negative.
+  var core = body_core * lens.size(0)
+  for level in 0..=top_level { core -= 2.0 * lens.sway(level) }
+  if seats.all(at => lens.screen.shows(rectangle_at(at, core, core))) { [:screen] } else { [] }
 }
 
 // Labels the smallest groups that all have room, and then the lit swarm if that has.
-pub fn for_countable_swarm(survey: Survey, lens: Lens) -> List<Label>? {
-  if not is_countable(survey, lens) { return none }
-  swarm = groups.swarm(survey.covered)
-  for level in min(labels.level_with_room(swarm.last, lens), swarm.level)..=swarm.level {
-    var water = around(swarm, lens)
-    if water.label_groups(groups_of(swarm.last, level, water.still)) {
-      water.label_lit_swarm(Survey(swarm.last, survey.lit, water.still))
-      return water.placed.map(label => water.as_it_sways(label, lens.place_swarm(swarm), lens))
+pub fn for_countable_swarm(survey: Survey, lens: Lens) -> List<Label> {
+  for range in ranges_for(survey.covered, lens) {
+    swarm = groups.swarm(survey.covered)
+    for level in min(labels.level_with_room(swarm.last, lens), swarm.level)..=swarm.level {
+      var water = around(swarm, lens, range)
+      if water.label_groups(groups_of(swarm.last, level, water.still)) {
+        water.label_lit_swarm(Survey(swarm.last, survey.lit, water.still))
+        return water.placed.map(label => water.as_it_sways(label, lens.place_swarm(swarm), lens))
+      }
     }
   }
 
-  none
+  []
 }
 
 // The only label for a lit swarm that's framed and can be counted. Those of the groups that it's
@@ -71,30 +88,34 @@ pub fn for_countable_blue(survey: Survey, lens: Lens) -> Label? {
 
   size = lens.tiers[0].side * F64(survey.lit).sqrt()
   if size < least_framed_share * lens.screen.porthole.side { return none }
-  if not can_count_to(survey.lit, lens) { return none }
 
-  // Unless the larger swarm can be counted too, there may be no open water but what it's in.
-  swarm = groups.swarm(if is_countable(survey, lens) { survey.covered } else { survey.lit })
-  var water = around(swarm, lens)
-  top = water.bounds.center.minus(Point { y: water.bounds.side / 2.0 })
+  porthole = lens.screen.porthole
+  top = porthole.center.minus(Point { y: porthole.side / 2.0 })
   wanted = Label { text: briefly(survey.lit), at: top, kind: :lit }
-  if not water.place(wanted, copy water.discs) { return none }
+  for range in ranges_for(survey.lit, lens) {
+    // Unless the larger swarm can be counted too, there may be no open water but what it's in.
+    swarm = groups.swarm(if is_countable(survey, lens) { survey.covered } else { survey.lit })
+    var water = around(swarm, lens, range)
+    if not water.place(wanted, copy water.discs) { continue }
 
-  at = water.placed[0].at
-  nearest = try water.shrimp[..survey.lit].min_by(it => it.at.distance_to(at).ordered_bits())
-  aim = nearest.at.toward(at, 0.4 * lens.size(0) / nearest.at.distance_to(at))
-  label = Label { ..wanted, at, target: Target { at: aim, first: nearest.group.first } }
-  water.as_it_sways(label, lens.place_swarm(swarm), lens)
+    at = water.placed[0].at
+    nearest = try water.shrimp[..survey.lit].min_by(it => it.at.distance_to(at).ordered_bits())
+    aim = nearest.at.toward(at, 0.4 * lens.size(0) / nearest.at.distance_to(at))
+    label = Label { ..wanted, at, target: Target { at: aim, first: nearest.group.first } }
+    return water.as_it_sways(label, lens.place_swarm(swarm), lens)
+  }
+
+  none
 }
 
-fn around(swarm: Group, lens: Lens) -> Water {
+fn around(swarm: Group, lens: Lens, range: Range) -> Water {
   // Labels go along with the whole swarm, so only the sway within it can bring a shrimp nearer.
-  var sway = 0.0, porthole = copy lens.screen.porthole
+  var sway = 0.0, drift = 0.0
   for level in 0..=top_level {
     if level < swarm.level {
       sway += 2.0.sqrt() * lens.sway(level)
     } else {
-      porthole.side -= 2.0 * lens.sway(level)
+      drift += lens.sway(level)
     }
   }
 
@@ -105,7 +126,7 @@ fn around(swarm: Group, lens: Lens) -> Water {
     radius: body_radius * lens.size(0) + sway,
   })
 
-  Water { still, shrimp, sway, discs, bounds: porthole }
+  Water { still, shrimp, sway, drift, discs, range }
 }
 
 fn groups_of(count: Count, level: Level, lens: Lens) -> List<Patch> {
@@ -161,8 +182,10 @@ fn Water.place(edit self, label: Label, beside: [Disc]) -> Bool {
 
 // `half` is half of the length of the pill's spine.
 fn Water.is_clear(self, at: Point, half: F64) -> Bool {
-  out = at.minus(@bounds.center)
-  max(out.x.abs() + half, out.y.abs()) + height / 2.0 <= @bounds.side / 2.0
+  Square { center, side } = @still.screen.porthole
+  swept = rectangle_at(at, 2.0 * (half + @drift) + height, 2.0 * @drift + height)
+  (@range == :screen or rectangle_at(center, side, side).encloses(swept))
+    and @still.screen.shows(swept)
     and @discs.all(disc => {
       (x, y) = (max((disc.at.x - at.x).abs() - half, 0.0), disc.at.y - at.y)
       reach = disc.radius + height / 2.0

@@ -58,6 +58,26 @@ pub fn side(level: Level) -> F64 { F64(capacity(level)).sqrt() }
 
 pub data Square { center: Point, side: F64 }
 
+pub data Rectangle { left: F64, top: F64, right: F64, bottom: F64 }
+
+pub fn rectangle_at(center: Point, width: F64, height: F64) -> Rectangle {
+  (across, down) = (width / 2.0, height / 2.0)
+  Rectangle {
+    left: center.x - across,
+    top: center.y - down,
+    right: center.x + across,
+    bottom: center.y + down,
+  }
+}
+
+pub fn Rectangle.encloses(self, other: Rectangle) -> Bool {
+  @left <= other.left and other.right <= @right and @top <= other.top and other.bottom <= @bottom
+}
+
+pub fn Rectangle.overlaps(self, other: Rectangle) -> Bool {
+  @left < other.right and other.left < @right and @top < other.bottom and other.top < @bottom
+}
+
 // A square that fits closely around a swarm.
 pub fn bounds(count: Count) -> Square {
   var pieces: List<Group> = [groups.swarm(count)]

@@ -125,7 +125,8 @@ fn choose(survey: Survey, lens: Lens, visited: Patch?, is_at_blue: Bool) -> List
   }
 
   if is_at_blue and clearings.for_countable_blue(survey, lens) is some(label) { return [label] }
-  clearings.for_countable_swarm(survey, lens) else for_swarm(survey, lens, is_at_blue)
+  if clearings.is_countable(survey, lens) { return clearings.for_countable_swarm(survey, lens) }
+  for_swarm(survey, lens, is_at_blue)
 }
 
 fn is_close_up(shrimp: Patch, lens: Lens) -> Bool {

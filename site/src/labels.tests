@@ -1,6 +1,6 @@
 import ./camera
 import ./character
-import ./geometry { Square }
+import ./geometry { Rectangle, Square }
 import ./lens { Screen }
 import ./noise { noise }
 import ./picking
@@ -395,60 +395,58 @@ test "so has one blue shrimp in a swarm of up to 500, unless it's over 20 pixels
   }
 }
 
-data Edges { left: F64, top: F64, right: F64, bottom: F64 }
-
-fn edges(left: F64, top: F64, right: F64, bottom: F64) -> Edges {
-  Edges { left, top, right, bottom }
+fn edges(left: F64, top: F64, right: F64, bottom: F64) -> Rectangle {
+  Rectangle { left, top, right, bottom }
 }
 
 // The page in four windows, with the list or the title, the caption, the hint and the buttons.
-const layouts: List<(Screen, List<Edges>)> = [
-  (
-    laptop,
-    [
+const layouts: List<Screen> = [
+  Screen {
+    ..laptop,
+    covers: [
       edges(0, 0, 336, 800), edges(336, 616, 1280, 800), edges(348, 12, 532, 61),
       edges(1168, 576, 1272, 608),
     ],
-  ),
-  (
-    tall_phone,
-    [
+  },
+  Screen {
+    ..tall_phone,
+    covers: [
       edges(0, 0, 390, 78), edges(0, 526, 390, 749), edges(12, 482, 196, 521),
       edges(278, 486, 382, 518),
     ],
-  ),
-  (
-    sideways_phone,
-    [
+  },
+  Screen {
+    ..sideways_phone,
+    covers: [
       edges(0, 0, 568, 78), edges(0, 238, 568, 441), edges(12, 90, 196, 139),
       edges(456, 198, 560, 230),
     ],
-  ),
-  (
-    screen_of(844.0, 390.0, Point { x: 665.0, y: 171.0 }, 342.0),
-    [
+  },
+  Screen {
+    ..screen_of(844.0, 390.0, Point { x: 665.0, y: 171.0 }, 342.0),
+    covers: [
       edges(0, 0, 486, 58), edges(0, 58, 486, 390), edges(498, 346, 682, 386),
       edges(732, 350, 836, 382),
     ],
-  ),
+  },
 ]
 
-fn shows(at: Point, screen: Screen, covers: [Edges]) -> Bool {
+fn shows(at: Point, screen: Screen) -> Bool {
   0.0 <= at.x <= screen.width
     and 0.0 <= at.y <= screen.height
-    and not covers.any(it => it.left < at.x < it.right and it.top < at.y < it.bottom)
+    and not screen.covers.any(it => it.left < at.x < it.right and it.top < at.y < it.bottom)
 }
 
-fn shows_whole(label: Label, screen: Screen, covers: [Edges]) -> Bool {
+fn shows_whole(label: Label, screen: Screen) -> Bool {
   (across, down) = (label.width() / 2.0, height / 2.0)
   [(across, 0.0), (-across, 0.0), (0.0, down), (0.0, -down)].all(((x, y)) => {
-    shows(label.at.plus(Point { x, y }), screen, covers)
+    shows(label.at.plus(Point { x, y }), screen)
   })
 }
 
 // Zooms a framed swarm, and drags it one way for as long as all its shrimp are whole and in view.
 // Returns the lenses at the start, the middle and the end of that.
-fn dragged(count: Count, zoom: F64, seed: u32, screen: Screen, covers: [Edges]) -> List<Lens> {
+fn dragged(count: Count, zoom: F64, seed: u32, screen: Screen) -> List<Lens> {
   frame = camera.framing(count)
   angle = 6.3 * noise(seed, 2)
   step = Point { x: angle.cos(), y: angle.sin() }.times(0.02 * frame.side)
@@ -456,9 +454,8 @@ fn dragged(count: Count, zoom: F64, seed: u32, screen: Screen, covers: [Edges]) 
   for steps in 0..=35 {
     view = Square { center: frame.center.plus(step.times(F64(steps))), side: frame.side / zoom }
     lens = Lens(view, screen, time: 100.0 * noise(seed, 3))
-    is_in_view = shrimp_up_to(count, lens).all(shrimp => {
-      body(shrimp, lens).all(point => shows(point, screen, covers))
-    })
+    is_in_view = shrimp_up_to(count, lens)
+      .all(shrimp => { body(shrimp, lens).all(point => shows(point, screen)) })
 
     if is_in_view { all.push(lens) } else if not all.is_empty() { break }
   }
@@ -482,15 +479,17 @@ test "wherever a swarm of up to 500 is all in view, its labels are too, add up a
   seed: u32,
 ) {
   set_time_limit(300s)
-  count = up_to_500(seed)
-  (screen, covers) = layouts[seed % 4]
-  for lens in dragged(count, 0.625 + 0.8 * noise(seed, 1), seed, screen, covers) {
+
+  // A lone shrimp is labeled only during a visit, which the next test has.
+  count = max(2, up_to_500(seed))
+  screen = layouts[seed % 4]
+  for lens in dragged(count, 0.625 + 0.8 * noise(seed, 1), seed, screen) {
     shrimp = shrimp_up_to(count, lens)
     all = for_frame(Survey(count, min(10, count - 1), lens), lens)
     var total = 0
     for label in all {
       expect not shrimp.any(it => hides_body(label, it, lens))
-      expect shows_whole(label, screen, covers)
+      expect shows_whole(label, screen)
       if label.kind == :lit { continue }
       total += if label.kind == :shrimp { 1 } else { reading.read_count(label.text) }
     }
@@ -504,14 +503,14 @@ test "nor do they hide one during a visit, when a close-up still has the visited
 ) {
   set_time_limit(300s)
   count = up_to_500(seed)
-  (screen, covers) = layouts[seed % 4]
-  for lens in dragged(count, 0.625 + 0.8 * noise(seed, 1), seed, screen, covers) {
+  screen = layouts[seed % 4]
+  for lens in dragged(count, 0.625 + 0.8 * noise(seed, 1), seed, screen) {
     shrimp = shrimp_up_to(count, lens)
     visited = shrimp[seed / 4 % count]
     all = for_frame(Survey(count, 0, lens), lens, visited)
     for label in all { expect not shrimp.any(it => hides_body(label, it, lens)) }
     if not is_close_up(visited, lens) { continue }
-    expect all[0].text == "No. {visited.group.first}" and shows_whole(all[0], screen, covers)
+    expect all[0].text == "No. {visited.group.first}" and shows_whole(all[0], screen)
     expect all.all(label => label.distance_to(visited.at) > 0.58 * lens.size(0) + 1.0)
   }
 }
@@ -521,11 +520,11 @@ test "wherever a blue of up to 500 is all in view, its count is the only label, 
 ) {
   set_time_limit(300s)
   lit = up_to_500(seed)
-  (screen, covers) = layouts[seed % 4]
-  for lens in dragged(lit, 1.0 + 0.4 * noise(seed, 1).powi(3), seed, screen, covers) {
+  screen = layouts[seed % 4]
+  for lens in dragged(lit, 1.0 + 0.4 * noise(seed, 1).powi(3), seed, screen) {
     all = flown_to_blue(lit + [1, 12, 1000][seed / 4 % 3], lit, lens)
     label = blue_label(all)
-    expect all.size == 1 and label.text == "{lit}" and shows_whole(label, screen, covers)
+    expect all.size == 1 and label.text == "{lit}" and shows_whole(label, screen)
     expect not shrimp_up_to(lit, lens).any(shrimp => hides_body(label, shrimp, lens))
   }
 }

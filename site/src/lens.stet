@@ -3,12 +3,18 @@
 import math { tau }
 import ./counts { Level, top_level }
 import ./easing { ramp }
-import ./geometry { Point, Square }
+import ./geometry { Point, Rectangle, Square }
 import ./groups { Group }
 import ./noise { noise }
 
-// The canvas in pixels, and the square of it that no panel covers.
-pub data Screen { width: F64, height: F64, porthole: Square }
+// The canvas in pixels, the square of it in which swarms are framed, and what's in front of it.
+pub data Screen { width: F64, height: F64, porthole: Square, covers: List<Rectangle> = [] }
+
+// Whether all of this is on the canvas, with nothing in front of it.
+pub fn Screen.shows(self, area: Rectangle) -> Bool {
+  Rectangle { left: 0.0, top: 0.0, right: @width, bottom: @height }.encloses(area)
+    and not @covers.any(cover => cover.overlaps(area))
+}
 
 // A group, as it appears on the screen. Its `tint` is from about -1 to 1.
 pub data Patch { group: Group, at: Point, tint: F64 = 0.0 }

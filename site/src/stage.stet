@@ -5,13 +5,16 @@ import page
 import extra/gestures { Motion }
 import ./renderer
 import ./trip
-import ./geometry { Point, Square }
+import ./geometry { Point, Rectangle, Square }
 import ./labels { Label }
 import ./lens { Lens, Screen }
 import ./picking
 
 // A hidden tab gets no frames, and shouldn't skip ahead when it comes back.
 const longest_frame_seconds = 0.25
+
+// All that can be in front of the sea. On a phone the sidebar has no box, but its header does.
+const covering: List<Text> = [".sidebar", ".sidebar header", ".caption", ".hint", ".zoom-buttons"]
 
 // Gestures are read against the frame that was last drawn.
 var last_lens: Lens? = none
@@ -120,5 +123,10 @@ fn measure() -> Screen? {
   side = min(clear.width, clear.height)
   if side < 1.0 { return none }
   center = Point { x: clear.x - sea.x + clear.width / 2.0, y: clear.y - sea.y + clear.height / 2.0 }
-  Screen { width: sea.width, height: sea.height, porthole: Square { center, side } }
+  covers = covering.filter_map(selector => page.rect(selector)).map(box => {
+    (left, top) = (box.x - sea.x, box.y - sea.y)
+    Rectangle { left, top, right: left + box.width, bottom: top + box.height }
+  })
+
+  Screen { width: sea.width, height: sea.height, porthole: Square { center, side }, covers }
 }

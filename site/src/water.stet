@@ -39,7 +39,7 @@ fn draw_sunbeams(pen: Pen, screen: Screen, time: F64, strength: F64) {
 
 // Each speck drifts outward as the camera dives, then fades and starts again from further in.
 pub fn draw_specks(pen: Pen, lens: Lens) {
-  Screen { width, height, porthole } = lens.screen
+  Screen { width, height, porthole, .. } = lens.screen
   pen.fill_style = "#a8dcf5"
   for speck in 0..speck_count {
     nearness = (noise(speck, 1) + 0.3 * lens.tiers[0].side.ln()).floor_mod(1.0)
