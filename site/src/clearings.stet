@@ -31,10 +31,10 @@ const sides: List<Point> = List.filled_by(8, i => {
 
 data Disc { at: Point, radius: F64 }
 
-// Where labels may go: in the porthole, or anywhere that they can be seen.
-type Range = porthole | screen
+// Where labels may go: in the porthole, wherever they can be seen, or even out of sight.
+type Range = porthole | screen | anywhere
 
-// Labels keep off the discs, which begin with the shrimp's bodies, and stay in sight and in range.
+// Labels keep off the discs, which begin with the shrimp's bodies, and stay within the range.
 data Water {
   still: Lens,
   shrimp: List<Patch>,
@@ -108,6 +108,62 @@ pub fn for_countable_blue(survey: Survey, lens: Lens) -> Label? {
   none
 }
 
+// Finds room for the visited shrimp's label, which moves with its ring. If there's none just below
+// that, it points at the ring from the nearest open water.
+pub fn beside_ring(usual: Label, visited: Patch, survey: Survey, lens: Lens) -> Label {
+  claim result.kind == usual.kind and result.text == usual.text
+
+  // This label sways within the swarm too, so it needs that much more room.
+  var water = around(groups.swarm(survey.covered), lens, :screen)
+  water.drift += water.sway
+  for edit disc in water.discs { disc.radius += water.sway }
+  number = visited.group.first
+  ring = Disc {
+    at: water.shrimp[number - 1].at,
+    radius: labels.ring_radius(lens) + labels.ring_gap,
+  }
+
+  water.discs[number - 1] = ring
+
+  stray = visited.at.minus(ring.at)
+  wanted = Label { ..usual, at: usual.at.minus(stray) }
+
+  // Right below another shrimp, it would be taken for that one's number. If all else fails, there's
+  // room above the highest shrimp.
+  for range in [Range.screen, Range.anywhere] {
+    water.range = range
+    if water.place(wanted, [ring]) or water.place(wanted, copy water.discs, sides[1..]) { break }
+  }
+
+  if water.placed[0].at.distance_to(wanted.at) < 1.0 { return usual }
+  at = water.placed[0].at.plus(stray)
+  aim = visited.at.toward(at, labels.ring_radius(lens) / visited.at.distance_to(at))
+  Label { ..usual, at, target: Target { at: aim, first: number } }
+}
+
+// The numbers of the shrimp that have room for one, clear of the visited shrimp's ring and label.
+pub fn for_neighbors(own: Label, visited: Patch, survey: Survey, lens: Lens) -> List<Label> {
+  swarm = groups.swarm(survey.covered)
+  if labels.level_with_room(swarm.last, lens) > 0 { return [] }
+  var water = around(swarm, lens, :screen)
+  seat = water.shrimp[visited.group.first - 1].at
+  water.discs.push(Disc {
+    at: seat,
+    radius: labels.ring_radius(lens) + labels.ring_gap + water.sway,
+  })
+
+  water.discs.push(Disc {
+    at: seat.plus(own.at.minus(visited.at)),
+    radius: own.width() / 2.0 + water.sway,
+  })
+
+  for i, patch in copy water.shrimp {
+    _ = water.place(labels.for_group(patch, water.shrimp, water.still), [water.discs[i]])
+  }
+
+  water.placed.map(label => water.as_it_sways(label, lens.place_swarm(swarm), lens))
+}
+
 fn around(swarm: Group, lens: Lens, range: Range) -> Water {
   // Labels go along with the whole swarm, so only the sway within it can bring a shrimp nearer.
   var sway = 0.0, drift = 0.0
@@ -164,11 +220,11 @@ fn Water.label_lit_swarm(edit self, survey: Survey) {
 }
 
 // Moves a label to the nearest clear place beside one of these discs, or else returns false.
-fn Water.place(edit self, label: Label, beside: [Disc]) -> Bool {
+fn Water.place(edit self, label: Label, beside: [Disc], allowed: [Point] = sides) -> Bool {
   half = label.half_spine()
 
   // A shrimp's number would be taken for its neighbor's if it weren't right below it.
-  ways = if label.kind == :shrimp { sides[..1] } else { sides[..] }
+  ways = if label.kind == :shrimp { sides[..1] } else { allowed }
   var places = beside.flat_map(disc => ways.map(way => {
     end = disc.at.plus(way.times(disc.radius + height / 2.0 + 0.01))
     end.plus(Point { x: half * way.x.sign() })
@@ -184,8 +240,13 @@ fn Water.place(edit self, label: Label, beside: [Disc]) -> Bool {
 fn Water.is_clear(self, at: Point, half: F64) -> Bool {
   Square { center, side } = @still.screen.porthole
   swept = rectangle_at(at, 2.0 * (half + @drift) + height, 2.0 * @drift + height)
-  (@range == :screen or rectangle_at(center, side, side).encloses(swept))
-    and @still.screen.shows(swept)
+  is_in_range = match @range {
+    :porthole => rectangle_at(center, side, side).encloses(swept) and @still.screen.shows(swept)
+    :screen => @still.screen.shows(swept)
+    :anywhere => true
+  }
+
+  is_in_range
     and @discs.all(disc => {
       (x, y) = (max((disc.at.x - at.x).abs() - half, 0.0), disc.at.y - at.y)
       reach = disc.radius + height / 2.0

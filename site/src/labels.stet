@@ -19,6 +19,7 @@ pub const height = 18.0
 pub const padding = 4.0
 pub const pointer_length = 7.0
 pub const marker_radius = 12.0
+pub const ring_gap = 5.0
 
 // A partial group gets a marker if it's fewer pixels across than this.
 const smallest_unmarked = 12.0
@@ -135,10 +136,20 @@ fn is_close_up(shrimp: Patch, lens: Lens) -> Bool {
 
 // The visited shrimp's number goes just below its ring. The others have theirs if there's room.
 fn for_close_up(shrimp: Patch, survey: Survey, lens: Lens) -> List<Label> {
-  at = shrimp.at.plus(Point { y: 0.58 * lens.size(0) + 5.0 + height / 2.0 })
-  own = Label { text: full_text(0, shrimp.group.first), at, kind: :visited }
-  [own] + for_groups(survey, lens).filter(it => it.kind == :shrimp and it.text != own.text)
+  at = shrimp.at.plus(Point { y: ring_radius(lens) + ring_gap + height / 2.0 })
+  usual = Label { text: full_text(0, shrimp.group.first), at, kind: :visited }
+  is_countable = clearings.is_countable(survey, lens)
+  own = if is_countable { clearings.beside_ring(usual, shrimp, survey, lens) } else { usual }
+  others = if is_countable {
+    clearings.for_neighbors(own, shrimp, survey, lens)
+  } else {
+    for_groups(survey, lens)
+  }
+
+  [own] + others.filter(it => it.kind == :shrimp and it.text != own.text)
 }
+
+pub fn ring_radius(lens: Lens) -> F64 { 0.58 * lens.size(0) }
 
 // The lit swarm's label points at it, and a partial group is easily hidden, so those come first.
 fn for_swarm(survey: Survey, lens: Lens, is_at_blue: Bool) -> List<Label> {

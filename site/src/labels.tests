@@ -51,8 +51,15 @@ const screens: List<Screen> = [
 
 const sideways_phone = screen_of(568.0, 272.0, Point { x: 284.0, y: 158.0 }, 160.0)
 
+fn edges(left: F64, top: F64, right: F64, bottom: F64) -> Rectangle {
+  Rectangle { left, top, right, bottom }
+}
+
+// The title and the caption cover what's above the porthole and below it.
 fn screen_of(width: F64, height: F64, center: Point, side: F64) -> Screen {
-  Screen { width, height, porthole: Square { center, side } }
+  (top, bottom) = (center.y - side / 2.0, center.y + side / 2.0)
+  covers: List<Rectangle> = [edges(0, 0, width, top), edges(0, bottom, width, height)]
+  Screen { width, height, porthole: Square { center, side }, covers }
 }
 
 test "on any screen, a framed swarm's labels are on the canvas, and add up" {
@@ -212,10 +219,13 @@ const outline = [
   (-0.05, 0.41), (0.0, 0.37), (0.025, 0.3), (0.025, 0.24), (0.3, -0.13),
 ]
 
-fn body(shrimp: Patch, lens: Lens) -> List<Point> {
+// The tip of a leg, and points on the antenna that curls in front of its legs.
+const limbs = [(0.2, 0.05), (0.37, 0.2), (0.2, 0.34)]
+
+fn drawn_at(points: [(F64, F64)], shrimp: Patch, lens: Lens) -> List<Point> {
   look = character.look(shrimp.group.first)
   (cos, sin) = (look.tilt.cos(), look.tilt.sin())
-  [shrimp.at] + outline.map(((x, y)) => {
+  [shrimp.at] + points.map(((x, y)) => {
     turned = Point {
       x: (x * cos + y * sin) * if look.faces_left { -1.0 } else { 1.0 },
       y: y * cos - x * sin,
@@ -227,7 +237,7 @@ fn body(shrimp: Patch, lens: Lens) -> List<Point> {
 
 fn hides_body(label: Label, shrimp: Patch, lens: Lens) -> Bool {
   label.distance_to(shrimp.at) <= lens.size(0)
-    and body(shrimp, lens).any(point => label.distance_to(point) < 0.0)
+    and drawn_at(outline, shrimp, lens).any(point => label.distance_to(point) < 0.0)
 }
 
 const laptop = screen_of(1280.0, 800.0, Point { x: 808.0, y: 308.0 }, 616.0)
@@ -364,6 +374,11 @@ test "a marker at the top doesn't push the blue label out of sight" {
   expect is_in_sight(blue_label(all), sideways_phone) and all[1].marker() is not none
 }
 
+test "nor does a larger swarm that's only just out of view" {
+  all = flown_to_blue(201, 30, Lens(camera.framing(30), sideways_phone))
+  expect is_in_sight(blue_label(all), sideways_phone)
+}
+
 test "a blue that's too small to see has a label that points at its place, and can be tapped" (
   digits: u32,
   places: u8,
@@ -393,10 +408,6 @@ test "so has one blue shrimp in a swarm of up to 500, unless it's over 20 pixels
     if lens.size(0) > 20.0 { continue }
     expect blue_label(for_frame(Survey(count, 1, lens), lens)).target?.at == find(1, lens).at
   }
-}
-
-fn edges(left: F64, top: F64, right: F64, bottom: F64) -> Rectangle {
-  Rectangle { left, top, right, bottom }
 }
 
 // The page in four windows, with the list or the title, the caption, the hint and the buttons.
@@ -454,8 +465,9 @@ fn dragged(count: Count, zoom: F64, seed: u32, screen: Screen) -> List<Lens> {
   for steps in 0..=35 {
     view = Square { center: frame.center.plus(step.times(F64(steps))), side: frame.side / zoom }
     lens = Lens(view, screen, time: 100.0 * noise(seed, 3))
-    is_in_view = shrimp_up_to(count, lens)
-      .all(shrimp => { body(shrimp, lens).all(point => shows(point, screen)) })
+    is_in_view = shrimp_up_to(count, lens).all(shrimp => {
+      (drawn_at(outline, shrimp, lens) + drawn_at(limbs, shrimp, lens)).all(it => shows(it, screen))
+    })
 
     if is_in_view { all.push(lens) } else if not all.is_empty() { break }
   }
@@ -498,21 +510,31 @@ test "wherever a swarm of up to 500 is all in view, its labels are too, add up a
   }
 }
 
-test "nor do they hide one during a visit, when a close-up still has the visited shrimp's number" (
-  seed: u32,
-) {
-  set_time_limit(300s)
-  count = up_to_500(seed)
-  screen = layouts[seed % 4]
-  for lens in dragged(count, 0.625 + 0.8 * noise(seed, 1), seed, screen) {
+fn check_visit(seed: u32) {
+  (count, zoom, screen) = (up_to_500(seed), 0.625 + 0.8 * noise(seed, 1), layouts[seed % 4])
+  for lens in dragged(count, zoom, seed, screen) {
     shrimp = shrimp_up_to(count, lens)
     visited = shrimp[seed / 4 % count]
     all = for_frame(Survey(count, 0, lens), lens, visited)
     for label in all { expect not shrimp.any(it => hides_body(label, it, lens)) }
     if not is_close_up(visited, lens) { continue }
-    expect all[0].text == "No. {visited.group.first}" and shows_whole(all[0], screen)
+    expect all[0].text == "No. {visited.group.first}"
     expect all.all(label => label.distance_to(visited.at) > 0.58 * lens.size(0) + 1.0)
+
+    // Zoomed in past its frame, a swarm may leave no open water on the screen.
+    expect shows_whole(all[0], screen) or zoom > 1.0
   }
+}
+
+test "nor do they hide one during a visit, when a close-up still has the visited shrimp's number" (
+  seed: u32,
+) {
+  set_time_limit(300s)
+  check_visit(seed)
+}
+
+test "nor when one shrimp or nine fill a phone, or a neighbor's number only just fits" {
+  check_visit(each(381, 141_471, 1755))
 }
 
 test "wherever a blue of up to 500 is all in view, its count is the only label, and hides none" (
