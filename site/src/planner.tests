@@ -173,6 +173,30 @@ test "the offer outlasts what leaves the list alone, and a dive's own stop gets 
   expect offer(tab) == []
 }
 
+test "adding a listed number with no name only flies to it, and keeps the offer" {
+  tab = open_sea()
+  add(tab, "412", "marbles")
+  tab.click("Remove 412")
+  saved = tab.stored(:local, "quantities")
+  add(tab, "365")
+  arrive(tab)
+  expect headline(tab) == "365 shrimp" and offer(tab) == ["Removed 412.", "Undo"]
+  expect tab.stored(:local, "quantities") == saved
+  tab.click("Undo")
+  expect row(tab, 412) == ["412 marbles"]
+
+  // A million is only a stop on the way.
+  tab.click("Remove 412")
+  add(tab, "1 million")
+  expect row(tab, 1_000_000) == ["1 million shrimp"] and offer(tab) == []
+}
+
+test "nor does it save a starting list that has never been saved" {
+  tab = open_sea()
+  add(tab, each("365", "1 billion"))
+  expect tab.stored(:local, "quantities") is none
+}
+
 test "a removal that couldn't be saved can still be undone" {
   tab = open_sea()
   tab.set_storage_full(true)
