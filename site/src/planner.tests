@@ -1,3 +1,4 @@
+import json
 import test_tabs { BrowserTab, css, role }
 import ./driving { arrive, comparison, go_to, headline, open_sea, stop_counts }
 
@@ -195,6 +196,26 @@ test "nor does it save a starting list that has never been saved" {
   tab = open_sea()
   add(tab, each("365", "1 billion"))
   expect tab.stored(:local, "quantities") is none
+}
+
+test "whatever is added, the list is saved and the offer ends just if a row changes" {
+  set_time_limit(180s)
+  tab = open_sea(address: "/?shrimp=5000000000000")
+  starting = json.encode(quantities.starters)
+
+  // The start, a quantity with a name and one without, a stop on the way, a dive's, and a new one.
+  for count in ["1", "365", "1 billion", "1 million", "5 trillion", "77"] {
+    for what in ["", " ", "days in a year", "bees"] {
+      tab.store(:local, "quantities", starting)
+      tab.click("Remove 10")
+      (rows, saved) = (tab.texts(css(".stop")), tab.stored(:local, "quantities"))
+      add(tab, count, what)
+      is_unchanged = tab.texts(css(".stop")) == rows
+      expect (count, what, offer(tab) != []) == (count, what, is_unchanged)
+      expect (tab.stored(:local, "quantities") == saved) == is_unchanged
+      expect tab.texts(css("[aria-current] b")) == [count]
+    }
+  }
 }
 
 test "a removal that couldn't be saved can still be undone" {
