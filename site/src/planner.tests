@@ -198,6 +198,28 @@ test "nor does it save a starting list that has never been saved" {
   expect tab.stored(:local, "quantities") is none
 }
 
+test "whether a number is listed goes by the saved list, even if this tab hasn't heard of it" {
+  tab = open_sea()
+  saved = `[{"count":40,"what":"thieves"}]`
+  tab.store(:local, "quantities", saved, is_heard: false)
+  add(tab, "40")
+  arrive(tab)
+  expect headline(tab) == "40 shrimp" and tab.stored(:local, "quantities") == saved
+  tab.store(:local, "quantities", "[]", is_heard: false)
+  add(tab, "40")
+  expect tab.texts(css(".stop")) == ["1 shrimp, all alone", "40 shrimp"]
+}
+
+test "adding a listed number keeps a list that couldn't be saved" {
+  tab = open_sea()
+  tab.click("Remove 10")
+  tab.set_storage_full(true)
+  tab.click("88 keys on a piano")
+  add(tab, "88")
+  arrive(tab)
+  expect headline(tab) == "88 shrimp" and row(tab, 88) == ["88 keys on a piano"]
+}
+
 test "whatever is added, the list is saved and the offer ends just if a row changes" {
   set_time_limit(180s)
   tab = open_sea(address: "/?shrimp=5000000000000")

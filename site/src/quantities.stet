@@ -44,10 +44,9 @@ pub fn remove(edit chosen: List<Quantity>, count: Count) -> List<Quantity> {
   removed
 }
 
-// Adds those that aren't there yet, and returns whether there were any.
-pub fn add(edit chosen: List<Quantity>, wanted: [Quantity]) -> Bool {
+// Adds those that aren't there yet.
+pub fn add(edit chosen: List<Quantity>, wanted: [Quantity]) {
   claim every quantity in wanted { chosen.has(quantity) }
-  claim result == (chosen.size > old chosen.size)
 
   // What was there stays as it was, and nothing is doubled or made up.
   claim chosen.size >= old chosen.size and chosen[..old chosen.size] == old chosen
@@ -55,12 +54,24 @@ pub fn add(edit chosen: List<Quantity>, wanted: [Quantity]) -> Bool {
     wanted.has(chosen[i]) and not chosen[..i].has(chosen[i])
   }
 
-  size = chosen.size
   for quantity in wanted {
     if not chosen.has(quantity) { chosen.push(quantity) }
   }
+}
 
-  chosen.size > size
+pub type AlreadyListed {}
+
+// Adds a quantity that someone has typed or picked, unless its row would read just as it does.
+pub fn add_new(edit chosen: List<Quantity>, quantity: Quantity) fails AlreadyListed {
+  claim fails == any listed in old chosen {
+    listed.count == quantity.count and (listed.what == quantity.what or quantity.what.is_empty())
+  }
+
+  claim chosen == if fails { old chosen } else { old chosen + [quantity] }
+
+  has_its_size = chosen.any(listed => listed.count == quantity.count)
+  if chosen.has(quantity) or (has_its_size and quantity.what.is_empty()) { fail AlreadyListed {} }
+  chosen.push(quantity)
 }
 
 // Adding back what was removed leaves the quantities and names that were there before.
@@ -70,7 +81,7 @@ pub proof fn undoing_loses_nothing(before: List<Quantity>, count: Count, quantit
 
 fn after_undoing(take chosen: List<Quantity>, count: Count) -> List<Quantity> {
   removed = remove(edit chosen, count)
-  _ = add(edit chosen, removed)
+  add(edit chosen, removed)
   chosen
 }
 

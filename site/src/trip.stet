@@ -80,7 +80,14 @@ pub fn zoom(scale: F64) { @journey.zoom(scale) }
 pub fn advance(seconds: F64, is_calm: Bool) { @journey.advance(seconds, is_calm) }
 
 pub fn add(quantity: Quantity) {
-  if @saved.change(chosen => quantities.add(edit chosen, [quantity])) { @removed = [] }
+  {
+    @saved.change(chosen => quantities.add_new(edit chosen, quantity))
+    @removed = []
+  } catch _ {
+    // A change that fails saves nothing, but it may have been another tab that listed this.
+    @saved.read_again()
+  }
+
   follow_the_list()
   go_to(quantity.count)
 }
@@ -94,7 +101,7 @@ pub fn remove(count: Count) {
 pub fn undo_removal() {
   count = @removed_count else return
   wanted = replace(edit @removed, [])
-  _ = @saved.change(chosen => quantities.add(edit chosen, wanted))
+  @saved.change(chosen => quantities.add(edit chosen, wanted))
   follow_the_list()
   go_to(count)
 }
