@@ -302,3 +302,16 @@ test "a refused fraction stays in the field, and leaves the list alone" {
     expect stop_counts(tab) == before
   }
 }
+
+test "meters aren't taken for millions, in either field" {
+  set_time_limit(120s)
+  (field, button) = each(("How many?", "Add to the tour"), ("Visit shrimp number", "Dive"))
+  tab = open_sea()
+  before = stop_counts(tab)
+  for text in ["8,849 m", "330 m", "8.2 M", "two m", "half of 2 m"] {
+    tab.type(field, text)
+    tab.click(button)
+    expect tab.texts(role(:alert)) == ["That doesn't look like a number. Try 1,250 or 2.5 million."]
+    expect stop_counts(tab) == before and headline(tab) == "1 shrimp"
+  }
+}

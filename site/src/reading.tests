@@ -138,3 +138,9 @@ test "two counts side by side are their sum, or else refused" (a: Count, b: Coun
     if reading("{first}{joint}{wording.in_words(b)}") is some(count) { expect count == a + b }
   }
 }
+
+test "\"m\" is a million directly after a figure, and the other abbreviations can stand apart" {
+  expect read_count("8.2m") == 8_200_000 and read_count("8.2M") == 8_200_000
+  expect read_count("8849m") == 8_849_000_000 and read_count("half of 2m") == 1_000_000
+  expect read_count("40 k") == 40_000 and read_count("2 bn") == 2_000_000_000
+}
