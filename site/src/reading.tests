@@ -144,3 +144,41 @@ test "\"m\" is a million directly after a figure, and the other abbreviations ca
   expect read_count("8849m") == 8_849_000_000 and read_count("half of 2m") == 1_000_000
   expect read_count("40 k") == 40_000 and read_count("2 bn") == 2_000_000_000
 }
+
+// The count, or the reason for refusing it.
+fn outcome(text: Str) -> Text {
+  "{read_count(text)}" catch misreading { Text(misreading.name) }
+}
+
+// Every text of up to three of these words, which include some that are refused for other reasons.
+fn short_texts() -> List<Text> {
+  words = [
+    "0", "2", "8.2", "8,849", "400", "-5", "1.0000000000000001", "9999999999999999", "two", "a",
+    "and", "hundred", "thousand", "googol", "k", "half", "of", "thirds",
+  ]
+
+  var all: List<Text> = [""]
+  for _ in 0..3 {
+    all = all.flat_map(text => [text] + words.map(word => "{text} {word}".trim()))
+  }
+
+  Set.of(all).keys()
+}
+
+test "\"m\" reads as \"million\" directly after a figure, and anywhere else isn't a number" {
+  set_time_limit(120s)
+  for before in short_texts() {
+    for m in ["m", "M"] {
+      if before.bytes.last() is some('0'..='9') {
+        expect (before, outcome(before + m)) == (before, outcome("{before} million"))
+      }
+
+      for gap in [" ", "\t", "-", ", ", "."] {
+        for after in ["", " and two"] {
+          text = "{before}{gap}{m}{after}"
+          expect (text, outcome(text)) == (text, "not_a_number")
+        }
+      }
+    }
+  }
+}
