@@ -74,6 +74,7 @@ pub fn plain_count(text: Str) -> Count? {
 fn read_without_fraction(text: Str) -> Count fails Misreading {
   plain = unicode.trim(text).lower_ascii()
   if plain.is_empty() { fail Misreading.blank }
+  if may_mean_meters(plain) { fail Misreading.not_a_number }
   if plain.starts_with("-") { fail Misreading.too_small }
 
   var phrases = List<Phrase>(), previous = Word.edge
@@ -99,6 +100,17 @@ fn read_without_fraction(text: Str) -> Count fails Misreading {
 
   if not can_follow(previous, :edge) { fail Misreading.not_a_number }
   to_count(phrases.sum(phrase => phrase.amount))
+}
+
+// Whether it has an "m" that's neither part of a word nor directly after a figure, as in "8,849 m".
+fn may_mean_meters(text: Str) -> Bool {
+  padded = " {text} "
+  for i in 1..padded.size - 1 {
+    is_attached = padded[i - 1] is 'a'..='z' | '0'..='9' or padded[i + 1] is 'a'..='z'
+    if padded[i] == 'm' and not is_attached { return true }
+  }
+
+  false
 }
 
 fn append(edit phrases: List<Phrase>, phrase: Phrase) fails Misreading {
