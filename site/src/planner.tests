@@ -315,3 +315,19 @@ test "meters aren't taken for millions, in either field" {
     expect stop_counts(tab) == before and headline(tab) == "1 shrimp"
   }
 }
+
+test "a number that's pasted with a web page's spaces is read, in either field" {
+  set_time_limit(120s)
+  (field, button, caption) = each(
+    ("How many?", "Add to the tour", "8,200,000,000 shrimp"),
+    ("Visit shrimp number", "Dive", "No. 8,200,000,000"),
+  )
+  tab = open_sea()
+  for space in ["\u{a0}", "\u{202f}", "\u{2009}"] {
+    go_to(tab, "1")
+    tab.paste(field, "8.2{space}billion")
+    tab.click(button)
+    arrive(tab)
+    expect headline(tab) == caption
+  }
+}

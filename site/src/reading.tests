@@ -182,3 +182,21 @@ test "\"m\" reads as \"million\" directly after a figure, and anywhere else isn'
     }
   }
 }
+
+// A no-break space, a narrow one and a thin space.
+const special_spaces: List<Text> = ["\u{a0}", "\u{202f}", "\u{2009}"]
+
+test "a number can be written with a web page's spaces" {
+  for space in special_spaces {
+    for (text, wanted) in [
+      ("8.2 billion", "8200000000"),
+      ("384 400", "384400"),
+      ("half a million", "500000"),
+      ("two thirds of 86 400", "57600"),
+      ("8,849 m", "not_a_number"),
+      ("12 34", "not_a_number"),
+    ] {
+      expect outcome(text.replace(" ", space)) == wanted
+    }
+  }
+}
