@@ -200,3 +200,19 @@ test "a number can be written with a web page's spaces" {
     }
   }
 }
+
+test "those spaces act just as an ordinary one does, wherever they are and however they're mixed" {
+  set_time_limit(120s)
+  for short in short_texts() {
+    for text in [short, " {short}  ", "half of {short}", "{short} million", "{short} m"] {
+      wanted = outcome(text)
+      (first, rest) = text.cut(' ')
+      for space in special_spaces {
+        expect (text, outcome(text.replace(" ", space))) == (text, wanted)
+        if rest is some(others) {
+          expect (text, outcome("{first}{space}{others}")) == (text, wanted)
+        }
+      }
+    }
+  }
+}
