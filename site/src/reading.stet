@@ -59,11 +59,17 @@ pub fn read_count(text: Str) -> Count fails Misreading {
   claim if read_without_fraction(text) returns count { succeeds and result == count }
 
   read_without_fraction(text) catch misreading {
-    plain = unicode.trim(text).lower_ascii()
+    plain = tidied(text)
     if not fractions.is_mentioned_in(plain) { fail misreading }
     portion = fractions.read_portion(plain) else fail Misreading.not_a_number
     portion_to_count(portion)
   }
+}
+
+// Web pages often write numbers with a no-break space, a narrow one or a thin space.
+fn tidied(text: Str) -> Text {
+  spaced = text.replace("\u{a0}", " ").replace("\u{202f}", " ").replace("\u{2009}", " ")
+  unicode.trim(spaced).lower_ascii()
 }
 
 // The count that a part of a text makes by itself, such as what follows "half of".
@@ -72,7 +78,7 @@ pub fn plain_count(text: Str) -> Count? {
 }
 
 fn read_without_fraction(text: Str) -> Count fails Misreading {
-  plain = unicode.trim(text).lower_ascii()
+  plain = tidied(text)
   if plain.is_empty() { fail Misreading.blank }
   if may_mean_meters(plain) { fail Misreading.not_a_number }
   if plain.starts_with("-") { fail Misreading.too_small }
