@@ -103,6 +103,19 @@ def the_last_shrimp_of_the_yardstick_glows_and_the_next_does_not(sea):
     assert headline(sea) == "1,000,000,000 shrimp" and sea.run("location.search") == ""
 
 
+def removing_the_blue_moves_no_shrimp_and_all_in_view_then_glow(sea):
+    sea.visit("/")
+    sea.go_to(10**9)
+    sea.press("Compare with 365")
+    sea.press("365 glowing blue")
+    before = drawn(sea)
+    sea.press("Remove 365")
+    after = drawn(sea)
+    assert len(before["blue"]) == 365 and len(before["shrimp"]) > 1000
+    assert after["shrimp"] == before["shrimp"]
+    assert all(is_at(it, glow) for it, glow in zip(after["shrimp"], after["blue"], strict=True))
+
+
 def one_blue_shrimp_in_a_quadrillion_fills_the_view(sea):
     sea.show(10**15)
     sea.resize(320, 568)
@@ -133,5 +146,6 @@ with open_sea() as sea:
     a_year_in_a_billion_is_a_speck_until_it_is_flown_to(sea)
     the_yardstick_glows_at_every_larger_stop(sea)
     the_last_shrimp_of_the_yardstick_glows_and_the_next_does_not(sea)
+    removing_the_blue_moves_no_shrimp_and_all_in_view_then_glow(sea)
     one_blue_shrimp_in_a_quadrillion_fills_the_view(sea)
     nothing_hides_the_blue_label_in_any_window(sea)

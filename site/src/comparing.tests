@@ -195,3 +195,13 @@ test "flying in to the blue pauses the tour, and hides the hint until the swarm 
   press(tab, "Zoom out")
   expect tab.is_visible(hint)
 }
+
+// test/blue.py checks that every shrimp keeps its place and size, and that all of them glow.
+test "removing the blue that was flown in to leaves the camera there, and the hint hidden" {
+  set_time_limit(120s)
+  tab = open_sea()
+  go_to(tab, "1 billion")
+  for button in ["Compare with 365", "365 glowing blue", "Remove 365"] { press(tab, button) }
+  expect headline(tab) == "1,000,000,000 shrimp" and not tab.is_visible(hint)
+  expect comparison(tab) == "That's 1,000 times as many as the 1 million glowing blue."
+}

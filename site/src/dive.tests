@@ -97,3 +97,27 @@ test "a visit lasts while another tab keeps its swarm, and ends with its link wh
   arrive(tab)
   expect headline(tab) == "40 shrimp" and tab.address() == "/"
 }
+
+test "a link is read as a field is, so it can have a fraction but not meters" {
+  tab = open_sea(address: "/?shrimp=half%20a%20million")
+  expect headline(tab) == "No. 500,000" and tab.is_visible("Hana Foambright.")
+  expect tab.has_text(css(".facts"), "One in a swarm of 1 million.")
+  expect tab.address() == "/?shrimp=500000"
+
+  tab.visit("/?shrimp=8849%20m")
+  arrive(tab)
+  expect headline(tab) == "1 shrimp"
+}
+
+test "stepping past a swarm's last shrimp and back stays in the larger swarm" {
+  tab = open_sea(address: "/?shrimp=365")
+  expect tab.has_text(css(".facts"), "One in a swarm of 365.")
+  for button in ["Next shrimp", "Previous shrimp"] {
+    tab.click(button)
+    arrive(tab)
+  }
+
+  expect headline(tab) == "No. 365" and tab.is_visible("Gus Bubbleskip.")
+  expect tab.has_text(css(".facts"), "One in a swarm of 86,400.")
+  expect tab.address() == "/?shrimp=365"
+}

@@ -331,3 +331,30 @@ test "a number that's pasted with a web page's spaces is read, in either field" 
     expect headline(tab) == caption
   }
 }
+
+test "a saved list that can't be read is set aside at the next save, and not before" {
+  tab = open_sea()
+  starting = tab.texts(css(".stop"))
+  unreadable = `[{"count":0,"what":"ghosts"}]`
+  tab.store(:local, "quantities", unreadable)
+  tab.reload()
+  expect tab.texts(css(".stop")) == starting and tab.stored(:local, "quantities.unread") is none
+
+  tab.click("88 keys on a piano")
+  expect tab.texts(css(".stop")) == starting[..2] + ["88 keys on a piano"] + starting[2..]
+  expect tab.stored(:local, "quantities.unread") == unreadable
+}
+
+test "a quantity of 1 names the first stop, and removing it takes only the name away" {
+  tab = open_sea()
+  add(tab, "1", "moon")
+  expect stop_counts(tab).size == 8 and tab.texts(css(".stop"))[0] == "1 moon"
+  go_to(tab, "10")
+  expect comparison(tab) == "That's 10 times as many as the 1 glowing blue (moon)."
+
+  tab.click("Remove 1")
+  arrive(tab)
+  expect tab.texts(css(".stop"))[0] == "1 shrimp, all alone"
+  expect offer(tab) == ["Removed 1.", "Undo"] and headline(tab) == "10 shrimp"
+  expect comparison(tab) == "That's 10 times as many as the 1 glowing blue."
+}

@@ -111,3 +111,20 @@ test "and it works at 3 trillion, as it does zoomed in as far as that goes" {
   tab.click("Show all")
   expect not tab.is_disabled(button)
 }
+
+test "a tap where a shrimp has yet to arrive visits nobody, and later visits that shrimp" {
+  set_time_limit(120s)
+  tab = open_sea(flies: true)
+  go_to(tab, "10")
+  tab.click("Zoom out")
+  arrive(tab)
+  tab.scroll_by(css("#sea"), 0.0, 100.0)
+  expect headline(tab) == "10 shrimp" and tab.texts(css("[aria-current] b")) == ["365"]
+
+  // A shrimp of the second hundred will be here.
+  (x, y) = (1170.0, 388.0)
+  tap(tab, x, y)
+  expect headline(tab) == "365 shrimp" and tab.address() == "/"
+  tap(tab, x, y)
+  expect headline(tab).strip_prefix("No. ")?.to_int() is some(101..=200)
+}

@@ -79,3 +79,34 @@ test "a drag on the way from 365 to a billion stops the camera inside the swarm"
   tab.click("Show all")
   expect picture(tab) == framed
 }
+
+test "one notch out on the way from 3 trillion to 1 ends with the shrimp in view, but smaller" {
+  set_time_limit(120s)
+  tab = open_sea(flies: true)
+  go_to(tab, "3 trillion")
+  choose(tab, "1")
+  wait(1s)
+  tab.scroll_by(css("#sea"), 0.0, 100.0)
+  on_shell = picture(tab).count(color => color.r > 200)
+  expect headline(tab) == "1 shrimp"
+  tab.click("Show all")
+  expect 0 < on_shell < picture(tab).count(color => color.r > 200)
+}
+
+test "the keys 0 and + do as Show all and Zoom in do" {
+  set_time_limit(120s)
+  tab = open_sea()
+  go_to(tab, "365")
+  framed = picture(tab)
+  tab.click("Zoom in")
+  zoomed_in = picture(tab)
+  expect zoomed_in != framed
+
+  tab.visit("/?shrimp=300")
+  arrive(tab)
+  expect headline(tab) == "No. 300"
+  tab.press_in(css("#sea"), "0")
+  expect picture(tab) == framed and headline(tab) == "365 shrimp" and tab.address() == "/"
+  tab.press_in(css("#sea"), "+")
+  expect picture(tab) == zoomed_in
+}
