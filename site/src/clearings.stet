@@ -6,9 +6,12 @@ import math
 import ./counts { Count, Level, top_level }
 import ./geometry { Point, Square, rectangle_at }
 import ./groups { Group }
-import ./labels { Label, Target, height }
+import ./label_shapes {
+  Label, Target, marker_radius, pill_height, pointer_length, ring_gap, ring_radius,
+}
 import ./lens { Lens, Patch }
 import ./survey { Survey }
+import ./usual_labels
 import ./wording { briefly }
 
 const largest_countable = 500
@@ -69,7 +72,7 @@ fn ranges_for(count: Int, lens: Lens) -> List<Range> {
 pub fn for_countable_swarm(survey: Survey, lens: Lens) -> List<Label> {
   for range in ranges_for(survey.covered, lens) {
     swarm = groups.swarm(survey.covered)
-    for level in min(labels.level_with_room(swarm.last, lens), swarm.level)..=swarm.level {
+    for level in min(usual_labels.level_with_room(swarm.last, lens), swarm.level)..=swarm.level {
       var water = around(swarm, lens, range)
       if water.label_groups(groups_of(swarm.last, level, water.still)) {
         water.label_lit_swarm(Survey(swarm.last, survey.lit, water.still))
@@ -86,8 +89,7 @@ pub fn for_countable_swarm(survey: Survey, lens: Lens) -> List<Label> {
 pub fn for_countable_blue(survey: Survey, lens: Lens) -> Label? {
   claim if result is some(label) { label.kind == :lit and label.text == briefly(survey.lit) }
 
-  size = lens.tiers[0].side * F64(survey.lit).sqrt()
-  if size < least_framed_share * lens.screen.porthole.side { return none }
+  if lens.side_of_swarm(survey.lit) < least_framed_share * lens.screen.porthole.side { return none }
 
   porthole = lens.screen.porthole
   top = porthole.center.minus(Point { y: porthole.side / 2.0 })
@@ -118,10 +120,7 @@ pub fn beside_ring(usual: Label, visited: Patch, survey: Survey, lens: Lens) -> 
   water.drift += water.sway
   for edit disc in water.discs { disc.radius += water.sway }
   number = visited.group.first
-  ring = Disc {
-    at: water.shrimp[number - 1].at,
-    radius: labels.ring_radius(lens) + labels.ring_gap,
-  }
+  ring = Disc { at: water.shrimp[number - 1].at, radius: ring_radius(lens) + ring_gap }
 
   water.discs[number - 1] = ring
 
@@ -137,20 +136,17 @@ pub fn beside_ring(usual: Label, visited: Patch, survey: Survey, lens: Lens) -> 
 
   if water.placed[0].at.distance_to(wanted.at) < 1.0 { return usual }
   at = water.placed[0].at.plus(stray)
-  aim = visited.at.toward(at, labels.ring_radius(lens) / visited.at.distance_to(at))
+  aim = visited.at.toward(at, ring_radius(lens) / visited.at.distance_to(at))
   Label { ..usual, at, target: Target { at: aim, first: number } }
 }
 
 // The numbers of the shrimp that have room for one, clear of the visited shrimp's ring and label.
 pub fn for_neighbors(own: Label, visited: Patch, survey: Survey, lens: Lens) -> List<Label> {
   swarm = groups.swarm(survey.covered)
-  if labels.level_with_room(swarm.last, lens) > 0 { return [] }
+  if usual_labels.level_with_room(swarm.last, lens) > 0 { return [] }
   var water = around(swarm, lens, :screen)
   seat = water.shrimp[visited.group.first - 1].at
-  water.discs.push(Disc {
-    at: seat,
-    radius: labels.ring_radius(lens) + labels.ring_gap + water.sway,
-  })
+  water.discs.push(Disc { at: seat, radius: ring_radius(lens) + ring_gap + water.sway })
 
   water.discs.push(Disc {
     at: seat.plus(own.at.minus(visited.at)),
@@ -158,7 +154,7 @@ pub fn for_neighbors(own: Label, visited: Patch, survey: Survey, lens: Lens) -> 
   })
 
   for i, patch in copy water.shrimp {
-    _ = water.place(labels.for_group(patch, water.shrimp, water.still), [water.discs[i]])
+    _ = water.place(usual_labels.for_group(patch, water.shrimp, water.still), [water.discs[i]])
   }
 
   water.placed.map(label => water.as_it_sways(label, lens.place_swarm(swarm), lens))
@@ -198,10 +194,10 @@ fn groups_of(count: Count, level: Level, lens: Lens) -> List<Patch> {
 fn Water.label_groups(edit self, all: [Patch]) -> Bool {
   // The last group goes first, since it may have a marker that the others have to keep off.
   for patch in reverse all {
-    label = labels.for_group(patch, @shrimp, @still)
+    label = usual_labels.for_group(patch, @shrimp, @still)
     var own = copy @discs[patch.group.first - 1..patch.group.last]
     if label.marker() is some(marker) {
-      radius = labels.marker_radius + max(labels.pointer_length, @sway)
+      radius = marker_radius + max(pointer_length, @sway)
       own = [Disc { at: marker.at, radius }]
       @discs.extend(own)
     }
@@ -214,7 +210,7 @@ fn Water.label_groups(edit self, all: [Patch]) -> Bool {
 
 // The lit swarm is in the thick of the others, so its label points in from the nearest open water.
 fn Water.label_lit_swarm(edit self, survey: Survey) {
-  usual = labels.for_lit_swarm(survey, @still) else return
+  usual = usual_labels.for_lit_swarm(survey, @still) else return
   at = @shrimp[0].at
   _ = @place(Label { ..usual, at, target: Target { at, first: 1 } }, copy @discs[..@shrimp.size])
 }
@@ -226,7 +222,7 @@ fn Water.place(edit self, label: Label, beside: [Disc], allowed: [Point] = sides
   // A shrimp's number would be taken for its neighbor's if it weren't right below it.
   ways = if label.kind == :shrimp { sides[..1] } else { allowed }
   var places = beside.flat_map(disc => ways.map(way => {
-    end = disc.at.plus(way.times(disc.radius + height / 2.0 + 0.01))
+    end = disc.at.plus(way.times(disc.radius + pill_height / 2.0 + 0.01))
     end.plus(Point { x: half * way.x.sign() })
   }))
 
@@ -239,7 +235,7 @@ fn Water.place(edit self, label: Label, beside: [Disc], allowed: [Point] = sides
 // `half` is half of the length of the pill's spine.
 fn Water.is_clear(self, at: Point, half: F64) -> Bool {
   Square { center, side } = @still.screen.porthole
-  swept = rectangle_at(at, 2.0 * (half + @drift) + height, 2.0 * @drift + height)
+  swept = rectangle_at(at, 2.0 * (half + @drift) + pill_height, 2.0 * @drift + pill_height)
   is_in_range = match @range {
     :porthole => rectangle_at(center, side, side).encloses(swept) and @still.screen.shows(swept)
     :screen => @still.screen.shows(swept)
@@ -249,12 +245,13 @@ fn Water.is_clear(self, at: Point, half: F64) -> Bool {
   is_in_range
     and @discs.all(disc => {
       (x, y) = (max((disc.at.x - at.x).abs() - half, 0.0), disc.at.y - at.y)
-      reach = disc.radius + height / 2.0
+      reach = disc.radius + pill_height / 2.0
       x * x + y * y >= reach * reach
     })
     and @placed.all(other => {
       apart = other.at.minus(at)
-      apart.y.abs() > height + 1.0 or apart.x.abs() > half + other.half_spine() + height + 1.0
+      apart.y.abs() > pill_height + 1.0
+        or apart.x.abs() > half + other.half_spine() + pill_height + 1.0
     })
 }
 

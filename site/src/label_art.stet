@@ -2,8 +2,8 @@
 import browser
 import math { tau }
 import ./geometry { Point }
-import ./labels { Kind, Label }
-import ./lens { Patch }
+import ./label_shapes { Kind, Label, marker_radius, pill_height, ring_radius, text_width }
+import ./lens { Lens, Patch }
 
 // The colors of the pill and of its text.
 table colors(kind: Kind, is_marked: Bool) -> (Str, Str) {
@@ -20,14 +20,14 @@ pub fn draw(pen: CanvasRenderingContext2D, label: Label) {
   (x, y) = (label.at.x, label.at.y)
   pen.font = "600 11px system-ui, sans-serif"
   pen.text_align = :center
-  (width, height) = (label.width(), labels.height)
+  width = label.width()
 
   pen.fill_style = paper
   pen.begin_path()
-  pen.round_rect(x - width / 2.0, y - height / 2.0, width, height, height / 2.0)
+  pen.round_rect(x - width / 2.0, y - pill_height / 2.0, width, pill_height, pill_height / 2.0)
   pen.fill()
   pen.fill_style = ink
-  pen.fill_text(label.text, x, y + 4.0, max_width: labels.text_width(label.text))
+  pen.fill_text(label.text, x, y + 4.0, max_width: text_width(label.text))
 }
 
 // Draws a label's pointer, and its marker if it has one.
@@ -36,7 +36,7 @@ pub fn draw_target(pen: CanvasRenderingContext2D, label: Label) {
   is_marked = label.marker() is not none
   if is_marked { draw_marker(pen, aim) }
 
-  gap = if is_marked { labels.marker_radius } else { 0.0 }
+  gap = if is_marked { marker_radius } else { 0.0 }
   root = label.nearest_to(aim)
   step = aim.minus(root).times(1.0 / aim.distance_to(root))
   (base, tip) = (root.plus(step.times(7.0)), aim.minus(step.times(gap)))
@@ -53,7 +53,7 @@ pub fn draw_target(pen: CanvasRenderingContext2D, label: Label) {
 
 // A hollow diamond, in a color that no shrimp has, is neither a speck nor the visitor's ring.
 fn draw_marker(pen: CanvasRenderingContext2D, at: Point) {
-  reach = labels.marker_radius - 1.0
+  reach = marker_radius - 1.0
   pen.stroke_style = "#9db4ff"
   pen.line_width = 1.5
   pen.begin_path()
@@ -66,10 +66,10 @@ fn draw_marker(pen: CanvasRenderingContext2D, at: Point) {
 }
 
 // Circles the shrimp that's being visited, so that it can be found even when it's only a speck.
-pub fn draw_ring(pen: CanvasRenderingContext2D, shrimp: Patch, size: F64) {
+pub fn draw_ring(pen: CanvasRenderingContext2D, shrimp: Patch, lens: Lens) {
   pen.stroke_style = "#fff3ea"
   pen.line_width = 2
   pen.begin_path()
-  pen.arc(shrimp.at.x, shrimp.at.y, max(0.58 * size, 7.0), 0, tau)
+  pen.arc(shrimp.at.x, shrimp.at.y, max(ring_radius(lens), 7.0), 0, tau)
   pen.stroke()
 }

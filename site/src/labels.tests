@@ -1,6 +1,9 @@
 import ./camera
 import ./character
-import ./geometry { Rectangle, Square }
+import ./counts { Count, capacity }
+import ./geometry { Point, Rectangle, Square }
+import ./groups
+import ./label_shapes { Target, marker_radius, pill_height, text_width }
 import ./lens { Screen }
 import ./noise { noise }
 import ./picking
@@ -112,7 +115,7 @@ test "a framed swarm's labels are whole and apart, however it sways" (
 
     for label in all {
       expect label.width() / 2.0 <= label.at.x <= screen.width - label.width() / 2.0
-      expect height / 2.0 <= label.at.y <= screen.height - height / 2.0
+      expect pill_height / 2.0 <= label.at.y <= screen.height - pill_height / 2.0
     }
   }
 }
@@ -139,8 +142,8 @@ test "however it sways, a close-up has its number below the ring and inside the 
     shrimp = find(number, lens)
     all = for_frame(Survey(counts.max_count, number, lens), lens, shrimp)
     expect covered(all) == [] and all.count(label => label.text == all[0].text) == 1
-    expect all[0].at.y - height / 2.0 > shrimp.at.y + 0.58 * lens.size(0) + 2.0
-    expect all[0].at.y + height / 2.0 < screen.porthole.center.y + screen.porthole.side / 2.0
+    expect all[0].at.y - pill_height / 2.0 > shrimp.at.y + 0.58 * lens.size(0) + 2.0
+    expect all[0].at.y + pill_height / 2.0 < screen.porthole.center.y + screen.porthole.side / 2.0
   }
 }
 
@@ -323,7 +326,7 @@ fn flown_to_blue(count: Count, lit: Count, lens: Lens) -> List<Label> {
 fn is_in_sight(label: Label, screen: Screen) -> Bool {
   Square { center, side } = screen.porthole
   label.width() / 2.0 <= label.at.x <= screen.width - label.width() / 2.0
-    and (label.at.y - center.y).abs() + height / 2.0 <= side / 2.0 + 0.001
+    and (label.at.y - center.y).abs() + pill_height / 2.0 <= side / 2.0 + 0.001
 }
 
 test "flown in to a blue of up to 500, its count is the only label, and hides none of it" {
@@ -395,7 +398,7 @@ test "a blue that's too small to see has a label that points at its place, and c
     label = blue_label(all)
     expect reading.read_count(label.text) == lit and is_in_sight(label, screen)
     expect picking.is_on_blue_label(label.at, all)
-    expect not picking.is_on_blue_label(label.at.minus(Point { y: height }), all)
+    expect not picking.is_on_blue_label(label.at.minus(Point { y: pill_height }), all)
     expect label.target is some(aim) and aim.at.distance_to(find(1, lens).at) < 10.0
   }
 }
@@ -449,7 +452,7 @@ fn shows(at: Point, screen: Screen) -> Bool {
 }
 
 fn shows_whole(label: Label, screen: Screen) -> Bool {
-  (across, down) = (label.width() / 2.0, height / 2.0)
+  (across, down) = (label.width() / 2.0, pill_height / 2.0)
   [(across, 0.0), (-across, 0.0), (0.0, down), (0.0, -down)].all(((x, y)) => {
     shows(label.at.plus(Point { x, y }), screen)
   })

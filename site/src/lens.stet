@@ -102,6 +102,9 @@ pub fn Lens.without_sway(self) -> Lens {
 // The side of a full group of this level as it's drawn, in pixels.
 pub fn Lens.size(self, level: Level) -> F64 { @tiers[level].scale * geometry.side(level) }
 
+// The side of a square that has the area of this many shrimp, in pixels before any huddling.
+pub fn Lens.side_of_swarm(self, count: Int) -> F64 { @tiers[0].side * F64(count).sqrt() }
+
 pub fn Lens.can_see(self, patch: Patch) -> Bool {
   margin = geometry.reach * @tiers[patch.group.level].side
   -margin < patch.at.x < @screen.width + margin and -margin < patch.at.y < @screen.height + margin

@@ -1,7 +1,7 @@
 // Finds the shrimp at a point of the screen, however small it's drawn.
 import ./counts { Count }
 import ./geometry { Point }
-import ./labels { Label, marker_radius }
+import ./label_shapes { Label, marker_radius }
 import ./lens { Lens, Patch }
 import ./survey { Survey }
 

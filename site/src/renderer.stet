@@ -4,7 +4,8 @@ import ./counts { Count }
 import ./crowd { Crowd }
 import ./groups
 import ./label_art
-import ./labels { Label }
+import ./label_shapes { Label }
+import ./labels
 import ./lens { Lens, Screen }
 import ./painter { Painter }
 import ./stamps { Stamps, make_stamps }
@@ -82,7 +83,7 @@ pub fn Renderer.draw(
   // Pointers and markers go behind the shrimp, so that they hide none.
   for label in shown { label_art.draw_target(@pen, label) }
   Painter { pen: @pen, stamps: @stamps, lens, crowd }.draw(survey)
-  if ringed is some(shrimp) { label_art.draw_ring(@pen, shrimp, lens.size(0)) }
+  if ringed is some(shrimp) { label_art.draw_ring(@pen, shrimp, lens) }
   for label in shown { label_art.draw(@pen, label) }
   shown
 }

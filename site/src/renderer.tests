@@ -6,6 +6,7 @@ import ./driving { arrive, go_to, headline, open_sea }
 import ./geometry { Point, Square }
 import ./journey
 import ./quantities
+import ./usual_labels
 import ./wording
 
 with test_tabs
@@ -134,14 +135,14 @@ test "the label of a partial group is written on the canvas" {
   (count, digits): (Count, Int) = each((3008, 1), (3888, 3))
   tab = show(count, 1000)
   lens = looking_at(tab, camera.framing(count))
-  label = labels.for_groups(Survey(count, 1000, lens), lens)[3]
+  label = usual_labels.for_groups(Survey(count, 1000, lens), lens)[3]
 
   // A digit is from 5 to 8 pixels wide, depending on the system's font.
   expect 5 * digits - 2 <= ink_width(tab, label.at) <= 8 * digits
 }
 
 // Whether a line through a label's words has the other brightness from its pill just above them.
-fn has_ink(tab: BrowserTab, label: labels.Label) -> Bool {
+fn has_ink(tab: BrowserTab, label: Label) -> Bool {
   is_pill_bright = label.kind == :lit
   xs = List.filled_by(16, i => label.at.x - 8.0 + F64(i))
   xs.all(x => is_bright(tab, x, label.at.y - 7.0) == is_pill_bright)
@@ -155,6 +156,7 @@ test "so are the labels of full groups, and of the lit swarm" {
   tab = show(300_000, 888)
   lens = looking_at(tab, camera.framing(300_000))
   survey = Survey(300_000, 888, lens)
-  expect labels.for_groups(survey, lens).map(label => has_ink(tab, label)) == [true, true, true]
-  expect labels.for_lit_swarm(survey, lens) is some(label) and has_ink(tab, label)
+  expect usual_labels.for_groups(survey, lens).map(label => has_ink(tab, label))
+    == [true, true, true]
+  expect usual_labels.for_lit_swarm(survey, lens) is some(label) and has_ink(tab, label)
 }

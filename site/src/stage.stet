@@ -6,7 +6,7 @@ import extra/gestures { Motion }
 import ./renderer
 import ./trip
 import ./geometry { Point, Rectangle, Square }
-import ./labels { Label }
+import ./label_shapes { Label }
 import ./lens { Lens, Screen }
 import ./picking
 
