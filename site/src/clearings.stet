@@ -3,6 +3,7 @@
 // The places are chosen with nothing swaying, and with room for any sway. So a label doesn't hop
 // about or come and go while the camera is still.
 import math
+import ./countable { Countable }
 import ./counts { Count, Level, top_level }
 import ./geometry { Point, Square, rectangle_at }
 import ./groups { Group }
@@ -14,17 +15,9 @@ import ./survey { Survey }
 import ./usual_labels
 import ./wording { briefly }
 
-const largest_countable = 500
-
-// The side of a framed swarm's area is at least this share of the porthole's.
-const least_framed_share = 0.4
-
 // However a shrimp is turned, its body is in this circle. These are shares of its size.
 const body_radius = 0.52
 const body_rise = 0.04
-
-// And it sticks out of every side of a square this wide, so it isn't all in view unless that is.
-const body_core = 0.3
 
 // The ways in which a label can be beside something. The first is below it.
 const sides: List<Point> = List.filled_by(8, i => {
@@ -48,34 +41,19 @@ data Water {
   placed: List<Label> = [],
 }
 
-// Whether the swarm is small enough, and all in view.
-pub fn is_countable(survey: Survey, lens: Lens) -> Bool {
-  not ranges_for(survey.covered, lens).is_empty()
-}
-
-// Where to look for room for a swarm's labels, best first. There are none if it can't be counted.
-fn ranges_for(count: Int, lens: Lens) -> List<Range> {
-  if not (1 <= count <= largest_countable) { return [] }
-  seats = groups_of(count, 0, lens.without_sway()).map(shrimp => shrimp.at)
-  Square { center, side } = lens.screen.porthole
-  if seats.all(at => max((at.x - center.x).abs(), (at.y - center.y).abs()) < side / 2.0) {
-    return [:porthole, :screen]
-  }
-
-  // A shrimp that could sway into view counts as in view, which may make this side negative.
-  var core = body_core * lens.size(0)
-  for level in 0..=top_level { core -= 2.0 * lens.sway(level) }
-  if seats.all(at => lens.screen.shows(rectangle_at(at, core, core))) { [:screen] } else { [] }
+// Where to look for room for a swarm's labels, best first.
+fn ranges_for(shrimp: Countable) -> List<Range> {
+  if shrimp.is_in_porthole { [:porthole, :screen] } else { [:screen] }
 }
 
 // Labels the smallest groups that all have room, and then the lit swarm if that has.
-pub fn for_countable_swarm(survey: Survey, lens: Lens) -> List<Label> {
-  for range in ranges_for(survey.covered, lens) {
-    swarm = groups.swarm(survey.covered)
+pub fn for_countable_swarm(whole: Countable, lit: Int, lens: Lens) -> List<Label> {
+  swarm = whole.swarm
+  for range in ranges_for(whole) {
     for level in min(usual_labels.level_with_room(swarm.last, lens), swarm.level)..=swarm.level {
       var water = around(swarm, lens, range)
-      if water.label_groups(groups_of(swarm.last, level, water.still)) {
-        water.label_lit_swarm(Survey(swarm.last, survey.lit, water.still))
+      if water.label_groups(water.still.place_groups(swarm, level)) {
+        water.label_lit_swarm(Survey(swarm.last, lit, water.still))
         return water.placed.map(label => water.as_it_sways(label, lens.place_swarm(swarm), lens))
       }
     }
@@ -84,24 +62,22 @@ pub fn for_countable_swarm(survey: Survey, lens: Lens) -> List<Label> {
   []
 }
 
-// The only label for a lit swarm that's framed and can be counted. Those of the groups that it's
-// part of would hide some of it, and be taken for its count.
-pub fn for_countable_blue(survey: Survey, lens: Lens) -> Label? {
-  claim if result is some(label) { label.kind == :lit and label.text == briefly(survey.lit) }
-
-  if lens.side_of_swarm(survey.lit) < least_framed_share * lens.screen.porthole.side { return none }
+// Puts the lit swarm's count as near the top of the porthole as there's room, pointing at it.
+pub fn for_countable_blue(lit: Countable, whole: Countable?, lens: Lens) -> Label? {
+  claim if result is some(label) { label.kind == :lit and label.text == briefly(lit.swarm.last) }
 
   porthole = lens.screen.porthole
   top = porthole.center.minus(Point { y: porthole.side / 2.0 })
-  wanted = Label { text: briefly(survey.lit), at: top, kind: :lit }
-  for range in ranges_for(survey.lit, lens) {
-    // Unless the larger swarm can be counted too, there may be no open water but what it's in.
-    swarm = groups.swarm(if is_countable(survey, lens) { survey.covered } else { survey.lit })
+  wanted = Label { text: briefly(lit.swarm.last), at: top, kind: :lit }
+
+  // Unless the larger swarm can be counted too, there may be no open water but what it's in.
+  swarm = whole?.swarm else lit.swarm
+  for range in ranges_for(lit) {
     var water = around(swarm, lens, range)
     if not water.place(wanted, copy water.discs) { continue }
 
     at = water.placed[0].at
-    nearest = try water.shrimp[..survey.lit].min_by(it => it.at.distance_to(at).ordered_bits())
+    nearest = try water.shrimp[..lit.swarm.last].min_by(it => it.at.distance_to(at).ordered_bits())
     aim = nearest.at.toward(at, 0.4 * lens.size(0) / nearest.at.distance_to(at))
     label = Label { ..wanted, at, target: Target { at: aim, first: nearest.group.first } }
     return water.as_it_sways(label, lens.place_swarm(swarm), lens)
@@ -112,11 +88,11 @@ pub fn for_countable_blue(survey: Survey, lens: Lens) -> Label? {
 
 // Finds room for the visited shrimp's label, which moves with its ring. If there's none just below
 // that, it points at the ring from the nearest open water.
-pub fn beside_ring(usual: Label, visited: Patch, survey: Survey, lens: Lens) -> Label {
+pub fn beside_ring(usual: Label, visited: Patch, whole: Countable, lens: Lens) -> Label {
   claim result.kind == usual.kind and result.text == usual.text
 
   // This label sways within the swarm too, so it needs that much more room.
-  var water = around(groups.swarm(survey.covered), lens, :screen)
+  var water = around(whole.swarm, lens, :screen)
   water.drift += water.sway
   for edit disc in water.discs { disc.radius += water.sway }
   number = visited.group.first
@@ -141,8 +117,8 @@ pub fn beside_ring(usual: Label, visited: Patch, survey: Survey, lens: Lens) -> 
 }
 
 // The numbers of the shrimp that have room for one, clear of the visited shrimp's ring and label.
-pub fn for_neighbors(own: Label, visited: Patch, survey: Survey, lens: Lens) -> List<Label> {
-  swarm = groups.swarm(survey.covered)
+pub fn for_neighbors(own: Label, visited: Patch, whole: Countable, lens: Lens) -> List<Label> {
+  swarm = whole.swarm
   if usual_labels.level_with_room(swarm.last, lens) > 0 { return [] }
   var water = around(swarm, lens, :screen)
   seat = water.shrimp[visited.group.first - 1].at
@@ -172,22 +148,13 @@ fn around(swarm: Group, lens: Lens, range: Range) -> Water {
   }
 
   still = lens.without_sway()
-  shrimp = groups_of(swarm.last, 0, still)
+  shrimp = still.place_groups(swarm, 0)
   discs = shrimp.map(it => Disc {
     at: it.at.minus(Point { y: body_rise * lens.size(0) }),
     radius: body_radius * lens.size(0) + sway,
   })
 
   Water { still, shrimp, sway, drift, discs, range }
-}
-
-fn groups_of(count: Count, level: Level, lens: Lens) -> List<Patch> {
-  var all: List<Patch> = [lens.place_swarm(groups.swarm(count))]
-  while all[0].group.level > level {
-    all = all.flat_map(whole => whole.group.parts().map(part => lens.place_part(whole, part)))
-  }
-
-  all
 }
 
 // Returns false if one of them has no room.

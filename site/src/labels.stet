@@ -3,11 +3,16 @@
 // Each starts where usual_labels.stet puts it. If the shrimp can be counted, clearings.stet moves
 // it to open water. Last, spreading.stet parts any that cover each other.
 import ./clearings
+import ./countable { Countable, as_countable }
 import ./label_shapes { Label, ceiling }
 import ./lens { Lens, Patch }
 import ./spreading { are_apart, is_like, spread }
 import ./survey { Survey }
 import ./usual_labels { for_groups, for_lit_swarm, is_close_up }
+import ./wording { briefly }
+
+// The side of a framed swarm's area is at least this share of the porthole's.
+const least_framed_share = 0.4
 
 // All of a frame's labels. `visited` is the shrimp that has the ring, and `is_at_blue` says that
 // the camera was sent to the lit swarm.
@@ -17,8 +22,10 @@ pub fn for_frame(
   visited: Patch? = none,
   is_at_blue: Bool = false,
 ) -> List<Label> {
+  spec counted = as_countable(survey.covered, lens)
+
   // None that was chosen is left out, and none covers another.
-  claim every label in choose(survey, lens, visited, is_at_blue) {
+  claim every label in choose(survey, counted, lens, visited, is_at_blue) {
     result.any(it => is_like(it, label))
   }
 
@@ -26,8 +33,8 @@ pub fn for_frame(
 
   // Apart from close-ups and swarms that can be counted, the groups and the lit swarm are chosen.
   spec is_near = visited is some(shrimp) and is_close_up(shrimp, lens)
-  spec is_counting_blue = is_at_blue and clearings.for_countable_blue(survey, lens) is not none
-  claim if not is_near and not is_counting_blue and not clearings.is_countable(survey, lens) {
+  spec is_counting_blue = is_at_blue and for_framed_blue(survey, counted, lens) is not none
+  claim if not is_near and not is_counting_blue and counted is none {
     every label in for_groups(survey, lens) { result.any(it => is_like(it, label)) }
       and if for_lit_swarm(survey, lens, is_at_blue) is some(label) {
         result.any(it => is_like(it, label))
@@ -41,37 +48,56 @@ pub fn for_frame(
       and every i in 1..result.size { result[i].kind == :shrimp }
   }
 
-  chosen = choose(survey, lens, visited, is_at_blue)
+  whole = as_countable(survey.covered, lens)
+  chosen = choose(survey, whole, lens, visited, is_at_blue)
   var marks = chosen.filter_map(label => label.marker()?.at)
 
   // A ring can be smaller than a label. In a swarm that can be counted, no label is on a shrimp.
-  if visited is some(shrimp) and not clearings.is_countable(survey, lens) { marks.push(shrimp.at) }
+  if visited is some(shrimp) and whole is none { marks.push(shrimp.at) }
   spread(chosen, marks, ceiling(lens))
 }
 
-// They're in the order in which they get their choice of place.
-fn choose(survey: Survey, lens: Lens, visited: Patch?, is_at_blue: Bool) -> List<Label> {
+// They're in the order in which they get their choice of place. `whole` is the surveyed swarm, if
+// that can be counted.
+fn choose(
+  survey: Survey,
+  whole: Countable?,
+  lens: Lens,
+  visited: Patch?,
+  is_at_blue: Bool,
+) -> List<Label> {
   if visited is some(shrimp) and is_close_up(shrimp, lens) {
-    return for_close_up(shrimp, survey, lens)
+    return for_close_up(shrimp, survey, whole, lens)
   }
 
-  if is_at_blue and clearings.for_countable_blue(survey, lens) is some(label) { return [label] }
-  if clearings.is_countable(survey, lens) { return clearings.for_countable_swarm(survey, lens) }
-  for_swarm(survey, lens, is_at_blue)
+  if is_at_blue and for_framed_blue(survey, whole, lens) is some(label) { return [label] }
+  match whole {
+    some(swarm) => clearings.for_countable_swarm(swarm, survey.lit, lens)
+    none => for_swarm(survey, lens, is_at_blue)
+  }
 }
 
 // The visited shrimp has its number, and the others have theirs if there's room.
-fn for_close_up(shrimp: Patch, survey: Survey, lens: Lens) -> List<Label> {
+fn for_close_up(shrimp: Patch, survey: Survey, whole: Countable?, lens: Lens) -> List<Label> {
   usual = usual_labels.for_visited(shrimp, lens)
-  is_countable = clearings.is_countable(survey, lens)
-  own = if is_countable { clearings.beside_ring(usual, shrimp, survey, lens) } else { usual }
-  others = if is_countable {
-    clearings.for_neighbors(own, shrimp, survey, lens)
-  } else {
-    for_groups(survey, lens)
+  (own, others) = match whole {
+    some(swarm) => {
+      moved = clearings.beside_ring(usual, shrimp, swarm, lens)
+      (moved, clearings.for_neighbors(moved, shrimp, swarm, lens))
+    }
+    none => (usual, for_groups(survey, lens))
   }
 
   [own] + others.filter(it => it.kind == :shrimp and it.text != own.text)
+}
+
+// The only label for a lit swarm that's framed and can be counted. Those of the groups that it's
+// part of would hide some of it, and be taken for its count.
+fn for_framed_blue(survey: Survey, whole: Countable?, lens: Lens) -> Label? {
+  claim if result is some(label) { label.kind == :lit and label.text == briefly(survey.lit) }
+
+  if lens.side_of_swarm(survey.lit) < least_framed_share * lens.screen.porthole.side { return none }
+  clearings.for_countable_blue(try as_countable(survey.lit, lens), whole, lens)
 }
 
 // The lit swarm's label points at it, and a partial group is easily hidden, so those come first.

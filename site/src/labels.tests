@@ -339,7 +339,7 @@ test "flown in to a blue of up to 500, its count is the only label, and hides no
     label = blue_label(all)
     expect all.size == 1 and label.text == "{lit}" and is_in_sight(label, screen)
 
-    last = if clearings.is_countable(Survey(count, lit, lens), lens) { count } else { lit }
+    last = if as_countable(count, lens) is not none { count } else { lit }
     for number in 1..=last { expect not hides_body(label, find(number, lens), lens) }
     expect label.target is some(Target { at, first })
       and first <= lit

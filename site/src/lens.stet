@@ -63,6 +63,16 @@ pub fn Lens.place_swarm(self, swarm: Group) -> Patch {
   Patch { ..@descend(outermost, 1, swarm.level), group: swarm }
 }
 
+// Places all of a swarm's groups of one level, in order.
+pub fn Lens.place_groups(self, swarm: Group, level: Level) -> List<Patch> {
+  var all: List<Patch> = [@place_swarm(swarm)]
+  while all[0].group.level > level {
+    all = all.flat_map(whole => whole.group.parts().map(part => @place_part(whole, part)))
+  }
+
+  all
+}
+
 // Finds the group of this level, within a patch, that holds the shrimp with this number.
 pub fn Lens.descend(self, from: Patch, number: Int, level: Level) -> Patch {
   require from.group.holds(number) and level <= from.group.level
