@@ -27,23 +27,20 @@ const sides: List<Point> = List.filled_by(8, i => {
 
 data Disc { at: Point, radius: F64 }
 
+fn Disc.widened(self, by: F64) -> Disc { Disc { at: @at, radius: @radius + by } }
+
 // Where labels may go: in the porthole, wherever they can be seen, or even out of sight.
 type Range = porthole | screen | anywhere
 
-// Labels keep off the discs, which begin with the shrimp's bodies, and stay within the range.
-data Water {
+// A swarm with nothing swaying, and the labels that have been placed around it so far.
+data Layout {
+  swarm: Group,
   still: Lens,
   shrimp: List<Patch>,
   sway: F64,  // How far a shrimp can stray from where it is in `still`, apart from its whole swarm.
-  drift: F64,  // How far the whole swarm can stray, both across and down.
-  discs: List<Disc>,
-  range: Range,
+  drift: F64,  // How far a label can stray, both across and down.
+  discs: List<Disc>,  // What labels keep off. These begin with one for each shrimp.
   placed: List<Label> = [],
-}
-
-// Where to look for room for a swarm's labels, best first.
-fn ranges_for(shrimp: Countable) -> List<Range> {
-  if shrimp.is_in_porthole { [:porthole, :screen] } else { [:screen] }
 }
 
 // Labels the smallest groups that all have room, and then the lit swarm if that has.
@@ -51,10 +48,10 @@ pub fn for_countable_swarm(whole: Countable, lit: Int, lens: Lens) -> List<Label
   swarm = whole.swarm
   for range in ranges_for(whole) {
     for level in min(usual_labels.level_with_room(swarm.last, lens), swarm.level)..=swarm.level {
-      var water = around(swarm, lens, range)
-      if water.label_groups(water.still.place_groups(swarm, level)) {
-        water.label_lit_swarm(Survey(swarm.last, lit, water.still))
-        return water.placed.map(label => water.as_it_sways(label, lens.place_swarm(swarm), lens))
+      var layout = Layout(swarm, lens)
+      if layout.label_groups(level, range) {
+        layout.label_lit_swarm(lit, range)
+        return layout.placed.map(label => layout.as_it_sways(label, lens))
       }
     }
   }
@@ -71,16 +68,13 @@ pub fn for_countable_blue(lit: Countable, whole: Countable?, lens: Lens) -> Labe
   wanted = Label { text: briefly(lit.swarm.last), at: top, kind: :lit }
 
   // Unless the larger swarm can be counted too, there may be no open water but what it's in.
-  swarm = whole?.swarm else lit.swarm
+  layout = Layout(whole?.swarm else lit.swarm, lens)
   for range in ranges_for(lit) {
-    var water = around(swarm, lens, range)
-    if not water.place(wanted, copy water.discs) { continue }
-
-    at = water.placed[0].at
-    nearest = try water.shrimp[..lit.swarm.last].min_by(it => it.at.distance_to(at).ordered_bits())
+    at = layout.find_room(wanted, layout.discs, range) else continue
+    nearest = try layout.shrimp[..lit.swarm.last].min_by(it => it.at.distance_to(at).ordered_bits())
     aim = nearest.at.toward(at, 0.4 * lens.size(0) / nearest.at.distance_to(at))
     label = Label { ..wanted, at, target: Target { at: aim, first: nearest.group.first } }
-    return water.as_it_sways(label, lens.place_swarm(swarm), lens)
+    return layout.as_it_sways(label, lens)
   }
 
   none
@@ -91,52 +85,39 @@ pub fn for_countable_blue(lit: Countable, whole: Countable?, lens: Lens) -> Labe
 pub fn beside_ring(usual: Label, visited: Patch, whole: Countable, lens: Lens) -> Label {
   claim result.kind == usual.kind and result.text == usual.text
 
-  // This label sways within the swarm too, so it needs that much more room.
-  var water = around(whole.swarm, lens, :screen)
-  water.drift += water.sway
-  for edit disc in water.discs { disc.radius += water.sway }
   number = visited.group.first
-  ring = Disc { at: water.shrimp[number - 1].at, radius: ring_radius(lens) + ring_gap }
-
-  water.discs[number - 1] = ring
-
+  layout = Layout(whole.swarm, lens).for_label_on_ring(number)
+  ring = layout.ring(number)
   stray = visited.at.minus(ring.at)
   wanted = Label { ..usual, at: usual.at.minus(stray) }
-
-  // Right below another shrimp, it would be taken for that one's number. If all else fails, there's
-  // room above the highest shrimp.
-  for range in [Range.screen, Range.anywhere] {
-    water.range = range
-    if water.place(wanted, [ring]) or water.place(wanted, copy water.discs, sides[1..]) { break }
-  }
-
-  if water.placed[0].at.distance_to(wanted.at) < 1.0 { return usual }
-  at = water.placed[0].at.plus(stray)
+  room = layout.find_room_near_ring(wanted, ring)
+  if room.distance_to(wanted.at) < 1.0 { return usual }
+  at = room.plus(stray)
   aim = visited.at.toward(at, ring_radius(lens) / visited.at.distance_to(at))
   Label { ..usual, at, target: Target { at: aim, first: number } }
 }
 
 // The numbers of the shrimp that have room for one, clear of the visited shrimp's ring and label.
 pub fn for_neighbors(own: Label, visited: Patch, whole: Countable, lens: Lens) -> List<Label> {
-  swarm = whole.swarm
-  if usual_labels.level_with_room(swarm.last, lens) > 0 { return [] }
-  var water = around(swarm, lens, :screen)
-  seat = water.shrimp[visited.group.first - 1].at
-  water.discs.push(Disc { at: seat, radius: ring_radius(lens) + ring_gap + water.sway })
-
-  water.discs.push(Disc {
-    at: seat.plus(own.at.minus(visited.at)),
-    radius: own.width() / 2.0 + water.sway,
+  if usual_labels.level_with_room(whole.swarm.last, lens) > 0 { return [] }
+  var layout = Layout(whole.swarm, lens)
+  ring = layout.ring(visited.group.first)
+  layout.keep_off_swaying(ring)
+  layout.keep_off_swaying(Disc {
+    at: ring.at.plus(own.at.minus(visited.at)),
+    radius: own.width() / 2.0,
   })
 
-  for i, patch in copy water.shrimp {
-    _ = water.place(usual_labels.for_group(patch, water.shrimp, water.still), [water.discs[i]])
-  }
-
-  water.placed.map(label => water.as_it_sways(label, lens.place_swarm(swarm), lens))
+  layout.label_shrimp_with_room()
+  layout.placed.map(label => layout.as_it_sways(label, lens))
 }
 
-fn around(swarm: Group, lens: Lens, range: Range) -> Water {
+// Where to look for room for a swarm's labels, best first.
+fn ranges_for(shrimp: Countable) -> List<Range> {
+  if shrimp.is_in_porthole { [:porthole, :screen] } else { [:screen] }
+}
+
+fn Layout.new(swarm: Group, lens: Lens) -> Layout {
   // Labels go along with the whole swarm, so only the sway within it can bring a shrimp nearer.
   var sway = 0.0, drift = 0.0
   for level in 0..=top_level {
@@ -154,36 +135,79 @@ fn around(swarm: Group, lens: Lens, range: Range) -> Water {
     radius: body_radius * lens.size(0) + sway,
   })
 
-  Water { still, shrimp, sway, drift, discs, range }
+  Layout { swarm, still, shrimp, sway, drift, discs }
 }
 
+// The ring around the shrimp with this number, and the gap that labels leave around it.
+fn Layout.ring(self, number: Count) -> Disc {
+  Disc { at: @shrimp[number - 1].at, radius: ring_radius(@still) + ring_gap }
+}
+
+// A label that moves with a ring sways within the swarm too, so it needs that much more room from
+// all but that ring.
+fn Layout.for_label_on_ring(take self, number: Count) -> Layout {
+  var discs = @discs.map(disc => disc.widened(@sway))
+  discs[number - 1] = @ring(number)
+  Layout { ..self, drift: @drift + @sway, discs }
+}
+
+// Keeps labels off something that sways along with a shrimp.
+fn Layout.keep_off_swaying(edit self, disc: Disc) { @discs.push(disc.widened(@sway)) }
+
 // Returns false if one of them has no room.
-fn Water.label_groups(edit self, all: [Patch]) -> Bool {
+fn Layout.label_groups(edit self, level: Level, range: Range) -> Bool {
   // The last group goes first, since it may have a marker that the others have to keep off.
-  for patch in reverse all {
+  for patch in reverse @still.place_groups(@swarm, level) {
     label = usual_labels.for_group(patch, @shrimp, @still)
     var own = copy @discs[patch.group.first - 1..patch.group.last]
     if label.marker() is some(marker) {
-      radius = marker_radius + max(pointer_length, @sway)
-      own = [Disc { at: marker.at, radius }]
+      own = [Disc { at: marker.at, radius: marker_radius + max(pointer_length, @sway) }]
       @discs.extend(own)
     }
 
-    if not @place(label, own) { return false }
+    at = @find_room(label, own, range) else return false
+    @placed.push(Label { ..label, at })
   }
 
   true
 }
 
 // The lit swarm is in the thick of the others, so its label points in from the nearest open water.
-fn Water.label_lit_swarm(edit self, survey: Survey) {
-  usual = usual_labels.for_lit_swarm(survey, @still) else return
-  at = @shrimp[0].at
-  _ = @place(Label { ..usual, at, target: Target { at, first: 1 } }, copy @discs[..@shrimp.size])
+fn Layout.label_lit_swarm(edit self, lit: Int, range: Range) {
+  usual = usual_labels.for_lit_swarm(Survey(@swarm.last, lit, @still), @still) else return
+  aim = @shrimp[0].at
+  wanted = Label { ..usual, at: aim, target: Target { at: aim, first: 1 } }
+  at = @find_room(wanted, @discs[..@shrimp.size], range) else return
+  @placed.push(Label { ..wanted, at })
 }
 
-// Moves a label to the nearest clear place beside one of these discs, or else returns false.
-fn Water.place(edit self, label: Label, beside: [Disc], allowed: [Point] = sides) -> Bool {
+fn Layout.label_shrimp_with_room(edit self) {
+  for i, patch in @shrimp {
+    label = usual_labels.for_group(patch, @shrimp, @still)
+    at = @find_room(label, [@discs[i]], :screen) else continue
+    @placed.push(Label { ..label, at })
+  }
+}
+
+fn Layout.find_room_near_ring(self, label: Label, ring: Disc) -> Point {
+  for range in [Range.screen, Range.anywhere] {
+    if @find_room(label, [ring], range) is some(at) { return at }
+
+    // Right below another shrimp, it would be taken for that one's number.
+    if @find_room(label, @discs, range, allowed: sides[1..]) is some(at) { return at }
+  }
+
+  panic("there's room above the highest shrimp")
+}
+
+// The clear place beside one of these discs that's nearest to where the label is.
+fn Layout.find_room(
+  self,
+  label: Label,
+  beside: [Disc],
+  range: Range,
+  allowed: [Point] = sides,
+) -> Point? {
   half = label.half_spine()
 
   // A shrimp's number would be taken for its neighbor's if it weren't right below it.
@@ -194,16 +218,14 @@ fn Water.place(edit self, label: Label, beside: [Disc], allowed: [Point] = sides
   }))
 
   places.sort_by(at => at.distance_to(label.at).ordered_bits())
-  at = places.first_where(it => @is_clear(it, half)) else return false
-  @placed.push(Label { ..label, at })
-  true
+  places.first_where(at => @is_clear(at, half, range))
 }
 
 // `half` is half of the length of the pill's spine.
-fn Water.is_clear(self, at: Point, half: F64) -> Bool {
+fn Layout.is_clear(self, at: Point, half: F64, range: Range) -> Bool {
   Square { center, side } = @still.screen.porthole
   swept = rectangle_at(at, 2.0 * (half + @drift) + pill_height, 2.0 * @drift + pill_height)
-  is_in_range = match @range {
+  is_in_range = match range {
     :porthole => rectangle_at(center, side, side).encloses(swept) and @still.screen.shows(swept)
     :screen => @still.screen.shows(swept)
     :anywhere => true
@@ -223,10 +245,11 @@ fn Water.is_clear(self, at: Point, half: F64) -> Bool {
 }
 
 // A label moves with the whole swarm, and what it points at moves with the shrimp that's there.
-fn Water.as_it_sways(self, label: Label, swarm: Patch, lens: Lens) -> Label {
-  at = label.at.plus(swarm.at.minus(@still.place_swarm(swarm.group).at))
+fn Layout.as_it_sways(self, label: Label, lens: Lens) -> Label {
+  swaying = lens.place_swarm(@swarm)
+  at = label.at.plus(swaying.at.minus(@still.place_swarm(@swarm).at))
   target = label.target.map(it => {
-    drift = lens.descend(swarm, it.first, 0).at.minus(@shrimp[it.first - 1].at)
+    drift = lens.descend(swaying, it.first, 0).at.minus(@shrimp[it.first - 1].at)
     Target { ..it, at: it.at.plus(drift) }
   })
 
