@@ -1,6 +1,7 @@
 // Compares the reader with a list of every way to say a fraction, written out from the four forms.
+import ./amounts { Misreading }
 import ./counts { max_count }
-import ./reading { Misreading, read_count }
+import ./reading { read_count }
 import ./wording { in_words }
 
 // Amounts are in twelfths, in which halves, thirds and quarters are all exact.

@@ -1,5 +1,4 @@
-import ./counts { max_count }
-import ./reading { Misreading, read_count }
+import ./reading { read_count }
 import ./wording
 
 test "a fraction is of everything after the \"of\"" {
@@ -12,6 +11,7 @@ test "a fraction is of everything after the \"of\"" {
   expect read_count("a third of a dozen") == 4
   expect read_count("half of a million and two") == 500_001
   expect read_count(" A HALF  OF  1 000 000 ") == 500_000
+  expect read_count("half of \u{2003}8") == 4  // Any kind of space is trimmed off the number.
   expect read_count("one half of 40k") == 20_000
   expect read_count("half of million") == 500_000
   expect read_count("three quarters of a quadrillion") == 750_000_000_000_000

@@ -1,68 +1,18 @@
 // Reads a count as people type it: "1,250", "8.2 billion", "40k" or "half a million".
 import unicode
-import ./counts { Count, max_count }
-import ./fractions { Portion }
-import ./wording { Scale, small_words, tens_words }
+import ./amounts { Misreading }
+import ./counts { Count }
+import ./fractions
+import ./plain_numbers
 
-pub table Misreading | advice: Str {
-  blank              | "Type a number first, such as 365 or 2 million."
-  not_a_number       | "That doesn't look like a number. Try 1,250 or 2.5 million."
-  not_whole          | "Shrimp only come whole, so use a whole number."
-  too_small          | "The sea starts at 1."
-  too_large          | "The sea holds up to 1 quadrillion, which is 1,000 trillion."
-}
-
-// Amounts are kept to 15 decimal places in an integer, so that "8.2 billion" is never rounded.
-const places = 15
-const one: i128 = 1_000_000_000_000_000
-const most: i128 = one * max_count
-
-// A piece of a number, such as "two hundred". Whatever follows has to be less than its `room`.
-data Phrase { amount: i128, room: Int = 0, ends_in_comma: Bool = false }
-
-type Word =
-  | edge  // Where the text starts or ends.
-  | numeral(amount: i128)
-  | spelled(number: Int)
-  | article
-  | multiplier(size: Int)
-  | abbreviation(size: Int)
-  | conjunction
-  | comma
-  | hyphen
-
-const dozen = 12
-
-// Whatever else is typed may be a range, a list or a slip, so it isn't guessed at.
-fn can_follow(previous: Word, next: Word) -> Bool {
-  starts_a_phrase = next is :numeral(_) | :spelled(_) | :article
-  match previous {
-    :edge => starts_a_phrase or next is :multiplier(_)
-    :numeral(_) => next is :multiplier(_) | :abbreviation(_) | :edge
-    :spelled(_) => next is :spelled(_) | :hyphen | :multiplier(_) | :abbreviation(_) | :edge
-    :article => next is :multiplier(_)
-
-    // "A million hundred" might be a sum or a product.
-    :multiplier(size) => match next {
-      :multiplier(further) | :abbreviation(further) => further >= size or further == dozen
-      else => next is not :hyphen
-    }
-    :abbreviation(_) => next is :edge
-    :conjunction => starts_a_phrase
-    :comma => starts_a_phrase or next is :conjunction
-    :hyphen => next is :spelled(_) | :multiplier(_)
-  }
-}
-
-pub fn read_count(text: Str) -> Count fails Misreading {
+pub fn read_count(typed: Str) -> Count fails Misreading {
   // Fractions never change the meaning of a text that's a number without them.
-  claim if read_without_fraction(text) returns count { succeeds and result == count }
+  claim if plain_numbers.read(tidied(typed)) returns count { succeeds and result == count }
 
-  read_without_fraction(text) catch misreading {
-    plain = tidied(text)
-    if not fractions.is_mentioned_in(plain) { fail misreading }
-    portion = fractions.read_portion(plain) else fail Misreading.not_a_number
-    portion_to_count(portion)
+  text = tidied(typed)
+  plain_numbers.read(text) catch misreading {
+    if not fractions.is_mentioned_in(text) { fail misreading }
+    fractions.read(text)
   }
 }
 
@@ -70,179 +20,4 @@ pub fn read_count(text: Str) -> Count fails Misreading {
 fn tidied(text: Str) -> Text {
   spaced = text.replace("\u{a0}", " ").replace("\u{202f}", " ").replace("\u{2009}", " ")
   unicode.trim(spaced).lower_ascii()
-}
-
-// The count that a part of a text makes by itself, such as what follows "half of".
-pub fn plain_count(text: Str) -> Count? {
-  read_without_fraction(text) catch _ { return none }
-}
-
-fn read_without_fraction(text: Str) -> Count fails Misreading {
-  plain = tidied(text)
-  if plain.is_empty() { fail Misreading.blank }
-  if may_mean_meters(plain) { fail Misreading.not_a_number }
-  if plain.starts_with("-") { fail Misreading.too_small }
-
-  var phrases = List<Phrase>(), previous = Word.edge
-  for spelling in words_of(plain) {
-    word = read_word(spelling)
-    if not can_follow(previous, word) { fail Misreading.not_a_number }
-    match word {
-      :numeral(amount) => append(edit phrases, Phrase { amount })
-      :spelled(number) => {
-        room = if number < 20 { 0 } else { 10 }
-        append(edit phrases, Phrase { amount: one * number, room })
-      }
-      :multiplier(size) if previous is :edge | :article => {
-        append(edit phrases, Phrase { amount: one * size, room: size })
-      }
-      :multiplier(size) | :abbreviation(size) => multiply(edit phrases, size)
-      :comma => phrases[phrases.size - 1].ends_in_comma = true
-      else => {}
-    }
-
-    previous = word
-  }
-
-  if not can_follow(previous, :edge) { fail Misreading.not_a_number }
-  to_count(phrases.sum(phrase => phrase.amount))
-}
-
-// Whether it has an "m" that's neither part of a word nor directly after a figure, as in "8,849 m".
-fn may_mean_meters(text: Str) -> Bool {
-  padded = " {text} "
-  for i in 1..padded.size - 1 {
-    is_attached = padded[i - 1] is 'a'..='z' | '0'..='9' or padded[i + 1] is 'a'..='z'
-    if padded[i] == 'm' and not is_attached { return true }
-  }
-
-  false
-}
-
-fn append(edit phrases: List<Phrase>, phrase: Phrase) fails Misreading {
-  if phrases.last() is some(last) and not (0 < phrase.amount < one * last.room) {
-    fail Misreading.not_a_number
-  }
-
-  phrases.push(phrase)
-}
-
-// Replaces the phrases that a word such as "million" applies to with their product.
-fn multiply(edit phrases: List<Phrase>, size: Int) fails Misreading {
-  var amount = phrases.pop()?.amount else panic("a number comes before its multiplier")
-  while phrases.last() is some(last) and last.room < size {
-    // "A hundred and one million" is one number, but "a thousand and one million" may be two.
-    if last.room is not (10 | 100) or last.ends_in_comma { fail Misreading.not_a_number }
-    amount += last.amount
-    _ = phrases.pop()
-  }
-
-  // "A hundred and two dozen" might be 124 or 1,224.
-  if size == dozen and not phrases.is_empty() { fail Misreading.not_a_number }
-  if amount > most / size { fail Misreading.too_large }
-
-  // The fraction in "1.5 million" has already filled the lower places.
-  room = if amount > 0 and amount % one == 0 { size } else { 0 }
-  append(edit phrases, Phrase { amount: amount * size, room })
-}
-
-fn to_count(amount: i128) -> Count fails Misreading {
-  // Every whole amount that the sea can hold is taken, and none is rounded.
-  claim succeeds == (amount % one == 0 and one <= amount <= most)
-  claim if succeeds { result * one == amount }
-
-  if amount > most { fail Misreading.too_large }
-  if amount % one != 0 { fail Misreading.not_whole }
-  Count.of(Int(amount / one)) else fail Misreading.too_small
-}
-
-fn portion_to_count(portion: Portion) -> Count fails Misreading {
-  // Every portion that's whole and fits the sea is taken, and none is rounded.
-  spec below = portion.fraction.denominator
-  spec above = (portion.wholes * below + portion.fraction.numerator) * portion.base
-  claim succeeds == (above % below == 0 and above <= max_count * below)
-  claim if succeeds { result * below == above }
-
-  // Whatever the fraction, "two and a bit million" is more than two million and less than three.
-  claim if succeeds {
-    portion.wholes * portion.base < result < (portion.wholes + 1) * portion.base
-  }
-
-  Portion { wholes, fraction, base } = portion
-  amount = one * base
-
-  // A third that's cut short at the last decimal place still isn't whole.
-  to_count(amount * wholes + amount * fraction.numerator / fraction.denominator)
-}
-
-fn words_of(text: Str) -> List<Text> {
-  // Spaces can separate thousands, as in "1 000 000".
-  if text.bytes.all(byte => byte.is_digit() or byte == ' ') { return [text.replace(" ", ",")] }
-
-  var spaced = "", previous: Char = ' '
-  for letter in text.chars {
-    if previous.is_digit() and letter is 'a'..='z' { spaced.push(' ') }
-    if previous is 'a'..='z' and letter is ',' | '-' {
-      spaced.add(" {letter} ")
-    } else {
-      spaced.push_char(letter)
-    }
-
-    previous = letter
-  }
-
-  spaced.words().list().map(word => Text(word))
-}
-
-// The size that a word such as "dozen" or "million" names. An abbreviation isn't one.
-pub fn read_size(word: Str) -> Count? {
-  match word {
-    "dozen" => dozen
-    "hundred" => 100
-    else => (try Scale.from_name(word)).size
-  }
-}
-
-fn read_word(word: Str) -> Word fails Misreading {
-  if small_words.find(word) is some(number) { return :spelled(number) }
-  if tens_words.find(word) is some(tens) { return :spelled(tens * 10) }
-  if read_size(word) is some(size) { return :multiplier(size) }
-  match word {
-    "a" => :article
-    "and" => :conjunction
-    "," => :comma
-    "-" => :hyphen
-    "k" => :abbreviation(Scale.thousand.size)
-    "m" => :abbreviation(Scale.million.size)
-    "b" | "bn" => :abbreviation(Scale.billion.size)
-    "quintillion" | "sextillion" | "googol" | "googolplex" | "infinity" => fail Misreading.too_large
-    else => :numeral(read_numeral(word))
-  }
-}
-
-fn read_numeral(word: Str) -> i128 fails Misreading {
-  (whole, after_point) = word.cut('.')
-  fraction = after_point else ""
-  if word == "." or not has_proper_commas(whole) { fail Misreading.not_a_number }
-
-  // In much of the world, "5.000" is five thousand.
-  if fraction == "000" { fail Misreading.not_a_number }
-  digits = whole.replace(",", "") + fraction.pad_end(places, fill: '0')
-  if not digits.bytes.all(byte => byte.is_digit()) { fail Misreading.not_a_number }
-  if fraction.size > places { fail Misreading.not_whole }
-
-  var amount: i128 = 0
-  for digit in digits.bytes {
-    amount = amount * 10 + (digit - '0')
-    if amount > most { fail Misreading.too_large }
-  }
-
-  amount
-}
-
-// Someone who types "2,5" or "0,500" doesn't mean 25 or 500, so commas only separate thousands.
-fn has_proper_commas(whole: Str) -> Bool {
-  runs = whole.split(',').list()
-  if runs.size <= 1 { return true }
-  1 <= runs[0].size <= 3 and not whole.starts_with("0") and runs[1..].all(run => run.size == 3)
 }

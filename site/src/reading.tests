@@ -1,3 +1,6 @@
+import ./counts { max_count }
+import ./wording
+
 test "digits, words and mixtures of them are read exactly" {
   expect read_count(" 365 ") == 365
   expect read_count("1 000 000") == 1_000_000
@@ -68,12 +71,12 @@ test "no text makes the reader panic" (text: Text) {
 
 // Writes the whole part of a numeral back, and accepts only what could have come from that.
 fn numeral_value(text: Str) -> Int? {
-  (whole, fraction) = text.cut('.')
+  (whole, decimals) = text.cut('.')
   value = try whole.replace(",", "").replace(" ", "").to_int()
   grouped = value.with_commas()
   if value == 0 { return none }
   if text == grouped.replace(",", " ") { return value }
-  if fraction is some(zeros) and (zeros != "0".repeat(zeros.size) or zeros.size == 3) {
+  if decimals is some(zeros) and (zeros != "0".repeat(zeros.size) or zeros.size == 3) {
     return none
   }
 
