@@ -19,6 +19,45 @@ type Word =
   | hyphen
 
 const dozen = 12
+const letters = ascii_set_where(letter => letter is 'a'..='z')
+
+// An abbreviation has to come last. One that can't stand apart has to be directly after a figure
+// too, since "8,849 m" may be meters.
+table Abbreviation | scale: Scale | can_stand_apart: Bool {
+  k  | :thousand | true
+  m  | :million  | false
+  b  | :billion  | true
+  bn | :billion  | true
+}
+
+// Splits at spaces, between a figure and letters, and around a comma or a hyphen after letters.
+// Only here can "8m" be told from "8 m", so this refuses an abbreviation that can't stand apart.
+fn words_of(text: Str) -> List<Text> fails Misreading {
+  // Spaces can separate thousands, as in "1 000 000".
+  if text.bytes.all(byte => byte.is_digit() or byte == ' ') { return [text.replace(" ", ",")] }
+
+  var spaced = "", rest = text
+  while rest.bytes.find_in(letters) is some(start) {
+    end = rest.bytes.skip(start, letters)
+    (before, name) = (rest[..start], rest[start..end])
+    spaced.add(before)
+    if before.bytes.last() is some('0'..='9') {
+      spaced.push(' ')
+    } else if Abbreviation.from_name(name) is some(short) and not short.can_stand_apart {
+      fail Misreading.not_a_number
+    }
+
+    spaced.add(name)
+    rest = rest[end..]
+    if rest.bytes.first() is some(',' | '-') {
+      spaced.add(" {rest[..1]} ")
+      rest = rest[1..]
+    }
+  }
+
+  spaced.add(rest)
+  spaced.words().list().map(word => Text(word))
+}
 
 // Whatever else is typed may be a range, a list or a slip, so it isn't guessed at.
 fn can_follow(previous: Word, next: Word) -> Bool {
@@ -43,11 +82,13 @@ fn can_follow(previous: Word, next: Word) -> Bool {
 
 pub fn read(text: Str) -> Count fails Misreading {
   if text.is_empty() { fail Misreading.blank }
-  if may_mean_meters(text) { fail Misreading.not_a_number }
+
+  // This comes before the sign is looked at, so "-5 m" doesn't look like a number either.
+  spellings = words_of(text)
   if text.starts_with("-") { fail Misreading.too_small }
 
   var phrases = List<Phrase>(), previous = Word.edge
-  for spelling in words_of(text) {
+  for spelling in spellings {
     word = read_word(spelling)
     if not can_follow(previous, word) { fail Misreading.not_a_number }
     match word {
@@ -69,17 +110,6 @@ pub fn read(text: Str) -> Count fails Misreading {
 
   if not can_follow(previous, :edge) { fail Misreading.not_a_number }
   to_count(phrases.sum(phrase => phrase.amount))
-}
-
-// Whether it has an "m" that's neither part of a word nor directly after a figure, as in "8,849 m".
-fn may_mean_meters(text: Str) -> Bool {
-  padded = " {text} "
-  for i in 1..padded.size - 1 {
-    is_attached = padded[i - 1] is 'a'..='z' | '0'..='9' or padded[i + 1] is 'a'..='z'
-    if padded[i] == 'm' and not is_attached { return true }
-  }
-
-  false
 }
 
 fn append(edit phrases: List<Phrase>, phrase: Phrase) fails Misreading {
@@ -109,25 +139,6 @@ fn multiply(edit phrases: List<Phrase>, size: Int) fails Misreading {
   append(edit phrases, Phrase { amount: amount * size, room })
 }
 
-fn words_of(text: Str) -> List<Text> {
-  // Spaces can separate thousands, as in "1 000 000".
-  if text.bytes.all(byte => byte.is_digit() or byte == ' ') { return [text.replace(" ", ",")] }
-
-  var spaced = "", previous: Char = ' '
-  for letter in text.chars {
-    if previous.is_digit() and letter is 'a'..='z' { spaced.push(' ') }
-    if previous is 'a'..='z' and letter is ',' | '-' {
-      spaced.add(" {letter} ")
-    } else {
-      spaced.push_char(letter)
-    }
-
-    previous = letter
-  }
-
-  spaced.words().list().map(word => Text(word))
-}
-
 // The size that a word such as "dozen" or "million" names. An abbreviation isn't one.
 pub fn read_size(word: Str) -> Count? {
   match word {
@@ -141,14 +152,12 @@ fn read_word(word: Str) -> Word fails Misreading {
   if small_words.find(word) is some(number) { return :spelled(number) }
   if tens_words.find(word) is some(tens) { return :spelled(tens * 10) }
   if read_size(word) is some(size) { return :multiplier(size) }
+  if Abbreviation.from_name(word) is some(short) { return :abbreviation(short.scale.size) }
   match word {
     "a" => :article
     "and" => :conjunction
     "," => :comma
     "-" => :hyphen
-    "k" => :abbreviation(Scale.thousand.size)
-    "m" => :abbreviation(Scale.million.size)
-    "b" | "bn" => :abbreviation(Scale.billion.size)
     "quintillion" | "sextillion" | "googol" | "googolplex" | "infinity" => fail Misreading.too_large
     else => :numeral(read_numeral(word))
   }
