@@ -181,7 +181,7 @@ form input, form button { align-self: end; min-width: 2.4rem; height: 2.4rem }
 .facts { color: var(--mist) }
 .unbroken { white-space: nowrap }
 
-.lit {
+.blue {
   display: inline-block;
   margin-block: -1px;
   padding: 0.1rem 0.5rem;
@@ -191,8 +191,8 @@ form input, form button { align-self: end; min-width: 2.4rem; height: 2.4rem }
   color: var(--glow);
 }
 
-.lit:hover { background: rgb(111 245 234 / 0.28) }
-.lit svg { display: inline; margin-right: 0.3em; vertical-align: -0.15em }
+.blue:hover { background: rgb(111 245 234 / 0.28) }
+.blue svg { display: inline; margin-right: 0.3em; vertical-align: -0.15em }
 
 .terms { display: flex; flex-wrap: wrap; margin: 0.3rem 0 0; padding: 0; list-style: none }
 .terms li { margin: 0; color: var(--mist); font-size: 0.8rem }

@@ -30,7 +30,7 @@ def a_dive_shows_its_number_on_a_small_screen(sea):
 
 
 def so_does_any_dive_in_any_window(sea):
-    # The first is alone in the sea, the second is lit, and the next two are the last of their swarms.
+    # The first is alone in the sea, the second is blue, and the next two are the last of their swarms.
     for number in [1, 7, 365, 3_000_000_000_001, 888_888_888_888_888, 10**15]:
         sea.visit(f"/?shrimp={number}")
         for window in WINDOWS:

@@ -41,14 +41,14 @@ view SwarmStory(stop: Stop, blue: Stop?) {
         {wording.in_words(stop.count)}
         if not stop.what.is_empty() { <b>" {stop.what}"</b> }
       </p>
-      if blue is some(lit) {
+      if blue is some(smaller) {
         <p class="facts">
-          "That's {wording.comparison(stop.count, lit.count)} the "
-          <BlueShrimp stop={lit}/>
+          "That's {wording.comparison(stop.count, smaller.count)} the "
+          <BlueShrimp stop={smaller}/>
           " Counting one a second would take {wording.counting_time(stop.count)}."
         </p>
-        if lit.count == trip.yardstick {
-          <Yardsticks count={stop.count} yardstick={lit.count}/>
+        if smaller.count == trip.yardstick {
+          <Yardsticks count={stop.count} yardstick={smaller.count}/>
         } else {
           <Terms count={stop.count}/>
         }
@@ -69,7 +69,7 @@ view SwarmStory(stop: Stop, blue: Stop?) {
 // This ends a sentence. A line can break after any button, so the period is tied to it.
 view BlueShrimp(stop: Stop) {
   <span class="unbroken">
-    <button class="lit plain" on.click={trip.fly_to_blue()}>
+    <button class="blue plain" on.click={trip.fly_to_blue()}>
       <Icon name={icons.zoom_in}/>
       "{briefly(stop.count)} glowing blue"
     </button>

@@ -43,14 +43,14 @@ data Layout {
   placed: List<Label> = [],
 }
 
-// Labels the smallest groups that all have room, and then the lit swarm if that has.
-pub fn for_countable_swarm(whole: Countable, lit: Int, lens: Lens) -> List<Label> {
+// Labels the smallest groups that all have room, and then the blue if that has.
+pub fn for_countable_swarm(whole: Countable, blue: Int, lens: Lens) -> List<Label> {
   swarm = whole.swarm
   for range in ranges_for(whole) {
     for level in min(usual_labels.level_with_room(swarm.last, lens), swarm.level)..=swarm.level {
       var layout = Layout(swarm, lens)
       if layout.label_groups(level, range) {
-        layout.label_lit_swarm(lit, range)
+        layout.label_blue(blue, range)
         return layout.placed.map(label => layout.as_it_sways(label, lens))
       }
     }
@@ -59,19 +59,22 @@ pub fn for_countable_swarm(whole: Countable, lit: Int, lens: Lens) -> List<Label
   []
 }
 
-// Puts the lit swarm's count as near the top of the porthole as there's room, pointing at it.
-pub fn for_countable_blue(lit: Countable, whole: Countable?, lens: Lens) -> Label? {
-  claim if result is some(label) { label.kind == :lit and label.text == briefly(lit.swarm.last) }
+// Puts the blue's count as near the top of the porthole as there's room, pointing at it.
+pub fn for_countable_blue(blue: Countable, whole: Countable?, lens: Lens) -> Label? {
+  claim if result is some(label) {
+    label.kind == :blue and label.text == briefly(blue.swarm.last)
+  }
 
   porthole = lens.screen.porthole
   top = porthole.center.minus(Point { y: porthole.side / 2.0 })
-  wanted = Label { text: briefly(lit.swarm.last), at: top, kind: :lit }
+  wanted = Label { text: briefly(blue.swarm.last), at: top, kind: :blue }
 
   // Unless the larger swarm can be counted too, there may be no open water but what it's in.
-  layout = Layout(whole?.swarm else lit.swarm, lens)
-  for range in ranges_for(lit) {
+  layout = Layout(whole?.swarm else blue.swarm, lens)
+  for range in ranges_for(blue) {
     at = layout.find_room(wanted, layout.discs, range) else continue
-    nearest = try layout.shrimp[..lit.swarm.last].min_by(it => it.at.distance_to(at).ordered_bits())
+    nearest =
+      try layout.shrimp[..blue.swarm.last].min_by(it => it.at.distance_to(at).ordered_bits())
     aim = nearest.at.toward(at, 0.4 * lens.size(0) / nearest.at.distance_to(at))
     label = Label { ..wanted, at, target: Target { at: aim, first: nearest.group.first } }
     return layout.as_it_sways(label, lens)
@@ -172,9 +175,9 @@ fn Layout.label_groups(edit self, level: Level, range: Range) -> Bool {
   true
 }
 
-// The lit swarm is in the thick of the others, so its label points in from the nearest open water.
-fn Layout.label_lit_swarm(edit self, lit: Int, range: Range) {
-  usual = usual_labels.for_lit_swarm(Survey(@swarm.last, lit, @still), @still) else return
+// The blue is in the thick of the others, so its label points in from the nearest open water.
+fn Layout.label_blue(edit self, blue: Int, range: Range) {
+  usual = usual_labels.for_blue(Survey(@swarm.last, blue, @still), @still) else return
   aim = @shrimp[0].at
   wanted = Label { ..usual, at: aim, target: Target { at: aim, first: 1 } }
   at = @find_room(wanted, @discs[..@shrimp.size], range) else return

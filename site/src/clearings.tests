@@ -17,8 +17,8 @@ test "in every framed swarm of up to 500, however it sways, labels add up and hi
   count: Count = each(2..=500)
   for i, screen in all_screens {
     lens = Lens(camera.framing(count), screen, time: 100.0 * noise(count, i))
-    lit = min([1, 10, 88][(count + i) % 3], count - 1)
-    all = for_frame(Survey(count, lit, lens), lens)
+    blue = min([1, 10, 88][(count + i) % 3], count - 1)
+    all = for_frame(Survey(count, blue, lens), lens)
     for number in 1..=count {
       shrimp = find(number, lens)
       expect not all.any(label => hides_body(label, shrimp, lens))
@@ -62,9 +62,9 @@ test "in every framed swarm of up to 500, each label is beside its own group, an
   }
 }
 
-fn framed_texts(count: Count, lit: Int, screen: Screen) -> List<Text> {
+fn framed_texts(count: Count, blue: Int, screen: Screen) -> List<Text> {
   lens = Lens(camera.framing(count), screen)
-  for_frame(Survey(count, lit, lens), lens).map(label => label.text)
+  for_frame(Survey(count, blue, lens), lens).map(label => label.text)
 }
 
 test "fewer groups are labeled only where there's no room" {
@@ -87,18 +87,18 @@ test "a label points at one blue shrimp in a swarm of up to 500, unless it's ove
 
 test "flown in to a blue of up to 500, its count is the only label, and hides none of it" {
   set_time_limit(300s)
-  lit: Count = each(1..=500)
+  blue: Count = each(1..=500)
   for i, screen in all_screens {
-    lens = Lens(camera.framing(lit), screen, time: 100.0 * noise(lit, i))
-    count: Count = lit + [1, 12, 1000][(lit + i) % 3]
-    all = for_frame(Survey(count, lit, lens), lens, is_at_blue: true)
+    lens = Lens(camera.framing(blue), screen, time: 100.0 * noise(blue, i))
+    count: Count = blue + [1, 12, 1000][(blue + i) % 3]
+    all = for_frame(Survey(count, blue, lens), lens, is_at_blue: true)
     label = blue_label(all)
-    expect all.size == 1 and label.text == "{lit}" and is_in_sight(label, screen)
+    expect all.size == 1 and label.text == "{blue}" and is_in_sight(label, screen)
 
-    last = if as_countable(count, lens) is not none { count } else { lit }
+    last = if as_countable(count, lens) is not none { count } else { blue }
     for number in 1..=last { expect not hides_body(label, find(number, lens), lens) }
     expect label.target is some(Target { at, first })
-      and first <= lit
+      and first <= blue
       and find(first, lens).at.distance_to(at) < lens.size(0) / 2.0
   }
 }
@@ -161,13 +161,13 @@ test "wherever a blue of up to 500 is all in view, its count is the only label, 
 ) {
   set_time_limit(300s)
   drag = Drag { ..any_drag(seed), zoom: 1.0 + 0.4 * noise(seed, 1).powi(3) }
-  lit = drag.count
-  count = lit + [1, 12, 1000][seed / all_pages.size % 3]
+  blue = drag.count
+  count = blue + [1, 12, 1000][seed / all_pages.size % 3]
   for lens in drag.lenses() {
-    all = for_frame(Survey(count, lit, lens), lens, is_at_blue: true)
+    all = for_frame(Survey(count, blue, lens), lens, is_at_blue: true)
     label = blue_label(all)
-    expect all.size == 1 and label.text == "{lit}" and shows_label(label, drag.page)
-    expect not shrimp_up_to(lit, lens).any(shrimp => hides_body(label, shrimp, lens))
+    expect all.size == 1 and label.text == "{blue}" and shows_label(label, drag.page)
+    expect not shrimp_up_to(blue, lens).any(shrimp => hides_body(label, shrimp, lens))
   }
 }
 

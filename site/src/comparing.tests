@@ -107,7 +107,7 @@ test "a playing tour visits every stop, and only the larger ones go by the yards
   go_to(tab, "365")
   press(tab, "Compare with 365")
   go_to(tab, "1")
-  expect tab.count(css(".lit")) == 0
+  expect tab.count(css(".blue")) == 0
   tab.click("Play the tour")
   for (figure, blue, terms) in [
     ("10", "1", ""),
@@ -119,7 +119,7 @@ test "a playing tour visits every stop, and only the larger ones go by the yards
     ("3,000,000,000,000", "365", "8,219,178,082 × 365 + 70 left over"),
   ] {
     expect becomes_true(5s, () => headline(tab) == "{figure} shrimp")
-    expect tab.texts(css(".lit")) == ["{blue} glowing blue"] and sum(tab) == terms
+    expect tab.texts(css(".blue")) == ["{blue} glowing blue"] and sum(tab) == terms
   }
 }
 

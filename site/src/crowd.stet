@@ -4,15 +4,15 @@ import ./counts { Count }
 import ./easing { ramp }
 
 // The shrimp up to `settled` are all there, and those from there to `front` are coming or going.
-data Tide { settled: F64, front: F64, lit: F64 }
+data Tide { settled: F64, front: F64, blue: F64 }
 
-// The first `lit` of its shrimp glow blue.
-pub data Swarm { count: Count, lit: Int }
+// `blue` is how many of its shrimp glow blue. They're the first ones.
+pub data Swarm { count: Count, blue: Int }
 
 pub type Crowd {
-  // How many shrimp there are to draw now, and how many of those are lit.
+  // How many shrimp there are to draw now, and how many of those are blue.
   pub readonly count: Count,
-  pub readonly lit: Int,
+  pub readonly blue: Int,
   pub readonly goal: Swarm,
   pub readonly is_at_rest: Bool = true,
   from: Tide,
@@ -20,24 +20,24 @@ pub type Crowd {
   seconds: F64 = 0.0,
   elapsed: F64 = 0.0,
 }
-  claim if @is_at_rest { @count == @goal.count and @lit == @goal.lit }
+  claim if @is_at_rest { @count == @goal.count and @blue == @goal.blue }
 
 fn at_rest(swarm: Swarm) -> Tide {
-  Tide { settled: F64(swarm.count), front: F64(swarm.count), lit: F64(swarm.lit) }
+  Tide { settled: F64(swarm.count), front: F64(swarm.count), blue: F64(swarm.blue) }
 }
 
 pub fn Crowd.new() -> Crowd {
-  alone = Swarm { count: 1, lit: 0 }
-  Crowd { count: 1, lit: 0, goal: alone, from: at_rest(alone), now: at_rest(alone) }
+  alone = Swarm { count: 1, blue: 0 }
+  Crowd { count: 1, blue: 0, goal: alone, from: at_rest(alone), now: at_rest(alone) }
 }
 
 // Starts from the crowd as it is, even if that's partway through another change.
-pub fn Crowd.gather(edit self, count: Count, lit: Int, seconds: F64) {
-  claim @goal == Swarm { count, lit }
-  claim @count == old @count and @lit == old @lit
+pub fn Crowd.gather(edit self, count: Count, blue: Int, seconds: F64) {
+  claim @goal == Swarm { count, blue }
+  claim @count == old @count and @blue == old @blue
 
-  goal = Swarm { count, lit }
-  @is_at_rest = @count == count and @lit == lit and @now == at_rest(goal)
+  goal = Swarm { count, blue }
+  @is_at_rest = @count == count and @blue == blue and @now == at_rest(goal)
   @goal = goal
   @from = @now
   @seconds = seconds
@@ -53,12 +53,12 @@ pub fn Crowd.advance(edit self, seconds: F64) {
   claim if old @elapsed + seconds >= old @seconds { @is_at_rest }
 
   // No shrimp that doesn't belong ever arrives, and none that belongs ever leaves.
-  claim is_between(@count, old @count, @goal.count) and is_between(@lit, old @lit, @goal.lit)
+  claim is_between(@count, old @count, @goal.count) and is_between(@blue, old @blue, @goal.blue)
 
   to = at_rest(@goal)
   @elapsed += seconds
   if @is_at_rest or @elapsed >= @seconds {
-    self = Crowd { ..self, count: @goal.count, lit: @goal.lit, now: to, is_at_rest: true }
+    self = Crowd { ..self, count: @goal.count, blue: @goal.blue, now: to, is_at_rest: true }
     return
   }
 
@@ -67,10 +67,10 @@ pub fn Crowd.advance(edit self, seconds: F64) {
   is_growing = to.front > @from.front
   front = between(@from.front, to.front, if is_growing { early } else { late })
   settled = between(@from.settled, to.settled, if is_growing { late } else { early })
-  lit = between(@from.lit, to.lit, ramp(share, 0.0, 0.3))
-  @now = Tide { settled: min(settled, front), front, lit }
+  blue = between(@from.blue, to.blue, ramp(share, 0.0, 0.3))
+  @now = Tide { settled: min(settled, front), front, blue }
   @count = on_the_way(front.ceil(), @count, @goal.count)
-  @lit = on_the_way(lit, @lit, @goal.lit)
+  @blue = on_the_way(blue, @blue, @goal.blue)
 }
 
 // Takes as long over each tenfold as over the last, as the camera does.

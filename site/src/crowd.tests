@@ -6,7 +6,7 @@ test "a crowd ends on its exact count, even if it's interrupted" (a: Count, b: C
   crowd.gather(b, b - 1, 3.0)
   expect crowd.count == before
   crowd.advance(3.0)
-  expect (crowd.count, crowd.lit, crowd.presence(b)) == (b, b - 1, 1.0)
+  expect (crowd.count, crowd.blue, crowd.presence(b)) == (b, b - 1, 1.0)
 }
 
 test "newcomers fade in by turns, and those already there stay" {
@@ -24,13 +24,13 @@ fn nearly_gathered(from: Count, to: Count) -> (Int, Int) {
   crowd.advance(1.0)
   crowd.gather(to, from, 1.0)
   crowd.advance(0.9)
-  (crowd.count, crowd.lit)
+  (crowd.count, crowd.blue)
 }
 
 // Rounding once made this 89.
 expect nearly_gathered(10, 88) == (88, 10)
 
-test "a growing crowd has its exact count and light while it settles" (a: Count, b: Count) {
+test "a growing crowd has its exact count and blue while it settles" (a: Count, b: Count) {
   (smaller, larger) = (min(a, b), max(a, b))
   expect nearly_gathered(smaller, larger) == (larger, smaller)
 }

@@ -29,8 +29,8 @@ pub type Journey {
   claim @stops[0].count == 1 and @stops[0].previous is none
   claim every i in 1..@stops.size { @stops[i].previous == @stops[i - 1].count }
   claim if @yardstick is some(count) { @stops.any(stop => stop.count == count) }
-  // The sea has this stop's swarm, or is gathering it. The yardstick's is lit inside it if that's
-  // smaller, and otherwise the previous stop's.
+  // The sea has this stop's swarm, or is gathering it. The yardstick's glows blue inside it if
+  // that's smaller, and otherwise the previous stop's.
   claim @voyage.crowd.goal == swarm_at(@stops[@position], @yardstick)
   // A shrimp that's being visited is in that swarm.
   claim if @visited is some(number) { number <= @stops[@position].count }
@@ -39,8 +39,8 @@ pub type Journey {
 
 spec fn swarm_at(stop: Stop, yardstick: Count?) -> Swarm {
   match yardstick {
-    some(lit) if stop.count > lit => Swarm { count: stop.count, lit }
-    else => Swarm { count: stop.count, lit: stop.previous else 0 }
+    some(blue) if stop.count > blue => Swarm { count: stop.count, blue }
+    else => Swarm { count: stop.count, blue: stop.previous else 0 }
   }
 }
 
@@ -69,10 +69,10 @@ pub fn Journey.blue(self) -> Stop? {
 
   // Once the swarm has gathered, just that many glow.
   claim if @voyage.crowd.is_at_rest {
-    @voyage.crowd.count == @stop().count and @voyage.crowd.lit == (result?.count else 0)
+    @voyage.crowd.count == @stop().count and @voyage.crowd.blue == (result?.count else 0)
   }
 
-  @stops.first_where(stop => stop.count == @voyage.crowd.goal.lit)
+  @stops.first_where(stop => stop.count == @voyage.crowd.goal.blue)
 }
 
 pub fn Journey.is_at_end(self) -> Bool { @position == @stops.size - 1 }
@@ -270,6 +270,6 @@ fn Journey.plan(edit self, chosen: [Quantity], count: Count, seconds: F64) {
 }
 
 fn gather_at(edit voyage: Voyage, stop: Stop, yardstick: Count?, seconds: F64) {
-  lit = if yardstick is some(count) and count < stop.count { count } else { stop.previous else 0 }
-  voyage.gather(stop.count, lit, seconds)
+  blue = if yardstick is some(count) and count < stop.count { count } else { stop.previous else 0 }
+  voyage.gather(stop.count, blue, seconds)
 }

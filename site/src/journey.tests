@@ -132,7 +132,7 @@ test "whatever is added, removed, compared or steered, a journey ends up where a
 
   journey.advance(13.0, false)
   blue: Int = model.blue() else 0
-  expect (journey.voyage.crowd.count, journey.voyage.crowd.lit) == (model.swarm, blue)
+  expect (journey.voyage.crowd.count, journey.voyage.crowd.blue) == (model.swarm, blue)
 
   if model.is_steered { return }
   expect journey.voyage.view == match model.visited {

@@ -10,7 +10,7 @@ table colors(kind: Kind, is_marked: Bool) -> (Str, Str) {
   :full    | _     => ("rgb(6 10 26 / 0.82)", "#ffeadf")
   :partial | false => ("rgb(20 34 62 / 0.9)", "#ffffff")
   :partial | true  => ("#4d63a8", "#ffffff")
-  :lit     | _     => ("#6ff5ea", "#032b2b")
+  :blue    | _     => ("#6ff5ea", "#032b2b")
   :shrimp  | _     => ("rgb(6 10 26 / 0.82)", "#a6bad0")
   :visited | _     => ("#b8401c", "#ffffff")
 }

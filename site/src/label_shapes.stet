@@ -3,7 +3,7 @@ import ./counts { Count }
 import ./geometry { Point }
 import ./lens { Lens }
 
-pub type Kind = full | partial | lit | shrimp | visited
+pub type Kind = full | partial | blue | shrimp | visited
 
 // The place that a label points at, and the first of the shrimp that are there.
 pub data Target { at: Point, first: Count }

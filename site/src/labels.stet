@@ -8,14 +8,14 @@ import ./label_shapes { Label, ceiling }
 import ./lens { Lens, Patch }
 import ./spreading { are_apart, is_like, spread }
 import ./survey { Survey }
-import ./usual_labels { for_groups, for_lit_swarm, is_close_up }
+import ./usual_labels { for_blue, for_groups, is_close_up }
 import ./wording { briefly }
 
 // The side of a framed swarm's area is at least this share of the porthole's.
 const least_framed_share = 0.4
 
 // All of a frame's labels. `visited` is the shrimp that has the ring, and `is_at_blue` says that
-// the camera was sent to the lit swarm.
+// the camera was sent to the blue.
 pub fn for_frame(
   survey: Survey,
   lens: Lens,
@@ -31,12 +31,12 @@ pub fn for_frame(
 
   claim are_apart(result)
 
-  // Apart from close-ups and swarms that can be counted, the groups and the lit swarm are chosen.
+  // Apart from close-ups and swarms that can be counted, the groups and the blue are chosen.
   spec is_near = visited is some(shrimp) and is_close_up(shrimp, lens)
   spec is_counting_blue = is_at_blue and for_framed_blue(survey, counted, lens) is not none
   claim if not is_near and not is_counting_blue and counted is none {
     every label in for_groups(survey, lens) { result.any(it => is_like(it, label)) }
-      and if for_lit_swarm(survey, lens, is_at_blue) is some(label) {
+      and if for_blue(survey, lens, is_at_blue) is some(label) {
         result.any(it => is_like(it, label))
       }
   }
@@ -72,7 +72,7 @@ fn choose(
 
   if is_at_blue and for_framed_blue(survey, whole, lens) is some(label) { return [label] }
   match whole {
-    some(swarm) => clearings.for_countable_swarm(swarm, survey.lit, lens)
+    some(swarm) => clearings.for_countable_swarm(swarm, survey.blue, lens)
     none => for_swarm(survey, lens, is_at_blue)
   }
 }
@@ -91,18 +91,21 @@ fn for_close_up(shrimp: Patch, survey: Survey, whole: Countable?, lens: Lens) ->
   [own] + others.filter(it => it.kind == :shrimp and it.text != own.text)
 }
 
-// The only label for a lit swarm that's framed and can be counted. Those of the groups that it's
-// part of would hide some of it, and be taken for its count.
+// The only label for a blue that's framed and can be counted. Those of the groups that it's part of
+// would hide some of it, and be taken for its count.
 fn for_framed_blue(survey: Survey, whole: Countable?, lens: Lens) -> Label? {
-  claim if result is some(label) { label.kind == :lit and label.text == briefly(survey.lit) }
+  claim if result is some(label) { label.kind == :blue and label.text == briefly(survey.blue) }
 
-  if lens.side_of_swarm(survey.lit) < least_framed_share * lens.screen.porthole.side { return none }
-  clearings.for_countable_blue(try as_countable(survey.lit, lens), whole, lens)
+  if lens.side_of_swarm(survey.blue) < least_framed_share * lens.screen.porthole.side {
+    return none
+  }
+
+  clearings.for_countable_blue(try as_countable(survey.blue, lens), whole, lens)
 }
 
-// The lit swarm's label points at it, and a partial group is easily hidden, so those come first.
+// The blue's label points at it, and a partial group is easily hidden, so those come first.
 fn for_swarm(survey: Survey, lens: Lens, is_at_blue: Bool) -> List<Label> {
   var wanted = for_groups(survey, lens).sorted_by(label => label.kind != :partial)
-  if for_lit_swarm(survey, lens, is_at_blue) is some(label) { wanted.insert(0, label) }
+  if for_blue(survey, lens, is_at_blue) is some(label) { wanted.insert(0, label) }
   wanted
 }

@@ -21,10 +21,10 @@ test "a framed swarm's labels are whole and apart, however it sways" (
   set_time_limit(120s)
   size = 10.0.pow(F64(places % 15) + noise(digits, 0))
   count = size.to_int_clamped(low: 2, high: counts.max_count)
-  lit = (size / 1000.0.pow(noise(leap, 1))).to_int_clamped(low: 1, high: count - 1)
+  blue = (size / 1000.0.pow(noise(leap, 1))).to_int_clamped(low: 1, high: count - 1)
   for screen in all_screens {
     lens = Lens(camera.framing(count), screen, time: F64(time))
-    survey = Survey(count, lit, lens)
+    survey = Survey(count, blue, lens)
     all = for_frame(survey, lens)
     expect covered(all) == []
 
@@ -45,14 +45,14 @@ test "a framed swarm's labels are whole and apart, however it sways" (
 test "a last group under 12 pixels across has a marker on its place, which no label hides" (
   digits: u32,
   places: u8,
-  lit_places: u8,
+  blue_places: u8,
   time: u8,
 ) {
   set_time_limit(120s)
-  Swarm { count, lit } = with_a_remainder(digits, places, lit_places)
+  Swarm { count, blue } = with_a_remainder(digits, places, blue_places)
   for screen in all_screens {
     lens = Lens(camera.framing(count), screen, time: F64(time))
-    survey = Survey(count, lit, lens)
+    survey = Survey(count, blue, lens)
     all = for_frame(survey, lens)
     last = all.first_where(label => label.kind == :partial) else continue
     first_of_last = count - count_on(last) + 1
@@ -93,8 +93,8 @@ test "however it sways, a close-up has its number below the ring and inside the 
 }
 
 // Visits a shrimp under each label in turn, and looks for a label on its ring of 7 pixels.
-fn hides_a_ring(count: Count, lit: Int, lens: Lens) -> Bool {
-  survey = Survey(count, lit, lens)
+fn hides_a_ring(count: Count, blue: Int, lens: Lens) -> Bool {
+  survey = Survey(count, blue, lens)
   for_frame(survey, lens).any(label => {
     number = picking.shrimp_at(label.at, count, lens) else return false
     shrimp = find(number, lens)
@@ -128,19 +128,19 @@ test "a blue that's too small to see has a label that points at its place" (
   time: u8,
 ) {
   set_time_limit(120s)
-  Swarm { count, lit } = with_a_tiny_blue(digits, places, leap)
+  Swarm { count, blue } = with_a_tiny_blue(digits, places, leap)
   for screen in all_screens {
     // There such a blue can be 20 pixels across, so its edge is further from its first shrimp.
     if screen == large_monitor { continue }
     lens = Lens(camera.framing(count), screen, time: F64(time))
-    label = blue_label(for_frame(Survey(count, lit, lens), lens))
-    expect count_on(label) == lit and is_in_sight(label, screen)
+    label = blue_label(for_frame(Survey(count, blue, lens), lens))
+    expect count_on(label) == blue and is_in_sight(label, screen)
     expect label.target is some(aim) and aim.at.distance_to(find(1, lens).at) < 10.0
   }
 }
 
-fn flown_to_blue(count: Count, lit: Count, lens: Lens) -> List<Label> {
-  for_frame(Survey(count, lit, lens), lens, is_at_blue: true)
+fn flown_to_blue(count: Count, blue: Count, lens: Lens) -> List<Label> {
+  for_frame(Survey(count, blue, lens), lens, is_at_blue: true)
 }
 
 test "flown in to any blue, its count is in sight, and keeps to one place as it sways" (
@@ -151,19 +151,19 @@ test "flown in to any blue, its count is in sight, and keeps to one place as it 
 ) {
   set_time_limit(300s)
   size = 10.0.pow(F64(places % 15) + noise(digits, 0))
-  lit = size.to_int_clamped(low: 1, high: counts.max_count - 1)
-  more = 1e15.pow(noise(leap, 1)).to_int_clamped(low: 1, high: counts.max_count - lit)
+  blue = size.to_int_clamped(low: 1, high: counts.max_count - 1)
+  more = 1e15.pow(noise(leap, 1)).to_int_clamped(low: 1, high: counts.max_count - blue)
   for screen in all_screens {
-    lens = Lens(camera.framing(lit), screen, time: F64(time))
-    all = flown_to_blue(lit + more, lit, lens)
+    lens = Lens(camera.framing(blue), screen, time: F64(time))
+    all = flown_to_blue(blue + more, blue, lens)
     label = blue_label(all)
-    expect count_on(label) == lit and is_in_sight(label, screen)
+    expect count_on(label) == blue and is_in_sight(label, screen)
     expect covered(all) == []
 
     // A marker has the first claim on its place, and the label steps aside when they meet.
     if all.any(it => it.marker() is not none) { continue }
-    later = Lens(camera.framing(lit), screen, time: lens.time + 2.0)
-    moved = blue_label(flown_to_blue(lit + more, lit, later)).at.distance_to(label.at)
+    later = Lens(camera.framing(blue), screen, time: lens.time + 2.0)
+    moved = blue_label(flown_to_blue(blue + more, blue, later)).at.distance_to(label.at)
     expect moved < 0.06 * screen.porthole.side
   }
 }

@@ -99,14 +99,16 @@ pub fn covered(all: [Label]) -> List<Label> {
 }
 
 // How many shrimp a label says that it stands for.
-pub fn count_on(label: Label) -> Int { if label.kind == :shrimp { 1 } else { read_count(label.text) } }
+pub fn count_on(label: Label) -> Int {
+  if label.kind == :shrimp { 1 } else { read_count(label.text) }
+}
 
 // The blue label is left out, since its shrimp are in the groups too.
 pub fn total_of(all: [Label]) -> Int {
-  all.filter(label => label.kind != :lit).sum(label => count_on(label))
+  all.filter(label => label.kind != :blue).sum(label => count_on(label))
 }
 
 pub fn blue_label(all: [Label]) -> Label {
-  expect all.count(label => label.kind == :lit) == 1
-  all.first_where(label => label.kind == :lit) else panic("there's one")
+  expect all.count(label => label.kind == :blue) == 1
+  all.first_where(label => label.kind == :blue) else panic("there's one")
 }

@@ -63,7 +63,7 @@ fn Painter.draw_light(self, patch: Patch) {
   claim any Painter.press(opacity: opacity) returned _ { not (opacity < 0.2) }
 
   if patch.group.level == 0 {
-    strength = if @color(patch) == :lit { 0.6 } else { 0.2 }
+    strength = if @color(patch) == :blue { 0.6 } else { 0.2 }
     return @press(:glow, patch, strength)
   }
 
@@ -110,7 +110,7 @@ fn Painter.draw_shrimp(self, patch: Patch) {
 
 fn Painter.press(self, picture: Picture, patch: Patch, opacity: F64, swell: F64 = 1.0) {
   claim opacity < 0.01 or Stamps.press(_, _, picture) called
-  claim before Stamps.press(color: color) { (color == :lit) == (patch.group.last <= @crowd.lit) }
+  claim before Stamps.press(color: color) { (color == :blue) == (patch.group.last <= @crowd.blue) }
 
   if opacity < 0.01 { return }
   (at, presence) = @entrance(patch)
@@ -128,6 +128,6 @@ fn Painter.entrance(self, patch: Patch) -> (Point, F64) {
 fn Painter.grains(self, patch: Patch) -> F64 { @lens.tiers[patch.group.level].side / @lens.grain }
 
 fn Painter.color(self, patch: Patch) -> Color {
-  if patch.group.last <= @crowd.lit { return :lit }
+  if patch.group.last <= @crowd.blue { return :blue }
   :shell(Shell.all[(3.3 + 2.6 * patch.tint).to_int_clamped(low: 0, high: Shell.all.size - 1)])
 }

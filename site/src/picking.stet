@@ -21,7 +21,7 @@ pub fn marked_shrimp_at(point: Point, shown: [Label]) -> Count? {
 // Whether the blue label is at this point, and no other label or marker is nearer.
 pub fn is_on_blue_label(point: Point, shown: [Label]) -> Bool {
   label = shown.min_by(it => miss(point, it).ordered_bits()) else return false
-  label.kind == :lit and miss(point, label) <= slack
+  label.kind == :blue and miss(point, label) <= slack
 }
 
 // How far a point is from a label, or from its marker if that's nearer.

@@ -45,14 +45,14 @@ test "a tap on any shrimp that can be made out finds that one" (count: Count, zo
 test "a tap on a marker or its label finds the first shrimp of its group, and isn't on the blue" (
   digits: u32,
   places: u8,
-  lit_places: u8,
+  blue_places: u8,
   time: u8,
 ) {
   set_time_limit(120s)
-  Swarm { count, lit } = with_a_remainder(digits, places, lit_places)
+  Swarm { count, blue } = with_a_remainder(digits, places, blue_places)
   for screen in all_screens {
     lens = Lens(camera.framing(count), screen, time: F64(time))
-    all = labels.for_frame(Survey(count, lit, lens), lens)
+    all = labels.for_frame(Survey(count, blue, lens), lens)
     last = all.first_where(label => label.kind == :partial) else continue
     Target { at, first } = last.marker() else continue
     expect marked_shrimp_at(at, all) == first and marked_shrimp_at(last.at, all) == first
@@ -68,10 +68,10 @@ test "a tap reaches the label of a blue that's too small to see, and one above i
   time: u8,
 ) {
   set_time_limit(120s)
-  Swarm { count, lit } = with_a_tiny_blue(digits, places, leap)
+  Swarm { count, blue } = with_a_tiny_blue(digits, places, leap)
   for screen in all_screens {
     lens = Lens(camera.framing(count), screen, time: F64(time))
-    all = labels.for_frame(Survey(count, lit, lens), lens)
+    all = labels.for_frame(Survey(count, blue, lens), lens)
     at = blue_label(all).at
     expect is_on_blue_label(at, all)
     expect not is_on_blue_label(at.minus(Point { y: pill_height }), all)

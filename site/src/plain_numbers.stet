@@ -24,10 +24,10 @@ const letters = ascii_set_where(letter => letter is 'a'..='z')
 // An abbreviation has to come last. One that can't stand apart has to be directly after a figure
 // too, since "8,849 m" may be meters.
 table Abbreviation | scale: Scale | can_stand_apart: Bool {
-  k  | :thousand | true
-  m  | :million  | false
-  b  | :billion  | true
-  bn | :billion  | true
+  k                | :thousand    | true
+  m                | :million     | false
+  b                | :billion     | true
+  bn               | :billion     | true
 }
 
 // Splits at spaces, between a figure and letters, and around a comma or a hyphen after letters.

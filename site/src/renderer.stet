@@ -39,7 +39,7 @@ pub fn Renderer.draw(
   // The swarm is painted once, with just the crowd's shrimp.
   claim Painter.draw.calls.size == 1
   claim before Painter.draw(_, painted) {
-    painted.covered == crowd.count and painted.lit == crowd.lit
+    painted.covered == crowd.count and painted.blue == crowd.blue
   }
 
   // The ring goes around the visited shrimp, as soon as that's in the sea.
@@ -51,7 +51,7 @@ pub fn Renderer.draw(
   // A swarm is labeled once it's all there, and not before. A lone shrimp needs a visitor for that.
   claim (labels.for_frame called) == (crowd.is_at_rest and (crowd.count > 1 or visited == 1))
   claim before labels.for_frame(survey: labeled) {
-    labeled.covered == crowd.goal.count and labeled.lit == crowd.goal.lit
+    labeled.covered == crowd.goal.count and labeled.blue == crowd.goal.blue
   }
 
   claim before labels.for_frame(visited: named) {
@@ -62,7 +62,7 @@ pub fn Renderer.draw(
   claim every label in result { label_art.draw(_, label) called }
   claim every label in result { label_art.draw_target(_, label) called }
 
-  survey = Survey(crowd.count, crowd.lit, lens)
+  survey = Survey(crowd.count, crowd.blue, lens)
   ringed = if visited is some(number) and number <= crowd.count {
     lens.descend(lens.place_swarm(groups.swarm(crowd.count)), number, 0)
   } else {

@@ -11,12 +11,12 @@ import ./wording
 
 with test_tabs
 
-fn show(count: Count, lit: Count) -> BrowserTab {
+fn show(count: Count, blue: Count) -> BrowserTab {
   tab = open_sea()
   tab.store(
     :local,
     "quantities",
-    "[\{\"count\":{lit},\"what\":\"\"},\{\"count\":{count},\"what\":\"\"}]",
+    "[\{\"count\":{blue},\"what\":\"\"},\{\"count\":{count},\"what\":\"\"}]",
   )
   arrive(tab)
   go_to(tab, wording.briefly(count))
@@ -51,18 +51,18 @@ fn read_back(tab: BrowserTab, count: Count, level: Level, from: Count = 1) -> Te
   seen
 }
 
-test "thirteen is drawn as ten shrimp and three, with the first four lit" {
+test "thirteen is drawn as ten shrimp and three, with the first four blue" {
   set_time_limit(120s)
   expect read_back(show(13, 4), 13, 0) == "bbbbooooooooo......."
 }
 
-test "1.7 billion is drawn as seventeen hundred millions, with the first two lit" {
+test "1.7 billion is drawn as seventeen hundred millions, with the first two blue" {
   set_time_limit(120s)
   count = 1_700_000_000
   expect read_back(show(count, 200_000_000), count, 8) == "bbooooooooooooooo..."
 }
 
-test "when the previous stop is removed, the one before that is lit in its place" {
+test "when the previous stop is removed, the one before that is blue in its place" {
   set_time_limit(120s)
   tab = show(13, 4)
   tab.click("Remove 4")
@@ -70,7 +70,7 @@ test "when the previous stop is removed, the one before that is lit in its place
   expect read_back(tab, 13, 0) == "boooooooooooo......."
 }
 
-// With a thousand lit, the first tile is a ten, and the last three are single shrimp.
+// With a thousand blue, the first tile is a ten, and the last three are single shrimp.
 test "3,013 ends in a picture of ten shrimp, and three on their own" {
   set_time_limit(120s)
   expect read_back(show(3013, 1000), 3013, 0, from: 3001) == "ooooooooooooo......."
@@ -143,7 +143,7 @@ test "the label of a partial group is written on the canvas" {
 
 // Whether a line through a label's words has the other brightness from its pill just above them.
 fn has_ink(tab: BrowserTab, label: Label) -> Bool {
-  is_pill_bright = label.kind == :lit
+  is_pill_bright = label.kind == :blue
   xs = List.filled_by(16, i => label.at.x - 8.0 + F64(i))
   xs.all(x => is_bright(tab, x, label.at.y - 7.0) == is_pill_bright)
     and xs.any(x => is_bright(tab, x, label.at.y) != is_pill_bright)
@@ -151,12 +151,12 @@ fn has_ink(tab: BrowserTab, label: Label) -> Bool {
 
 fn is_bright(tab: BrowserTab, x: F64, y: F64) -> Bool { tab.color_at(css("#sea"), x, y).g > 128 }
 
-test "so are the labels of full groups, and of the lit swarm" {
+test "so are the labels of full groups, and of the blue" {
   set_time_limit(120s)
   tab = show(300_000, 888)
   lens = looking_at(tab, camera.framing(300_000))
   survey = Survey(300_000, 888, lens)
   expect usual_labels.for_groups(survey, lens).map(label => has_ink(tab, label))
     == [true, true, true]
-  expect usual_labels.for_lit_swarm(survey, lens) is some(label) and has_ink(tab, label)
+  expect usual_labels.for_blue(survey, lens) is some(label) and has_ink(tab, label)
 }

@@ -28,8 +28,15 @@ pub const sideways_phone = screen_of(568.0, 272.0, Point { x: 284.0, y: 158.0 },
 pub const laptop = screen_of(1280.0, 800.0, Point { x: 808.0, y: 308.0 }, 616.0)
 pub const tall_phone = screen_of(390.0, 560.0, Point { x: 195.0, y: 278.0 }, 390.0)
 
-pub const all_screens: List<Screen> =
-  [small_phone, phone, wide_window, large_monitor, sideways_phone, laptop, tall_phone]
+pub const all_screens: List<Screen> = [
+  small_phone,
+  phone,
+  wide_window,
+  large_monitor,
+  sideways_phone,
+  laptop,
+  tall_phone,
+]
 
 // A page has all that's really in front of the sea: the list or the title, the caption, the hint
 // and the buttons. Those matter once a swarm is moved out of the porthole.
@@ -66,5 +73,9 @@ pub const wide_phone_page = Screen {
   ],
 }
 
-pub const all_pages: List<Screen> =
-  [laptop_page, tall_phone_page, sideways_phone_page, wide_phone_page]
+pub const all_pages: List<Screen> = [
+  laptop_page,
+  tall_phone_page,
+  sideways_phone_page,
+  wide_phone_page,
+]

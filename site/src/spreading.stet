@@ -28,8 +28,8 @@ pub fn spread(wanted: [Label], marks: [Point], highest: F64) -> List<Label> {
     raised = moved_clear(label, placed, marks, -1.0)
     lowered = moved_clear(label, placed, marks, 1.0)
 
-    // The lit swarm is just below its label, unless that would put the label out of sight.
-    is_raised = if label.kind == :lit {
+    // The blue is just below its label, unless that would put the label out of sight.
+    is_raised = if label.kind == :blue {
       raised.at.y >= highest
     } else {
       label.at.y - raised.at.y <= lowered.at.y - label.at.y
@@ -45,7 +45,7 @@ pub fn spread(wanted: [Label], marks: [Point], highest: F64) -> List<Label> {
 fn moved_clear(take label: Label, placed: [Label], marks: [Point], direction: F64) -> Label {
   loop {
     if placed.first_where(other => label.covers(other)) is some(other) {
-      gap = if other.kind == :lit and direction > 0.0 { pill_height } else { 1.0 }
+      gap = if other.kind == :blue and direction > 0.0 { pill_height } else { 1.0 }
       label.at.y = other.at.y + direction * (pill_height + gap)
     } else {
       mark = marks.first_where(it => label.distance_to(it) < marker_radius) else return label

@@ -22,7 +22,7 @@ pub type Picture =
   | flat_hundred
   | upright_hundred
 
-pub type Color = shell(Shell) | lit
+pub type Color = shell(Shell) | blue
 
 pub table portrait(markings: Markings) -> Picture {
   :plain   => :plain_shrimp
@@ -30,8 +30,8 @@ pub table portrait(markings: Markings) -> Picture {
   :spotted => :spotted_shrimp
 }
 
-const lit_hue = 178.0
-const hues: List<F64> = Shell.all.map(shell => shell.hue) + [lit_hue]
+const blue_hue = 178.0
+const hues: List<F64> = Shell.all.map(shell => shell.hue) + [blue_hue]
 
 // A picture flickers if it's shrunk by more than half, so there's a sheet for each of these sizes.
 const stamp_sizes = [8.0, 16.0, 32.0, 64.0, 128.0, 256.0]
@@ -161,7 +161,7 @@ fn draw_glow(pen: Pen, hue: F64) {
 }
 
 fn draw_backlight(pen: Pen, hue: F64) {
-  pen.global_alpha = if hue == lit_hue { 0.55 } else { 0.38 }
+  pen.global_alpha = if hue == blue_hue { 0.55 } else { 0.38 }
   draw_glow(pen, hue)
   pen.global_alpha = 1
 }

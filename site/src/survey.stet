@@ -9,8 +9,8 @@ pub type Survey {
   pub readonly tiles: List<Tile> = [],
   // The groups in view that were divided, for their glow and their labels.
   pub readonly divided: List<Patch> = [],
-  // The shrimp up to this number are lit, to show a smaller swarm inside this one.
-  pub readonly lit: Int,
+  // The shrimp up to this number glow blue, to show a smaller swarm inside this one.
+  pub readonly blue: Int,
   pub readonly covered: Int = 0,
 }
   // The tiles have the shrimp from 1 to `covered`, in order, with none left out or repeated.
@@ -20,18 +20,18 @@ pub type Survey {
   }
   // A tile is drawn as a full group of one color, so nothing is rounded up to make one.
   claim every tile in @tiles {
-    if tile.is_in_view { is_uniform(tile.patch.group, @lit) }
+    if tile.is_in_view { is_uniform(tile.patch.group, @blue) }
   }
 
-fn is_uniform(group: groups.Group, lit: Int) -> Bool {
-  group.is_full() and (group.last <= lit or group.first > lit)
+fn is_uniform(group: groups.Group, blue: Int) -> Bool {
+  group.is_full() and (group.last <= blue or group.first > blue)
 }
 
-pub fn Survey.new(count: Count, lit: Int, lens: Lens) -> Survey {
-  claim result.covered == count and result.lit == lit
+pub fn Survey.new(count: Count, blue: Int, lens: Lens) -> Survey {
+  claim result.covered == count and result.blue == blue
   claim every tile in result.tiles { tile.is_in_view == lens.can_see(tile.patch) }
 
-  var survey = Survey { lit }
+  var survey = Survey { blue }
   survey.add(lens.place_swarm(groups.swarm(count)), lens)
   survey
 }
@@ -43,13 +43,13 @@ pub fn Survey.in_view(self) -> List<Patch> {
 fn Survey.add(edit self, patch: Patch, lens: Lens) {
   proved require patch.group.first == @covered + 1
   proved require every tile in @tiles { tile.is_in_view == lens.can_see(tile.patch) }
-  claim @covered == patch.group.last and @lit == old @lit
+  claim @covered == patch.group.last and @blue == old @blue
   claim every tile in @tiles { tile.is_in_view == lens.can_see(tile.patch) }
 
   group = patch.group
   is_in_view = lens.can_see(patch)
   is_small = group.level == 0 or lens.tiers[group.level - 1].side < lens.grain
-  if not is_in_view or (is_small and is_uniform(group, @lit)) {
+  if not is_in_view or (is_small and is_uniform(group, @blue)) {
     @tiles.push(Tile { patch, is_in_view })
     @covered = group.last
     return

@@ -16,10 +16,10 @@ fn shrimp_drawn(patches: [Patch]) -> Int {
 }
 
 test "a framed swarm is drawn in the porthole, to its last shrimp" (a: Count, b: Count) {
-  (lit, count) = (min(a, b), max(a, b))
-  patches = Survey(count, lit, Lens(camera.framing(count), screen)).in_view()
+  (blue, count) = (min(a, b), max(a, b))
+  patches = Survey(count, blue, Lens(camera.framing(count), screen)).in_view()
   expect shrimp_drawn(patches) == count
-  expect shrimp_drawn(patches.filter(patch => patch.group.last <= lit)) == lit
+  expect shrimp_drawn(patches.filter(patch => patch.group.last <= blue)) == blue
   expect patches.all(patch => 500.0 < patch.at.x < 1100.0 and 0.0 < patch.at.y < 600.0)
 }
 

@@ -13,7 +13,7 @@ import ./wording { briefly }
 // A partial group gets a marker if it's fewer pixels across than this.
 const smallest_unmarked = 12.0
 
-// A lit swarm that's more pixels across than this is easy to see, so no label points it out.
+// A blue that's more pixels across than this is easy to see, so no label points it out.
 const widest_pointed_out = 60.0
 
 // A group is labeled only if it's at least this share of the porthole across.
@@ -119,23 +119,23 @@ fn marker_for(patch: Patch, lens: Lens) -> Target? {
   Target { at: sum.times(1.0 / F64(count)), first }
 }
 
-// Points out the lit swarm, if it's small enough to miss or the camera was sent to it.
-pub fn for_lit_swarm(survey: Survey, lens: Lens, is_at_blue: Bool = false) -> Label? {
-  claim if result is some(label) { label.kind == :lit and label.text == briefly(survey.lit) }
+// Points out the blue, if it's small enough to miss or the camera was sent to it.
+pub fn for_blue(survey: Survey, lens: Lens, is_at_blue: Bool = false) -> Label? {
+  claim if result is some(label) { label.kind == :blue and label.text == briefly(survey.blue) }
 
-  if lens.side_of_swarm(survey.lit) > widest_pointed_out and not is_at_blue { return none }
-  lit = survey.in_view().filter(patch => patch.group.last <= survey.lit)
+  if lens.side_of_swarm(survey.blue) > widest_pointed_out and not is_at_blue { return none }
+  glowing = survey.in_view().filter(patch => patch.group.last <= survey.blue)
 
   // This goes by their seats, or the label would hop from one to another as they sway.
-  top = try lit.min_by(patch => geometry.center(patch.group).y.ordered_bits())
+  top = try glowing.min_by(patch => geometry.center(patch.group).y.ordered_bits())
   edge = top.at.minus(Point { y: 0.5 * lens.size(top.group.level) + 2.0 })
-  text = briefly(survey.lit)
+  text = briefly(survey.blue)
   var at = edge.minus(Point { y: pointer_length + pill_height / 2.0 })
   if is_at_blue {
-    // The lit swarm fills the porthole, which may leave too little room above it.
+    // The blue fills the porthole, which may leave too little room above it.
     at.x = held_on_screen(at.x, text, lens)
     at.y = ceiling(lens).clamp(at.y, at.y + pill_height + pointer_length)
   }
 
-  Label { text, at, kind: :lit, target: Target { at: edge, first: 1 } }
+  Label { text, at, kind: :blue, target: Target { at: edge, first: 1 } }
 }

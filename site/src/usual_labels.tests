@@ -34,9 +34,9 @@ test "close up, each shrimp wears its number" {
     == ["No. 1,001", "No. 1,002"]
 }
 
-test "the lit swarm is pointed out only while it's small" {
+test "the blue is pointed out only while it's small" {
   lens = Lens(camera.framing(1_000_000_000), bare_square)
-  expect for_lit_swarm(Survey(1_000_000_000, 1_000_000, lens), lens)?.text == "1 million"
-  expect for_lit_swarm(Survey(1_000_000_000, 500_000_000, lens), lens) is none
-  expect for_lit_swarm(Survey(1_000_000_000, 0, lens), lens) is none
+  expect for_blue(Survey(1_000_000_000, 1_000_000, lens), lens)?.text == "1 million"
+  expect for_blue(Survey(1_000_000_000, 500_000_000, lens), lens) is none
+  expect for_blue(Survey(1_000_000_000, 0, lens), lens) is none
 }

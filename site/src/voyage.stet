@@ -33,9 +33,9 @@ pub fn Voyage.fly_to(edit self, view: Square) -> F64 {
   flight.seconds()
 }
 
-pub fn Voyage.gather(edit self, count: Count, lit: Int, seconds: F64) {
+pub fn Voyage.gather(edit self, count: Count, blue: Int, seconds: F64) {
   @frame = camera.framing(count)
-  @crowd.gather(count, lit, seconds)
+  @crowd.gather(count, blue, seconds)
 }
 
 pub fn Voyage.advance(edit self, seconds: F64) {
