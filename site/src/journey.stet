@@ -192,7 +192,7 @@ pub fn Journey.steer(edit self, pivot: Point, shift: Point, scale: F64) {
   claim @yardstick == old @yardstick
 
   @take_the_helm(scale)
-  if not @voyage.steer(pivot, shift, scale) { @is_at_blue = false }
+  if @voyage.steer(pivot, shift, scale) == :flew_on { @is_at_blue = false }
   @notice_backing_out(scale)
 }
 

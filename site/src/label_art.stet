@@ -4,6 +4,7 @@ import math { tau }
 import ./geometry { Point }
 import ./label_shapes { Kind, Label, marker_radius, pill_height, ring_radius, text_width }
 import ./lens { Lens, Patch }
+import ./pen { Pen }
 
 // The colors of the pill and of its text.
 table colors(kind: Kind, is_marked: Bool) -> (Str, Str) {
@@ -15,7 +16,7 @@ table colors(kind: Kind, is_marked: Bool) -> (Str, Str) {
   :visited | _     => ("#b8401c", "#ffffff")
 }
 
-pub fn draw(pen: CanvasRenderingContext2D, label: Label) {
+pub fn draw(pen: Pen, label: Label) {
   (paper, ink) = colors(label.kind, label.marker() is not none)
   (x, y) = (label.at.x, label.at.y)
   pen.font = "600 11px system-ui, sans-serif"
@@ -31,7 +32,7 @@ pub fn draw(pen: CanvasRenderingContext2D, label: Label) {
 }
 
 // Draws a label's pointer, and its marker if it has one.
-pub fn draw_target(pen: CanvasRenderingContext2D, label: Label) {
+pub fn draw_target(pen: Pen, label: Label) {
   aim = label.target?.at else return
   is_marked = label.marker() is not none
   if is_marked { draw_marker(pen, aim) }
@@ -52,7 +53,7 @@ pub fn draw_target(pen: CanvasRenderingContext2D, label: Label) {
 }
 
 // A hollow diamond, in a color that no shrimp has, is neither a speck nor the visitor's ring.
-fn draw_marker(pen: CanvasRenderingContext2D, at: Point) {
+fn draw_marker(pen: Pen, at: Point) {
   reach = marker_radius - 1.0
   pen.stroke_style = "#9db4ff"
   pen.line_width = 1.5
@@ -66,7 +67,7 @@ fn draw_marker(pen: CanvasRenderingContext2D, at: Point) {
 }
 
 // Circles the shrimp that's being visited, so that it can be found even when it's only a speck.
-pub fn draw_ring(pen: CanvasRenderingContext2D, shrimp: Patch, lens: Lens) {
+pub fn draw_ring(pen: Pen, shrimp: Patch, lens: Lens) {
   pen.stroke_style = "#fff3ea"
   pen.line_width = 2
   pen.begin_path()

@@ -5,11 +5,12 @@ import ./crowd { Crowd }
 import ./easing { ramp }
 import ./geometry { Point }
 import ./lens { Lens, Patch }
+import ./pen { Pen }
 import ./shrimp_art
 import ./stamps { Color, Picture, Stamps }
 import ./survey { Survey }
 
-pub data Painter { pen: CanvasRenderingContext2D, stamps: Stamps, lens: Lens, crowd: Crowd }
+pub data Painter { pen: Pen, stamps: Stamps, lens: Lens, crowd: Crowd }
 
 // A shrimp that's this many grains across is drawn afresh in each frame, so that its legs move.
 const animated_size = 4.5

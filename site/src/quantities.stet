@@ -34,35 +34,10 @@ pub fn ideas(chosen: [Quantity]) -> List<Quantity> {
     .sorted_by(idea => idea.count)
 }
 
-// Takes out every quantity of this size, and returns them.
-pub fn remove(edit chosen: List<Quantity>, count: Count) -> List<Quantity> {
-  claim chosen == (old chosen).filter(quantity => quantity.count != count)
-  claim result == (old chosen).filter(quantity => quantity.count == count)
-
-  removed = chosen.filter(quantity => quantity.count == count)
-  chosen.retain(quantity => quantity.count != count)
-  removed
-}
-
-// Adds those that aren't there yet.
-pub fn add(edit chosen: List<Quantity>, wanted: [Quantity]) {
-  claim every quantity in wanted { chosen.has(quantity) }
-
-  // What was there stays as it was, and nothing is doubled or made up.
-  claim chosen.size >= old chosen.size and chosen[..old chosen.size] == old chosen
-  claim every i in old chosen.size..chosen.size {
-    wanted.has(chosen[i]) and not chosen[..i].has(chosen[i])
-  }
-
-  for quantity in wanted {
-    if not chosen.has(quantity) { chosen.push(quantity) }
-  }
-}
-
 pub type AlreadyListed {}
 
 // Adds a quantity that someone has typed or picked, unless its row would read just as it does.
-pub fn add_new(edit chosen: List<Quantity>, quantity: Quantity) fails AlreadyListed {
+pub fn add(edit chosen: List<Quantity>, quantity: Quantity) fails AlreadyListed {
   claim fails == any listed in old chosen {
     listed.count == quantity.count and (listed.what == quantity.what or quantity.what.is_empty())
   }
@@ -74,14 +49,39 @@ pub fn add_new(edit chosen: List<Quantity>, quantity: Quantity) fails AlreadyLis
   chosen.push(quantity)
 }
 
-// Adding back what was removed leaves the quantities and names that were there before.
+// Takes out every quantity of this size, and returns them.
+pub fn remove(edit chosen: List<Quantity>, count: Count) -> List<Quantity> {
+  claim chosen == (old chosen).filter(quantity => quantity.count != count)
+  claim result == (old chosen).filter(quantity => quantity.count == count)
+
+  removed = chosen.filter(quantity => quantity.count == count)
+  chosen.retain(quantity => quantity.count != count)
+  removed
+}
+
+// Undoes a removal, by putting back those that aren't there.
+pub fn restore(edit chosen: List<Quantity>, removed: [Quantity]) {
+  claim every quantity in removed { chosen.has(quantity) }
+
+  // What was there stays as it was, and nothing is doubled or made up.
+  claim chosen.size >= old chosen.size and chosen[..old chosen.size] == old chosen
+  claim every i in old chosen.size..chosen.size {
+    removed.has(chosen[i]) and not chosen[..i].has(chosen[i])
+  }
+
+  for quantity in removed {
+    if not chosen.has(quantity) { chosen.push(quantity) }
+  }
+}
+
+// Restoring what was removed leaves the quantities and names that were there before.
 pub proof fn undoing_loses_nothing(before: List<Quantity>, count: Count, quantity: Quantity) {
   claim after_undoing(before, count).has(quantity) == before.has(quantity)
 }
 
 fn after_undoing(take chosen: List<Quantity>, count: Count) -> List<Quantity> {
   removed = remove(edit chosen, count)
-  add(edit chosen, removed)
+  restore(edit chosen, removed)
   chosen
 }
 

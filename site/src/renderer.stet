@@ -8,11 +8,10 @@ import ./label_shapes { Label }
 import ./labels
 import ./lens { Lens, Screen }
 import ./painter { Painter }
+import ./pen { Pen }
 import ./stamps { Stamps, make_stamps }
 import ./survey { Survey }
 import ./water
-
-type Pen = CanvasRenderingContext2D
 
 // The water and the haze cover the screen many times over, but they're soft. So they're drawn on a
 // small canvas, which is then stretched.
@@ -78,7 +77,7 @@ pub fn Renderer.draw(
 
   fit(@pen, lens.screen, screen_density())
   @pen.draw_image(@backdrop.canvas, 0, 0, lens.screen.width, lens.screen.height)
-  water.draw_specks(@pen, lens)
+  water.draw_dust(@pen, lens)
 
   // Pointers and markers go behind the shrimp, so that they hide none.
   for label in shown { label_art.draw_target(@pen, label) }

@@ -2,8 +2,7 @@
 import browser
 import math { tau }
 import ./character { Markings }
-
-type Pen = CanvasRenderingContext2D
+import ./pen { Pen, dot }
 
 // A plate of the shell. `angle` points toward the head.
 data Plate { x: F64, y: F64, length: F64, depth: F64, angle: F64 }
@@ -142,10 +141,4 @@ fn draw_face(pen: Pen) {
   dot(pen, 0.205, -0.193, 0.031)
   pen.fill_style = "#ffffff"
   dot(pen, 0.215, -0.205, 0.01)
-}
-
-pub fn dot(pen: Pen, x: F64, y: F64, radius: F64) {
-  pen.begin_path()
-  pen.arc(x, y, radius, 0, tau)
-  pen.fill()
 }

@@ -43,21 +43,31 @@ pub view Stage() {
         <p class="hint">"Scroll or pinch to zoom. Tap any shrimp to meet it."</p>
       }
       <div class="zoom-buttons">
-        <ZoomButton label="Zoom in" icon={icons.plus} scale={2.0} is_enabled={trip.can_zoom_in}/>
-        <ZoomButton label="Zoom out" icon={icons.minus} scale={0.5} is_enabled={trip.can_zoom_out}/>
-        <ZoomButton label="Show all" icon={icons.maximize} scale={0.0}/>
+        <CameraButton
+          label="Zoom in"
+          icon={icons.plus}
+          is_enabled={trip.can_zoom_in}
+          on.press={zoom(2.0)}
+        />
+        <CameraButton
+          label="Zoom out"
+          icon={icons.minus}
+          is_enabled={trip.can_zoom_out}
+          on.press={zoom(0.5)}
+        />
+        <CameraButton label="Show all" icon={icons.maximize} on.press={trip.show_whole_swarm()}/>
       </div>
     </div>
   </div>
 }
 
 // With aria-disabled, it keeps the focus when a press takes the zoom to its limit.
-view ZoomButton(label: Str, icon: icons.Drawing, scale: F64, is_enabled: Bool = true) {
+view CameraButton(label: Str, icon: icons.Drawing, is_enabled: Bool = true, on.press) {
   <button
     class="icon"
     aria-label={label}
     aria-disabled={not is_enabled}
-    on.click={if is_enabled { zoom(scale) }}
+    on.click={if is_enabled { on.press() }}
   >
     <Icon name={icon}/>
   </button>
@@ -73,14 +83,14 @@ fn steer_by_key(event: KeyEvent) {
   screen = @last_lens?.screen else return
   motion = gestures.key(event, screen.width, screen.height) else return
   event.prevent_default()
+
+  // extra/gestures gives the key 0 as a scale of 0, and an arrow as a scale of 1.
+  if motion.scale == 0.0 { return trip.show_whole_swarm() }
   if motion.scale == 1.0 { steer(motion) } else { zoom(motion.scale) }
 }
 
-// The buttons and the keys give 0 for all the way out. There's a long way to go, so their other
-// steps count twice.
-fn zoom(scale: F64) {
-  if scale == 0.0 { trip.show_whole_swarm() } else { trip.zoom(scale * scale) }
-}
+// There's a long way to go, so each step of a button or a key counts twice.
+fn zoom(scale: F64) { trip.zoom(scale * scale) }
 
 fn follow_tap(point: Point) {
   if picking.is_on_blue_label(point, @last_labels) { return trip.fly_to_blue() }

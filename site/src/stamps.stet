@@ -6,9 +6,8 @@ import ./geometry { Point }
 import ./groups
 import ./lens { tightest_huddle }
 import ./noise { noise }
-import ./shrimp_art { dot }
-
-type Pen = CanvasRenderingContext2D
+import ./pen { Pen, dot }
+import ./shrimp_art
 
 // Groups lie flat at one level and stand upright at the next.
 pub type Picture =

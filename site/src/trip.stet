@@ -4,7 +4,7 @@ import storage
 import ./counts { Count }
 import ./geometry { Point }
 import ./journey { Journey }
-import ./quantities { Quantity }
+import ./quantities { AlreadyListed, Quantity }
 import ./reading { read_count }
 
 live saved = storage.slot("quantities", quantities.starters, on.outside_change: follow_the_list())
@@ -80,16 +80,21 @@ pub fn zoom(scale: F64) { @journey.zoom(scale) }
 pub fn advance(seconds: F64, is_calm: Bool) { @journey.advance(seconds, is_calm) }
 
 pub fn add(quantity: Quantity) {
-  {
-    @saved.change(chosen => quantities.add_new(edit chosen, quantity))
-    @removed = []
-  } catch _ {
-    // A change that fails saves nothing, but it may have been another tab that listed this.
-    @saved.read_again()
-  }
-
+  if save_unless_listed(quantity) { @removed = [] }
   follow_the_list()
   go_to(quantity.count)
+}
+
+// Returns whether the list changed. `change` looks at the newest saved list, and the only way to
+// keep it from saving is to fail.
+fn save_unless_listed(quantity: Quantity) -> Bool {
+  @saved.change(chosen => quantities.add(edit chosen, quantity)) catch AlreadyListed(_) {
+    // It may have been another tab that listed it.
+    @saved.read_again()
+    return false
+  }
+
+  true
 }
 
 pub fn remove(count: Count) {
@@ -101,7 +106,7 @@ pub fn remove(count: Count) {
 pub fn undo_removal() {
   count = @removed_count else return
   wanted = replace(edit @removed, [])
-  @saved.change(chosen => quantities.add(edit chosen, wanted))
+  @saved.change(chosen => quantities.restore(edit chosen, wanted))
   follow_the_list()
   go_to(count)
 }

@@ -62,19 +62,21 @@ pub fn Voyage.glide(edit self, scale: F64) {
   if @would_strand(view) { @fly_on(scale) } else { _ = @fly_to(view) }
 }
 
+pub type Steering = took_over | flew_on
+
 // The sea moves by `shift`, and then grows by `scale` about `pivot`. Both are in shares of the
 // view's side, and `pivot` is from its center. This takes over from any flight, unless that would
-// strand the camera. Then it flies on to the whole swarm, and this returns false.
-pub fn Voyage.steer(edit self, pivot: Point, shift: Point, scale: F64) -> ignorable Bool {
+// strand the camera. Then it flies on to the whole swarm.
+pub fn Voyage.steer(edit self, pivot: Point, shift: Point, scale: F64) -> ignorable Steering {
   view = @steered(@view, pivot, shift, scale)
   if @would_strand(view) {
     @fly_on(scale)
-    return false
+    return :flew_on
   }
 
   @flight = none
   @view = view
-  true
+  :took_over
 }
 
 // Whether ending a flight at this view would leave the camera where it can't be steered to.

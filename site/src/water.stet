@@ -1,13 +1,11 @@
-// The water behind the shrimp. Its specks sink, so that the shrimp seem to rise.
+// The water behind the shrimp. Its dust sinks, so that the shrimp seem to rise.
 import browser
 import ./easing { ramp }
 import ./lens { Lens, Screen }
 import ./noise { noise }
-import ./shrimp_art { dot }
+import ./pen { Pen, dot }
 
-type Pen = CanvasRenderingContext2D
-
-const speck_count = 110
+const mote_count = 110
 
 pub fn draw(pen: Pen, lens: Lens) {
   // The further out the camera is, the nearer it has come to the surface.
@@ -37,15 +35,15 @@ fn draw_sunbeams(pen: Pen, screen: Screen, time: F64, strength: F64) {
   }
 }
 
-// Each speck drifts outward as the camera dives, then fades and starts again from further in.
-pub fn draw_specks(pen: Pen, lens: Lens) {
+// Each mote drifts outward as the camera dives, then fades and starts again from further in.
+pub fn draw_dust(pen: Pen, lens: Lens) {
   Screen { width, height, porthole, .. } = lens.screen
   pen.fill_style = "#a8dcf5"
-  for speck in 0..speck_count {
-    nearness = (noise(speck, 1) + 0.3 * lens.tiers[0].side.ln()).floor_mod(1.0)
-    sunk = (noise(speck, 2) + 0.025 * lens.time).floor_mod(1.0)
+  for mote in 0..mote_count {
+    nearness = (noise(mote, 1) + 0.3 * lens.tiers[0].side.ln()).floor_mod(1.0)
+    sunk = (noise(mote, 2) + 0.025 * lens.time).floor_mod(1.0)
     spread = 1.3 + 2.0 * nearness * nearness
-    x = porthole.center.x + (noise(speck, 3) - 0.5) * width * spread
+    x = porthole.center.x + (noise(mote, 3) - 0.5) * width * spread
     y = porthole.center.y + (sunk - 0.5) * height * spread
     pen.global_alpha = 1.3 * nearness * (1.0 - nearness)
     dot(pen, x, y, 0.8 * spread)
