@@ -1,5 +1,7 @@
 import test_tabs { becomes_true, css, open_blank_tab, wait }
-import ./driving { arrive, comparison, go_to, headline, open_sea }
+import ./driving {
+  arrive, comparison, current_stop, go_to, headline, open_sea, press, rows, save_list,
+}
 
 with test_tabs
 
@@ -8,7 +10,7 @@ test "the page opens on one shrimp in dark water, beside the tour" {
   expect headline(tab) == "1 shrimp" and tab.is_disabled("Previous stop")
   expect tab.color_at(css("#sea"), 790.0, 250.0).r > 200
   expect tab.color_at(css("#sea"), 400.0, 600.0).r < 40
-  expect tab.texts(css(".stop")) == [
+  expect rows(tab) == [
     "1 shrimp, all alone",
     "10 fingers on two hands",
     "365 days in a year",
@@ -29,7 +31,7 @@ test "a stop's caption spells it, compares it and lists its groups" {
     "That's about 237 times as many as the 365 glowing blue (days in a year). Counting one a second would take 24 hours.",
   ]
   expect tab.texts(css(".terms li")) == ["8 × 10,000", "6 × 1,000", "4 × 100"]
-  expect tab.texts(css("[aria-current] b")) == ["86,400"]
+  expect current_stop(tab) == ["86,400"]
 }
 
 test "the blue quantity is named as its row is, and has no brackets if it has no name" {
@@ -38,11 +40,7 @@ test "the blue quantity is named as its row is, and has no brackets if it has no
   expect comparison(tab) == "That's 1,000 times as many as the 1 million glowing blue."
   go_to(tab, "10")
   expect comparison(tab) == "That's 10 times as many as the 1 glowing blue."
-  tab.store(
-    :local,
-    "quantities",
-    `[{"count":5,"what":"toes"},{"count":5,"what":"senses"},{"count":10,"what":""}]`,
-  )
+  save_list(tab, [(5, "toes"), (5, "senses"), (10, "")])
   expect comparison(tab) == "That's 2 times as many as the 5 glowing blue (toes · senses)."
 }
 
@@ -58,8 +56,7 @@ test "the tour plays every stop in order, ends, and can be played again" {
   }
 
   expect tab.is_disabled("Next stop")
-  tab.click("Play again")
-  arrive(tab)
+  press(tab, "Play again")
   expect headline(tab) == "1 shrimp"
   tab.click("Pause")
   wait(5s)
@@ -85,8 +82,7 @@ test "a change of mind in flight ends at the stop that was asked for last" {
   for _ in 0..3 { tab.click("Next stop") }
   wait(2s)
   expect headline(tab) != "1 shrimp" and headline(tab) != "86,400 shrimp"
-  tab.click("Previous stop")
-  arrive(tab)
+  press(tab, "Previous stop")
   expect headline(tab) == "365 shrimp"
 }
 

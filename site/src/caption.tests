@@ -1,5 +1,5 @@
 import test_tabs { BrowserTab, css, wait }
-import ./driving { arrive, go_to, headline, open_sea }
+import ./driving { arrive, go_to, headline, open_sea, press, save_list }
 
 with test_tabs
 
@@ -31,8 +31,8 @@ fn expect_focus_is_kept(tab: BrowserTab, place: Int, change: Change) {
   match change {
     :press => tab.press("enter")
     :tour_plays => wait(5s)
-    :list_is_emptied => tab.store(:local, "quantities", "[]")
-    :list_ends_at_ten => tab.store(:local, "quantities", `[{"count":10,"what":""}]`)
+    :list_is_emptied => save_list(tab, [])
+    :list_ends_at_ten => save_list(tab, [(10, "")])
   }
 
   if is_visiting(tab) == was_visiting and not tab.is_disabled(button_at(place)) {
@@ -51,7 +51,7 @@ test "a button keeps the focus while it can, and then the middle one or the sea 
     // A dive would pause the tour.
     for shrimp in ["", "2", "300", "999999999999999"] {
       if change == :tour_plays and shrimp != "" { continue }
-      tab.store(:local, "quantities", `[{"count":10,"what":""},{"count":365,"what":""}]`)
+      save_list(tab, [(10, ""), (365, "")])
       tab.visit("/?shrimp={shrimp}")
       if shrimp == "" {
         tab.click(if change == :tour_plays { "Play the tour" } else { "Next stop" })
@@ -65,7 +65,7 @@ test "a button keeps the focus while it can, and then the middle one or the sea 
 
 test "the sea gets the focus from See its swarm, if there's no tour to play" {
   tab = open_sea(address: "/?shrimp=1")
-  tab.store(:local, "quantities", "[]")
+  save_list(tab, [])
   tab.press_in("See its swarm", "enter")
   expect tab.is_focused(css("#sea"))
 }
@@ -73,12 +73,11 @@ test "the sea gets the focus from See its swarm, if there's no tour to play" {
 test "the blue button keeps the focus from stop to stop, and hands it on when it goes" {
   tab = open_sea()
   go_to(tab, "10")
-  tab.click("Play the tour")
-  arrive(tab)
+  press(tab, "Play the tour")
   tab.focus("10 glowing blue")
   wait(4s)
   expect tab.is_focused("365 glowing blue")
-  tab.store(:local, "quantities", "[]")
+  save_list(tab, [])
   expect tab.is_focused(css("#sea"))
 }
 
@@ -87,6 +86,6 @@ test "the caption takes no focus that it didn't have" {
   go_to(tab, "8.2 billion")
   tab.focus("Next stop")
   tab.focus("Zoom in")
-  tab.store(:local, "quantities", "[]")
+  save_list(tab, [])
   expect tab.is_disabled("Next stop") and tab.is_focused("Zoom in")
 }

@@ -1,41 +1,33 @@
 // The page's tests of comparing with a yardstick.
 import test_tabs { BrowserTab, becomes_true, css, wait }
-import ./driving { arrive, comparison, go_to, headline, open_sea, stop_counts }
+import ./driving {
+  add, arrive, comparison, dive, go_to, headline, open_sea, press, saved_text, stop_counts,
+}
 
 with test_tabs
 
 const hint = "Scroll or pinch to zoom. Tap any shrimp to meet it."
 
-fn press(tab: BrowserTab, button: Str) {
-  tab.click(button)
-  arrive(tab)
-}
-
-fn add(tab: BrowserTab, count: Str) {
-  tab.type("How many?", count)
-  press(tab, "Add to the tour")
-}
-
 fn sum(tab: BrowserTab) -> Text { tab.texts(css(".terms li, .measure")).join(" + ") }
 
 // The rows that are marked as the yardstick's. Each says so, and has its button pressed.
 fn marked(tab: BrowserTab) -> List<Text> {
-  rows = tab.texts(css("li:has(.compare[aria-pressed=true]) .stop b"))
-  expect tab.count(css(".stop"), showing: "Your yardstick") == rows.size
-  expect tab.texts(css(".stop:has(small) b")) == rows
-  rows
+  counts = tab.texts(css("li:has(.compare[aria-pressed=true]) .stop b"))
+  expect tab.count(css(".stop"), showing: "Your yardstick") == counts.size
+  expect tab.texts(css(".stop:has(small) b")) == counts
+  counts
 }
 
 test "comparing with a smaller stop stays here, and changes neither the list nor what's saved" {
   tab = open_sea()
   tab.click("88 keys on a piano")
   go_to(tab, "1 billion")
-  (stops, saved) = (stop_counts(tab), tab.stored(:local, "quantities"))
+  (stops, saved) = (stop_counts(tab), saved_text(tab))
   expect marked(tab) == [] and saved is not none
   for count in stops[..7] {
     press(tab, "Compare with {count}")
     expect marked(tab) == [count] and headline(tab) == "1,000,000,000 shrimp"
-    expect stop_counts(tab) == stops and tab.stored(:local, "quantities") == saved
+    expect stop_counts(tab) == stops and saved_text(tab) == saved
   }
 
   // The last of those was this stop itself, which keeps its usual blue and has no sum.
@@ -159,11 +151,10 @@ test "the yardstick lasts through a dive, which has no hint, and a reload ends i
   tab = open_sea()
   go_to(tab, "1 billion")
   press(tab, "Compare with 365")
-  tab.type("Visit shrimp number", "365")
-  for button in ["Dive", "Next shrimp"] {
-    press(tab, button)
-    expect not tab.is_visible(hint)
-  }
+  dive(tab, "365")
+  expect not tab.is_visible(hint)
+  press(tab, "Next shrimp")
+  expect not tab.is_visible(hint)
 
   press(tab, "See its swarm")
   expect tab.is_visible(hint)

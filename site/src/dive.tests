@@ -1,13 +1,9 @@
 import test_tabs { BrowserTab, TestColor, css, role, wait }
-import ./driving { arrive, go_to, headline, open_sea, stop_counts }
+import ./driving {
+  arrive, current_stop, dive, go_to, headline, open_sea, press, save_list, stop_counts,
+}
 
 with test_tabs
-
-fn dive(tab: BrowserTab, number: Str) {
-  tab.type("Visit shrimp number", number)
-  tab.click("Dive")
-  arrive(tab)
-}
 
 // The pixels of the shrimp's body, along a line down the middle of the porthole.
 fn portrait(tab: BrowserTab) -> List<TestColor> {
@@ -39,14 +35,13 @@ test "a number leads to the same shrimp from any swarm, and from its link" {
   expect tab.address() == "/"
   dive(tab, "three hundred and sixty-five")
   expect portrait(tab) == first_seen and tab.is_visible("Gus Bubbleskip.")
-  expect tab.texts(css("[aria-current] b")) == ["3 trillion"]
+  expect current_stop(tab) == ["3 trillion"]
 
   expect tab.address() == "/?shrimp=365"
   tab.reload()
   arrive(tab)
   expect portrait(tab) == first_seen and tab.is_visible("Gus Bubbleskip.")
-  tab.click("Next shrimp")
-  arrive(tab)
+  press(tab, "Next shrimp")
   expect headline(tab) == "No. 366" and portrait(tab) != first_seen
 }
 
@@ -66,8 +61,7 @@ test "a shrimp beyond the tour gets a swarm, which can be removed" {
   expect tab.is_visible("Mabel Reefdart.") and tab.is_disabled("Next shrimp")
   expect portrait(tab).size > 8
   expect stop_counts(tab)[7..] == ["3 trillion", "1 quadrillion"]
-  tab.click("Remove 1 quadrillion")
-  arrive(tab)
+  press(tab, "Remove 1 quadrillion")
   expect headline(tab) == "3,000,000,000,000 shrimp"
 }
 
@@ -90,10 +84,10 @@ test "a dive stops the tour" {
 test "a visit lasts while another tab keeps its swarm, and ends with its link when that goes" {
   tab = open_sea()
   dive(tab, "300")
-  tab.store(:local, "quantities", `[{"count":365,"what":""},{"count":40,"what":""}]`)
+  save_list(tab, [(365, ""), (40, "")])
   arrive(tab)
   expect headline(tab) == "No. 300" and tab.address() == "/?shrimp=300"
-  tab.store(:local, "quantities", `[{"count":40,"what":""}]`)
+  save_list(tab, [(40, "")])
   arrive(tab)
   expect headline(tab) == "40 shrimp" and tab.address() == "/"
 }
@@ -112,11 +106,7 @@ test "a link is read as a field is, so it can have a fraction but not meters" {
 test "stepping past a swarm's last shrimp and back stays in the larger swarm" {
   tab = open_sea(address: "/?shrimp=365")
   expect tab.has_text(css(".facts"), "One in a swarm of 365.")
-  for button in ["Next shrimp", "Previous shrimp"] {
-    tab.click(button)
-    arrive(tab)
-  }
-
+  for button in ["Next shrimp", "Previous shrimp"] { press(tab, button) }
   expect headline(tab) == "No. 365" and tab.is_visible("Gus Bubbleskip.")
   expect tab.has_text(css(".facts"), "One in a swarm of 86,400.")
   expect tab.address() == "/?shrimp=365"

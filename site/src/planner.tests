@@ -1,6 +1,8 @@
-import json
 import test_tabs { BrowserTab, css, role }
-import ./driving { arrive, comparison, go_to, headline, open_sea, stop_counts }
+import ./driving {
+  add, arrive, comparison, current_stop, dive, go_to, headline, offer, open_sea, press, row, rows,
+  save_list, saved_text, stop_counts,
+}
 
 with test_tabs
 
@@ -16,8 +18,7 @@ test "a typed quantity joins the tour in order, is flown to, and is kept" {
 
   // It also does away with the stop at a million, which is no longer needed.
   tab.reload()
-  expect tab.texts(css(".stop"))[3..6]
-    == ["86,400 seconds in a day", "2.5 million ants", "1 billion shrimp"]
+  expect rows(tab)[3..6] == ["86,400 seconds in a day", "2.5 million ants", "1 billion shrimp"]
 }
 
 test "a mistake is explained, and nothing that was typed is lost" {
@@ -37,17 +38,14 @@ test "an idea is added with one press, and adding it again changes nothing" {
   tab = open_sea()
   tab.click("88 keys on a piano")
   expect tab.count(css(".ideas button"), showing: "piano") == 0
-  tab.type("How many?", "88")
-  tab.type("Of what?", "keys on a piano")
-  tab.click("Add to the tour")
-  expect tab.texts(css(".stop"))[2..4] == ["88 keys on a piano", "365 days in a year"]
+  add(tab, "88", "keys on a piano")
+  expect rows(tab)[2..4] == ["88 keys on a piano", "365 days in a year"]
 }
 
 test "removing stops bridges the gap, and the swarm follows" {
   tab = open_sea()
   go_to(tab, "365")
-  tab.click("Remove 365")
-  arrive(tab)
+  press(tab, "Remove 365")
   expect stop_counts(tab)[..4] == ["1", "10", "1,000", "86,400"]
   expect tab.texts(css(".inserted b")) == ["1,000", "1 million"]
   expect headline(tab) == "1,000 shrimp"
@@ -65,24 +63,22 @@ test "removing stops bridges the gap, and the swarm follows" {
 test "the swarm follows when another tab removes its stop" {
   tab = open_sea()
   go_to(tab, "3 trillion")
-  tab.store(:local, "quantities", `[{"count":40,"what":"thieves"}]`)
+  save_list(tab, [(40, "thieves")])
   arrive(tab)
   expect stop_counts(tab) == ["1", "40"] and headline(tab) == "40 shrimp"
 }
 
 test "adding a quantity keeps one that another tab saved unheard" {
   tab = open_sea()
-  tab.store(:local, "quantities", `[{"count":40,"what":"thieves"}]`, is_heard: false)
-  tab.click("88 keys on a piano")
-  arrive(tab)
+  save_list(tab, [(40, "thieves")], is_heard: false)
+  press(tab, "88 keys on a piano")
   expect stop_counts(tab) == ["1", "40", "88"] and tab.is_visible("40 glowing blue")
 }
 
 test "a quantity that can't be saved still gets its swarm" {
   tab = open_sea()
   tab.set_storage_full(true)
-  tab.click("88 keys on a piano")
-  arrive(tab)
+  press(tab, "88 keys on a piano")
   expect headline(tab) == "88 shrimp"
 }
 
@@ -95,16 +91,6 @@ test "a saved count that the sea can't hold never becomes a stop" {
   }
 }
 
-fn add(tab: BrowserTab, count: Str, what: Str = "") {
-  tab.type("How many?", count)
-  tab.type("Of what?", what)
-  tab.click("Add to the tour")
-}
-
-fn offer(tab: BrowserTab) -> List<Text> { tab.texts(css(".undo > *")) }
-
-fn row(tab: BrowserTab, count: Count) -> List<Text> { tab.texts(css("#stop-{count}")) }
-
 const larger_stops: List<Text> = ["86,400", "1 million", "1 billion", "8.2 billion", "3 trillion"]
 
 test "Undo brings back every name, saves them, goes to their stop and focuses its row" {
@@ -114,8 +100,7 @@ test "Undo brings back every name, saves them, goes to their stop and focuses it
   expect stop_counts(tab) == ["1", "10", "1,000"] + larger_stops
   expect offer(tab) == ["Removed 365.", "Undo"]
 
-  tab.click("Undo")
-  arrive(tab)
+  press(tab, "Undo")
   expect offer(tab) == [] and stop_counts(tab) == ["1", "10", "365"] + larger_stops
   expect headline(tab) == "365 shrimp"
   expect tab.is_focused("365 days in a year · marbles in a jar")
@@ -154,12 +139,12 @@ test "Undo keeps what another tab has added, and doubles nothing" {
 
 test "a removal and its Undo go by the saved list, even if this tab hasn't heard of it" {
   tab = open_sea()
-  tab.store(:local, "quantities", `[{"count":365,"what":"marbles"}]`, is_heard: false)
+  save_list(tab, [(365, "marbles")], is_heard: false)
   tab.click("Remove 365")
-  tab.store(:local, "quantities", `[{"count":40,"what":"thieves"}]`, is_heard: false)
+  save_list(tab, [(40, "thieves")], is_heard: false)
   tab.click("Undo")
   tab.reload()
-  expect tab.texts(css(".stop")) == ["1 shrimp, all alone", "40 thieves", "365 marbles"]
+  expect rows(tab) == ["1 shrimp, all alone", "40 thieves", "365 marbles"]
 }
 
 test "the offer outlasts what leaves the list alone, and a dive's own stop gets none" {
@@ -167,8 +152,7 @@ test "the offer outlasts what leaves the list alone, and a dive's own stop gets 
   tab.click("Remove 365")
   add(tab, "2.5")
   add(tab, "10", "fingers on two hands")
-  tab.type("Visit shrimp number", "5 trillion")
-  tab.click("Dive")
+  dive(tab, "5 trillion")
   expect offer(tab) == ["Removed 365.", "Undo"]
   tab.click("Remove 5 trillion")
   expect offer(tab) == []
@@ -178,11 +162,10 @@ test "adding a listed number with no name only flies to it, and keeps the offer"
   tab = open_sea()
   add(tab, "412", "marbles")
   tab.click("Remove 412")
-  saved = tab.stored(:local, "quantities")
+  saved = saved_text(tab)
   add(tab, "365")
-  arrive(tab)
   expect headline(tab) == "365 shrimp" and offer(tab) == ["Removed 412.", "Undo"]
-  expect tab.stored(:local, "quantities") == saved
+  expect saved_text(tab) == saved
   tab.click("Undo")
   expect row(tab, 412) == ["412 marbles"]
 
@@ -195,19 +178,18 @@ test "adding a listed number with no name only flies to it, and keeps the offer"
 test "nor does it save a starting list that has never been saved" {
   tab = open_sea()
   add(tab, each("365", "1 billion"))
-  expect tab.stored(:local, "quantities") is none
+  expect saved_text(tab) is none
 }
 
 test "whether a number is listed goes by the saved list, even if this tab hasn't heard of it" {
   tab = open_sea()
-  saved = `[{"count":40,"what":"thieves"}]`
-  tab.store(:local, "quantities", saved, is_heard: false)
+  save_list(tab, [(40, "thieves")], is_heard: false)
+  saved = saved_text(tab)
   add(tab, "40")
-  arrive(tab)
-  expect headline(tab) == "40 shrimp" and tab.stored(:local, "quantities") == saved
-  tab.store(:local, "quantities", "[]", is_heard: false)
+  expect headline(tab) == "40 shrimp" and saved_text(tab) == saved
+  save_list(tab, [], is_heard: false)
   add(tab, "40")
-  expect tab.texts(css(".stop")) == ["1 shrimp, all alone", "40 shrimp"]
+  expect rows(tab) == ["1 shrimp, all alone", "40 shrimp"]
 }
 
 test "adding a listed number keeps a list that couldn't be saved" {
@@ -216,26 +198,25 @@ test "adding a listed number keeps a list that couldn't be saved" {
   tab.set_storage_full(true)
   tab.click("88 keys on a piano")
   add(tab, "88")
-  arrive(tab)
   expect headline(tab) == "88 shrimp" and row(tab, 88) == ["88 keys on a piano"]
 }
 
 test "whatever is added, the list is saved and the offer ends just if a row changes" {
   set_time_limit(180s)
   tab = open_sea(address: "/?shrimp=5000000000000")
-  starting = json.encode(quantities.starters)
+  starting = quantities.starters.map(it => (Int(it.count), it.what[..]))
 
   // The start, a quantity with a name and one without, a stop on the way, a dive's, and a new one.
   for count in ["1", "365", "1 billion", "1 million", "5 trillion", "77"] {
     for what in ["", " ", "days in a year", "bees"] {
-      tab.store(:local, "quantities", starting)
+      save_list(tab, starting)
       tab.click("Remove 10")
-      (rows, saved) = (tab.texts(css(".stop")), tab.stored(:local, "quantities"))
+      (before, saved) = (rows(tab), saved_text(tab))
       add(tab, count, what)
-      is_unchanged = tab.texts(css(".stop")) == rows
+      is_unchanged = rows(tab) == before
       expect (count, what, offer(tab) != []) == (count, what, is_unchanged)
-      expect (tab.stored(:local, "quantities") == saved) == is_unchanged
-      expect tab.texts(css("[aria-current] b")) == [count]
+      expect (saved_text(tab) == saved) == is_unchanged
+      expect current_stop(tab) == [count]
     }
   }
 }
@@ -263,9 +244,8 @@ test "half a million is said back in words, and listed like any other number" {
   tab.type("How many?", "half a million")
   expect tab.is_visible("five hundred thousand")
   tab.type("Of what?", "bees")
-  tab.click("Add to the tour")
-  arrive(tab)
-  expect tab.texts(css(".stop"))[3..6]
+  press(tab, "Add to the tour")
+  expect rows(tab)[3..6]
     == ["86,400 seconds in a day", "500,000 bees", "1 million a stop on the way"]
   expect headline(tab) == "500,000 shrimp"
   expect comparison(tab)
@@ -276,9 +256,7 @@ test "a number has one stop, whether it's typed with a fraction or in figures" {
   tab = open_sea()
   before = stop_counts(tab)
   for text in ["a quarter million", "a quarter of a million", "One-Quarter of 1,000,000", "250k"] {
-    tab.type("How many?", text)
-    tab.click("Add to the tour")
-    arrive(tab)
+    add(tab, text)
     expect stop_counts(tab) == before[..4] + ["250,000"] + before[4..]
     expect headline(tab) == "250,000 shrimp" and tab.value("How many?") == ""
   }
@@ -296,8 +274,7 @@ test "a refused fraction stays in the field, and leaves the list alone" {
     ("half a million and two", not_a_number),
     ("1/2 million", not_a_number),
   ] {
-    tab.type("How many?", text)
-    tab.click("Add to the tour")
+    add(tab, text)
     expect tab.texts(role(:alert)) == [advice] and tab.value("How many?") == text
     expect stop_counts(tab) == before
   }
@@ -326,35 +303,33 @@ test "a number that's pasted with a web page's spaces is read, in either field" 
   for space in ["\u{a0}", "\u{202f}", "\u{2009}"] {
     go_to(tab, "1")
     tab.paste(field, "8.2{space}billion")
-    tab.click(button)
-    arrive(tab)
+    press(tab, button)
     expect headline(tab) == caption
   }
 }
 
 test "a saved list that can't be read is set aside at the next save, and not before" {
   tab = open_sea()
-  starting = tab.texts(css(".stop"))
+  starting = rows(tab)
   unreadable = `[{"count":0,"what":"ghosts"}]`
   tab.store(:local, "quantities", unreadable)
   tab.reload()
-  expect tab.texts(css(".stop")) == starting and tab.stored(:local, "quantities.unread") is none
+  expect rows(tab) == starting and tab.stored(:local, "quantities.unread") is none
 
   tab.click("88 keys on a piano")
-  expect tab.texts(css(".stop")) == starting[..2] + ["88 keys on a piano"] + starting[2..]
+  expect rows(tab) == starting[..2] + ["88 keys on a piano"] + starting[2..]
   expect tab.stored(:local, "quantities.unread") == unreadable
 }
 
 test "a quantity of 1 names the first stop, and removing it takes only the name away" {
   tab = open_sea()
   add(tab, "1", "moon")
-  expect stop_counts(tab).size == 8 and tab.texts(css(".stop"))[0] == "1 moon"
+  expect stop_counts(tab).size == 8 and rows(tab)[0] == "1 moon"
   go_to(tab, "10")
   expect comparison(tab) == "That's 10 times as many as the 1 glowing blue (moon)."
 
-  tab.click("Remove 1")
-  arrive(tab)
-  expect tab.texts(css(".stop"))[0] == "1 shrimp, all alone"
+  press(tab, "Remove 1")
+  expect rows(tab)[0] == "1 shrimp, all alone"
   expect offer(tab) == ["Removed 1.", "Undo"] and headline(tab) == "10 shrimp"
   expect comparison(tab) == "That's 10 times as many as the 1 glowing blue."
 }

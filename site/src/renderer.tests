@@ -2,7 +2,7 @@ import math
 import test_tabs { BrowserTab, TestColor, css }
 import ./camera
 import ./counts { Level, capacity }
-import ./driving { arrive, go_to, headline, open_sea }
+import ./driving { arrive, go_to, headline, open_sea, press, save_list }
 import ./geometry { Point, Square }
 import ./journey
 import ./quantities
@@ -13,11 +13,7 @@ with test_tabs
 
 fn show(count: Count, blue: Count) -> BrowserTab {
   tab = open_sea()
-  tab.store(
-    :local,
-    "quantities",
-    "[\{\"count\":{blue},\"what\":\"\"},\{\"count\":{count},\"what\":\"\"}]",
-  )
+  save_list(tab, [(blue, ""), (count, "")])
   arrive(tab)
   go_to(tab, wording.briefly(count))
   tab
@@ -65,8 +61,7 @@ test "1.7 billion is drawn as seventeen hundred millions, with the first two blu
 test "when the previous stop is removed, the one before that is blue in its place" {
   set_time_limit(120s)
   tab = show(13, 4)
-  tab.click("Remove 4")
-  arrive(tab)
+  press(tab, "Remove 4")
   expect read_back(tab, 13, 0) == "boooooooooooo......."
 }
 
@@ -110,8 +105,7 @@ test "backing out to trillions leaves a ring 14 pixels across around the visited
   var same_trip = journey.Journey(quantities.starters)
   same_trip.dive_to(123_456_789, quantities.starters)
   for _ in 0..12 {
-    tab.click("Zoom out")
-    arrive(tab)
+    press(tab, "Zoom out")
     same_trip.zoom(0.25)
     same_trip.advance(1.0, true)
   }

@@ -1,5 +1,5 @@
 import test_tabs { BrowserTab, css }
-import ./driving { arrive, go_to, headline, open_sea }
+import ./driving { arrive, current_stop, go_to, headline, open_sea, picture, press, save_list }
 
 with test_tabs
 
@@ -86,7 +86,7 @@ test "spreading two fingers zooms in, and visits nobody" {
 
 test "Show all frames the last swarm again, after zooming out as far as it goes" {
   tab = open_sea()
-  tab.store(:local, "quantities", `[{"count":10,"what":""}]`)
+  save_list(tab, [(10, "")])
   go_to(tab, "10")
   for _ in 0..2 { tab.press_in("Zoom out", "enter") }
   arrive(tab)
@@ -95,8 +95,7 @@ test "Show all frames the last swarm again, after zooming out as far as it goes"
   expect headline(tab) == "10 shrimp"
 
   expect not tab.is_disabled("Show all")
-  tab.click("Show all")
-  arrive(tab)
+  press(tab, "Show all")
   expect not tab.is_disabled("Zoom out")
   tap(tab, seat_of_tenth, middle_row)
   expect headline(tab) == "No. 10"
@@ -116,10 +115,9 @@ test "a tap where a shrimp has yet to arrive visits nobody, and later visits tha
   set_time_limit(120s)
   tab = open_sea(flies: true)
   go_to(tab, "10")
-  tab.click("Zoom out")
-  arrive(tab)
+  press(tab, "Zoom out")
   tab.scroll_by(css("#sea"), 0.0, 100.0)
-  expect headline(tab) == "10 shrimp" and tab.texts(css("[aria-current] b")) == ["365"]
+  expect headline(tab) == "10 shrimp" and current_stop(tab) == ["365"]
 
   // A shrimp of the second hundred will be here.
   (x, y) = (1170.0, 388.0)
@@ -127,4 +125,22 @@ test "a tap where a shrimp has yet to arrive visits nobody, and later visits tha
   expect headline(tab) == "365 shrimp" and tab.address() == "/"
   tap(tab, x, y)
   expect headline(tab).strip_prefix("No. ")?.to_int() is some(101..=200)
+}
+
+test "the keys 0 and + do as Show all and Zoom in do" {
+  set_time_limit(120s)
+  tab = open_sea()
+  go_to(tab, "365")
+  framed = picture(tab)
+  tab.click("Zoom in")
+  zoomed_in = picture(tab)
+  expect zoomed_in != framed
+
+  tab.visit("/?shrimp=300")
+  arrive(tab)
+  expect headline(tab) == "No. 300"
+  tab.press_in(css("#sea"), "0")
+  expect picture(tab) == framed and headline(tab) == "365 shrimp" and tab.address() == "/"
+  tab.press_in(css("#sea"), "+")
+  expect picture(tab) == zoomed_in
 }

@@ -1,26 +1,14 @@
 // Steering by hand while the camera is in flight.
 import test_tabs { BrowserTab, TestColor, css, wait }
-import ./driving { arrive, go_to, headline, open_sea }
+import ./driving { choose, go_to, headline, open_sea, picture }
 
 with test_tabs
-
-fn choose(tab: BrowserTab, count: Str) { tab.click(css(".stop b", text: count)) }
 
 fn drag_30_pixels(tab: BrowserTab) {
   tab.point_at(css("#sea"), 800.0, 300.0)
   tab.pointer_down()
   for x in [810.0, 820.0, 830.0] { tab.point_at(css("#sea"), x, 300.0) }
   tab.pointer_up()
-}
-
-// Samples the porthole once the camera is at rest, with the swaying stopped.
-fn picture(tab: BrowserTab) -> List<TestColor> {
-  arrive(tab)
-  tab.set_reduced_motion(true)
-  arrive(tab)
-  List.filled_by(49, i => {
-    tab.color_at(css("#sea"), 598.0 + 70.0 * F64(i % 7), 98.0 + 70.0 * F64(i / 7))
-  })
 }
 
 fn ends_as_after_show_all(tab: BrowserTab) -> Bool {
@@ -91,22 +79,4 @@ test "one notch out on the way from 3 trillion to 1 ends with the shrimp in view
   expect headline(tab) == "1 shrimp"
   tab.click("Show all")
   expect 0 < on_shell < picture(tab).count(color => color.r > 200)
-}
-
-test "the keys 0 and + do as Show all and Zoom in do" {
-  set_time_limit(120s)
-  tab = open_sea()
-  go_to(tab, "365")
-  framed = picture(tab)
-  tab.click("Zoom in")
-  zoomed_in = picture(tab)
-  expect zoomed_in != framed
-
-  tab.visit("/?shrimp=300")
-  arrive(tab)
-  expect headline(tab) == "No. 300"
-  tab.press_in(css("#sea"), "0")
-  expect picture(tab) == framed and headline(tab) == "365 shrimp" and tab.address() == "/"
-  tab.press_in(css("#sea"), "+")
-  expect picture(tab) == zoomed_in
 }
