@@ -145,7 +145,7 @@ fn has_ink(tab: BrowserTab, label: Label) -> Bool {
 
 fn is_bright(tab: BrowserTab, x: F64, y: F64) -> Bool { tab.color_at(css("#sea"), x, y).g > 128 }
 
-test "so are the labels of full groups, and of the blue" {
+test "the labels of full groups and of the blue are written on the canvas" {
   set_time_limit(120s)
   tab = show(300_000, 888)
   lens = looking_at(tab, camera.framing(300_000))

@@ -101,7 +101,7 @@ test "Show all frames the last swarm again, after zooming out as far as it goes"
   expect headline(tab) == "No. 10"
 }
 
-test "and it works at 3 trillion, as it does zoomed in as far as that goes" {
+test "Show all works at both limits of the zoom" {
   tab = open_sea()
   (button, count) = each(("Zoom out", "3 trillion"), ("Zoom in", "1"))
   go_to(tab, count)

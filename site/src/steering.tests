@@ -41,7 +41,7 @@ test "an arrow key on the way from a billion to 365 ends with all 365 in view" {
   expect ends_as_after_show_all(tab) and headline(tab) == "365 shrimp"
 }
 
-test "so does a drag on the way up from a distant dive" {
+test "a drag on the way up from a distant dive ends with all 365 in view" {
   set_time_limit(120s)
   tab = open_sea(address: "/?shrimp=3000000000000")
   tab.set_reduced_motion(false)
