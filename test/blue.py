@@ -2,7 +2,7 @@
 """The blue shrimp have to be the caption's number, at their true size, and easy to fly in to."""
 import math
 
-from support.sea import WINDOWS, distance, open_sea, overlap
+from support.sea import BLUE_PILL, WINDOWS, distance, open_sea
 
 
 def drawn(sea):
@@ -10,23 +10,14 @@ def drawn(sea):
     return sea.run("({ ...recorded.frame, pictures: null })")
 
 
-def headline(sea):
-    return sea.run("document.querySelector('.story h2').textContent")
-
-
-def porthole(sea):
-    return sea.run("document.getElementById('porthole').getBoundingClientRect().toJSON()")
-
-
 def blue_pill(sea, text):
-    [label] = [label for label in drawn(sea)["labels"] if label["pill"]["color"] == "#6ff5ea"]
+    [label] = [label for label in drawn(sea)["labels"] if label["pill"]["color"] == BLUE_PILL]
     assert label["text"] == text, label
     return label["pill"]
 
 
 def tap_blue_label(sea, text):
-    pill = blue_pill(sea, text)
-    sea.tap((pill["left"] + pill["right"]) / 2, (pill["top"] + pill["bottom"]) / 2)
+    sea.tap_middle_of(blue_pill(sea, text))
 
 
 def is_at(a, b):
@@ -64,12 +55,12 @@ def a_year_in_a_billion_is_a_speck_until_it_is_flown_to(sea):
     for own, glow in zip(at_own_stop, flown_in["blue"], strict=True):
         assert is_at(own, glow), (own, glow)
         assert any(is_at(own, it) and math.isclose(own["size"], it["size"]) for it in flown_in["shrimp"])
-    assert blue_pill(sea, "365") and headline(sea) == "1,000,000,000 shrimp"
+    assert blue_pill(sea, "365") and sea.headline() == "1,000,000,000 shrimp"
 
     sea.press("Show all")
     assert drawn(sea) == frame
     tap_blue_label(sea, "365")
-    assert drawn(sea) == flown_in and headline(sea) == "1,000,000,000 shrimp"
+    assert drawn(sea) == flown_in and sea.headline() == "1,000,000,000 shrimp"
 
 
 def the_yardstick_glows_at_every_larger_stop(sea):
@@ -89,18 +80,16 @@ def the_last_shrimp_of_the_yardstick_glows_and_the_next_does_not(sea):
         return any(is_at(ring, glow) for glow in frame["blue"])
 
     sea.go_to(10**9)
-    sea.run("document.querySelector('.dive input').focus()")
-    sea.call("Input.insertText", text="365")
-    sea.press("Dive")
-    assert headline(sea) == "No. 365" and is_ringed_shrimp_blue()
+    sea.dive(365)
+    assert sea.headline() == "No. 365" and is_ringed_shrimp_blue()
     sea.press("Next shrimp")
-    assert headline(sea) == "No. 366" and not is_ringed_shrimp_blue()
+    assert sea.headline() == "No. 366" and not is_ringed_shrimp_blue()
 
     # Backed out, the blue label is there to tap, which ends the visit.
     for _ in range(5):
         sea.press("Zoom out")
     tap_blue_label(sea, "365")
-    assert headline(sea) == "1,000,000,000 shrimp" and sea.run("location.search") == ""
+    assert sea.headline() == "1,000,000,000 shrimp" and sea.run("location.search") == ""
 
 
 def removing_the_blue_moves_no_shrimp_and_all_in_view_then_glow(sea):
@@ -121,11 +110,11 @@ def one_blue_shrimp_in_a_quadrillion_fills_the_view(sea):
     sea.resize(320, 568)
     sea.press("Compare with 1")
     sea.press("1 glowing blue")
-    frame, box = drawn(sea), porthole(sea)
+    frame, box = drawn(sea), sea.porthole()
     [glow] = frame["blue"]
     [shrimp] = [it for it in frame["shrimp"] if is_at(it, glow)]
     assert shrimp["size"] > 0.6 * box["height"] and blue_pill(sea, "1")
-    assert headline(sea) == "1,000,000,000,000,000 shrimp"
+    assert sea.headline() == "1,000,000,000,000,000 shrimp"
 
 
 def nothing_hides_the_blue_label_in_any_window(sea):
@@ -136,9 +125,7 @@ def nothing_hides_the_blue_label_in_any_window(sea):
         sea.press(f"{count:,} glowing blue")
         for window in WINDOWS:
             sea.resize(*window)
-            pill = blue_pill(sea, f"{count:,}")
-            assert 0 <= pill["left"] and pill["right"] <= window[0] and 0 <= pill["top"], (count, window)
-            assert not any(overlap(pill, other) for other in sea.covers()), (count, window)
+            assert not sea.out_of_sight([blue_pill(sea, f"{count:,}")]), (count, window)
 
 
 with open_sea() as sea:

@@ -16,8 +16,8 @@ def check_close_up(sea, number):
     own = frame["labels"].pop(texts.index(f"No. {number:,}"))
     pill, [ring] = own["pill"], [outline["circle"] for outline in frame["outlines"]]
     assert 2 < distance(pill, ring["x"], ring["y"]) - ring["radius"] < 10, (own, ring)
-    assert 0 <= pill["left"] and pill["right"] <= width, (own, width)
-    assert not any(overlap(pill, other) for other in frame["labels"] + sea.covers()), (own, width)
+    assert not sea.out_of_sight([pill]), (own, width)
+    assert not any(overlap(pill, other) for other in frame["labels"]), (own, width)
     assert all(brightness(own["color"]) > brightness(other["color"]) + 100 for other in frame["labels"])
 
 

@@ -1,16 +1,15 @@
 #!/usr/bin/env -S python3 -B
 """A child may count a swarm of up to 500, so no label may hide a shrimp of it."""
-from support.sea import WINDOWS, distance, open_sea, overlap
-
-BLUE = "#6ff5ea"
+from support.sea import BLUE_PILL, WINDOWS, distance, open_sea, overlap
 
 
 def check_swarm(sea, count, move=lambda: None):
     sea.run("recorded.looksUnderPills = true")
     sea.go_to(count)
     move()
-    frame, width, covers = sea.frame(), sea.run("innerWidth"), sea.covers()
+    frame, width = sea.frame(), sea.run("innerWidth")
     assert len(frame["shrimp"]) == count
+    assert not sea.out_of_sight([label["pill"] for label in frame["labels"]]), (count, width)
     total = 0
     for label in frame["labels"]:
         pill, text = label["pill"], label["text"]
@@ -18,10 +17,9 @@ def check_swarm(sea, count, move=lambda: None):
 
         # The smallest shrimp are too faint to be found by their color.
         assert all(distance(pill, it["x"], it["y"]) > 0.3 * it["size"] for it in frame["shrimp"])
-        assert 0 <= pill["left"] and pill["right"] <= width and 0 <= pill["top"], (count, width, text)
         others = [other for other in frame["labels"] if other is not label]
-        assert not any(overlap(pill, other) for other in others + covers), (count, width, text)
-        if pill["color"] != BLUE:
+        assert not any(overlap(pill, other) for other in others), (count, width, text)
+        if pill["color"] != BLUE_PILL:
             total += 1 if text.startswith("No. ") else int(text)
     assert total == count, (count, width, total)
 

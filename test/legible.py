@@ -1,6 +1,6 @@
 #!/usr/bin/env -S python3 -B
 """A number that's split or partly hidden reads as another number, so each has to show whole."""
-from support.sea import WINDOWS, open_sea, overlap
+from support.sea import PARTIAL_IN_EACH_SEAT, WINDOWS, open_sea, overlap
 
 BROKEN_NUMBERS = """{
   const broken = [], texts = document.createTreeWalker(document.body, NodeFilter.SHOW_TEXT);
@@ -30,21 +30,21 @@ def the_longest_numbers_are_whole_at_any_width(sea):
 def so_are_those_of_a_comparison(sea):
     sea.show(365, 500_000_000_000_001, 999_999_999_999_999)
     for yardstick, has_touch in [("365", False), ("500,000,000,000,001", True), ("365", True)]:
-        sea.call("Emulation.setTouchEmulationEnabled", enabled=has_touch)  # Its text is larger.
+        sea.set_touch(has_touch)
         sea.press(f"Compare with {yardstick}")
         for window in WINDOWS:
             sea.resize(*window)
             assert sea.run(BROKEN_NUMBERS) == [], (window, sea.run(BROKEN_NUMBERS))
             assert sea.run("document.documentElement.scrollWidth") <= window[0], window
-    sea.call("Emulation.setTouchEmulationEnabled", enabled=False)
+    sea.set_touch(False)
 
 
 def spoiled_labels(sea):
-    labels, covers, width = sea.frame()["labels"], sea.covers(), sea.run("innerWidth")
+    labels = sea.frame()["labels"]
     assert labels
-    return [label["text"] for label in labels
-            if label["left"] < 0 or label["right"] > width
-            or any(overlap(label, other) for other in labels + covers if other is not label)]
+    overlapped = [label for label in labels
+                  if any(overlap(label, other) for other in labels if other is not label)]
+    return [label["text"] for label in sea.out_of_sight(labels) + overlapped]
 
 
 def labels_are_whole_on_a_phone(sea):
@@ -63,14 +63,11 @@ def the_last_group_of_a_day_is_clear_of_the_buttons(sea):
 
 
 def nothing_hides_a_label_in_any_window(sea):
-    # These put a partial group in each seat that can have one, both lying flat and standing upright.
-    counts = [seat * size + size * 8 // 9 for size in (10**13, 10**14) for seat in range(1, 10)]
-    sea.show(*counts)
+    sea.show(*PARTIAL_IN_EACH_SEAT)
     for window in WINDOWS:
         sea.resize(*window)
-        for i, count in enumerate(counts):
-            sea.run(f"[...document.querySelectorAll('.stop')].at({i - len(counts)}).click()")
-            sea.wait_for_swarm(count)
+        for count in PARTIAL_IN_EACH_SEAT:
+            sea.go_to(count)
             assert spoiled_labels(sea) == [], (window, count, spoiled_labels(sea))
 
 

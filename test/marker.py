@@ -3,10 +3,6 @@
 from support.sea import distance, open_sea, overlap
 
 
-def middle(box):
-    return (box["left"] + box["right"]) / 2, (box["top"] + box["bottom"]) / 2
-
-
 def box_around(corners):
     xs, ys = [it["x"] for it in corners], [it["y"] for it in corners]
     return {"left": min(xs), "right": max(xs), "top": min(ys), "bottom": max(ys)}
@@ -26,14 +22,11 @@ def check_marker(sea, count, rest):
     assert any(distance(pill, left["x"], left["y"]) == 0 and distance(marker, tip["x"], tip["y"]) < 2
                for left, tip, _ in frame["pointers"]), (count, width, frame["pointers"])
 
-    pills, covers = [label["pill"] for label in frame["labels"]], sea.covers()
-    assert not any(overlap(marker, other) for other in pills), (count, width)
+    assert not any(overlap(marker, label["pill"]) for label in frame["labels"]), (count, width)
+    assert not sea.out_of_sight([marker, pill]), (count, width, marker, pill)
     for box in [marker, pill]:
-        assert box["left"] >= 0 and box["right"] <= width and box["top"] >= 0, (count, width, box)
-        assert not any(overlap(box, other) for other in covers), (count, width, box)
-        sea.tap(*middle(box))
-        headline = sea.run("document.querySelector('.story h2').textContent")
-        assert headline == f"No. {count - rest + 1:,}", (count, width, headline)
+        sea.tap_middle_of(box)
+        assert sea.headline() == f"No. {count - rest + 1:,}", (count, width, sea.headline())
         sea.go_to(count)
 
 

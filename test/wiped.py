@@ -11,8 +11,7 @@ SOFTWARE_GPU = ["--enable-gpu", "--use-gl=angle", "--use-angle=swiftshader",
 
 def bright_pixels(sea):
     # It goes by a screenshot, since reading from a canvas would take it off the GPU.
-    picture = sea.call("Page.captureScreenshot", clip=sea.run(
-        "({ ...document.querySelector('#porthole').getBoundingClientRect().toJSON(), scale: 1 })"))
+    picture = sea.call("Page.captureScreenshot", clip={**sea.porthole(), "scale": 1})
     return sea.run("""(async png => {
       const bytes = Uint8Array.from(atob(png), letter => letter.charCodeAt(0));
       const picture = await createImageBitmap(new Blob([bytes]));

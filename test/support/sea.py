@@ -17,6 +17,11 @@ RECORDER = pathlib.Path(__file__).with_name("recorder.js").read_text()
 WINDOWS = [(320, 568), (390, 664), (568, 320), (844, 390), (768, 1024), (960, 639), (970, 1000),
            (1280, 800)]
 
+BLUE_PILL = "#6ff5ea"
+
+# These put a partial group in each seat that can have one, both lying flat and standing upright.
+PARTIAL_IN_EACH_SEAT = [seat * size + size * 8 // 9 for size in (10**13, 10**14) for seat in range(1, 10)]
+
 
 class Sea:
     """A tab with reduced motion, so that every frame of a view is the same."""
@@ -73,6 +78,10 @@ class Sea:
                   width=width, height=height, deviceScaleFactor=1, mobile=False)
         self.settle()
 
+    def set_touch(self, has_touch):
+        """A touch screen gets larger text."""
+        self.call("Emulation.setTouchEmulationEnabled", enabled=has_touch)
+
     def visit(self, path):
         self.call("Page.navigate", url=self.address + path)
         self.settle()
@@ -99,15 +108,20 @@ class Sea:
         self.run("new Promise(requestAnimationFrame)")
         self.settle()
 
-    def tap(self, x, y):
+    def dive(self, number):
+        self.run("document.querySelector('.dive input').focus()")
+        self.call("Input.insertText", text=str(number))
+        self.press("Dive")
+
+    def tap_middle_of(self, box):
+        x, y = middle(box)
         for step in ["mousePressed", "mouseReleased"]:
             self.call("Input.dispatchMouseEvent", type=step, x=x, y=y, button="left", clickCount=1)
         self.settle()
 
     def drag(self, across, down=0):
         """Drags the sea by this many pixels, from the middle of the porthole."""
-        box = self.run("document.getElementById('porthole').getBoundingClientRect().toJSON()")
-        x, y = box["x"] + box["width"] / 2, box["y"] + box["height"] / 2
+        x, y = middle(self.porthole())
         for step, share in [("mousePressed", 0), ("mouseMoved", 0.5), ("mouseMoved", 1), ("mouseReleased", 1)]:
             self.call("Input.dispatchMouseEvent", type=step, x=x + share * across, y=y + share * down,
                       button="left", clickCount=1)
@@ -123,10 +137,30 @@ class Sea:
         """What the latest frame drew, as recorder.js describes it."""
         return self.run("recorded.frame")
 
+    def headline(self):
+        return self.run("document.querySelector('.story h2').textContent")
+
+    def box(self, selector):
+        return self.run(f"document.querySelector({selector!r}).getBoundingClientRect().toJSON()")
+
+    def porthole(self):
+        return self.box("#porthole")
+
     def covers(self):
         """The boxes of all that the page puts in front of the canvas."""
         return self.run("""[...document.querySelectorAll("button, h1, h2, p, .planner")]
           .map(element => element.getBoundingClientRect().toJSON())""")
+
+    def out_of_sight(self, boxes):
+        """Those of the boxes that aren't whole on the screen and under nothing."""
+        (width, height), covers = self.run("[innerWidth, innerHeight]"), self.covers()
+        return [box for box in boxes
+                if box["left"] < 0 or box["right"] > width or box["top"] < 0 or box["bottom"] > height
+                or any(overlap(box, cover) for cover in covers)]
+
+
+def middle(box):
+    return (box["left"] + box["right"]) / 2, (box["top"] + box["bottom"]) / 2
 
 
 def distance(box, x, y):
