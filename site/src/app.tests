@@ -1,6 +1,6 @@
 import test_tabs { becomes_true, css, open_blank_tab, wait }
 import ./driving {
-  arrive, comparison, current_stop, go_to, headline, open_sea, press, rows, save_list,
+  arrive, comparison, current_stop, dive, go_to, headline, open_sea, press, rows, save_list,
 }
 
 with test_tabs
@@ -19,6 +19,28 @@ test "the page opens on one shrimp in dark water, beside the tour" {
     "1 billion shrimp",
     "8.2 billion people on Earth, roughly",
     "3 trillion trees on Earth, roughly",
+  ]
+}
+
+test "README.md's example runs as shown" {
+  tab = open_sea()
+  tab.type("How many?", "2 million")
+  tab.type("Of what?", "bees")
+  tab.press("enter")
+  arrive(tab)
+  expect headline(tab) == "2,000,000 shrimp"
+
+  press(tab, "Compare with 365")
+  expect tab.texts(css(".facts, .measure")) == [
+    "That's about 5,479 times as many as the 365 glowing blue (days in a year). Counting one a second would take about 23 days.",
+    "5,479 × 365 + 165 left over",
+  ]
+
+  dive(tab, "1,234,567")
+  expect headline(tab) == "No. 1,234,567" and tab.address() == "/?shrimp=1234567"
+  expect tab.texts(css(".story p")) == [
+    "Ada Pebblesnap. A striped golden shrimp who naps under jellyfish.",
+    "One in a swarm of 2 million. Counting one a second, you'd get to this shrimp in about 14 days.",
   ]
 }
 
